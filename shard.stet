@@ -1,0 +1,122 @@
+// One shard: an open array of slots, searched by linear probing. It knows nothing about locks.
+
+import hint
+
+const min_capacity = 8
+
+// A slot with this key is vacant, so that a new array is all zeros and a slot is only 16 bytes. The
+// value of the key itself is kept beside the array.
+const vacant = 0
+
+pub data Entry { key: Int, value: Int }
+
+pub type Shard {
+  slots: List<Entry>,
+  vacant_key_value: Int? = none,
+  seed: u64,
+  pub readonly size: Int = 0,
+} where slots.size.is_power_of_two()
+
+// Mixes a key so that each of its bits affects all of the result's. It's SplitMix64's finalizer.
+pub fn hash_of(key: Int, seed: u64) -> u64 {
+  var mixed = u64.wrap(key) ^ seed
+  mixed = (mixed ^ (mixed >> 30)) *% 0xbf58_476d_1ce4_e5b9
+  mixed = (mixed ^ (mixed >> 27)) *% 0x94d0_49bb_1331_11eb
+  mixed ^ (mixed >> 31)
+}
+
+// Returns an empty shard that can take `room` keys before its array has to grow.
+pub fn Shard.new(seed: u64, room: Int = 0) -> Shard { Shard { slots: vacant_slots(room), seed } }
+
+pub fn Shard.get(self, key: Int) -> Int? {
+  if key == vacant { return @vacant_key_value }
+  slot = @slots[probe(@slots, key, @seed)]
+  if slot.key == key { slot.value } else { none }
+}
+
+// Stores a value, and returns the one that it replaced.
+pub fn Shard.put(edit self, key: Int, value: Int) -> Int? {
+  if key == vacant {
+    if @vacant_key_value is none { @size += 1 }
+    return replace(edit @vacant_key_value, value)
+  }
+
+  edit slot = @slots[probe(@slots, key, @seed)]
+  if slot.key == key { return replace(edit slot.value, value) }
+  slot = Entry { key, value }
+  @size += 1
+  if @size > room_in(@slots.size) { @grow() }
+  none
+}
+
+// Removes a key, and returns the value that it had.
+pub fn Shard.remove(edit self, key: Int) -> Int? {
+  if key == vacant {
+    if @vacant_key_value is not none { @size -= 1 }
+    return @vacant_key_value.take()
+  }
+
+  at = probe(@slots, key, @seed)
+  if @slots[at].key != key { return none }
+  value = @slots[at].value
+  close_gap(edit @slots, at, @seed)
+  @size -= 1
+  value
+}
+
+// Visits every entry, in no particular order.
+pub fn Shard.each(self, visit: fn(Entry)) {
+  if @vacant_key_value is some(value) { visit(Entry { key: vacant, value }) }
+  for slot in @slots {
+    if slot.key != vacant { visit(slot) }
+  }
+}
+
+fn Shard.grow(edit self) {
+  hint.no_inline()
+  var larger = vacant_slots(@size)
+  for slot in @slots {
+    if slot.key != vacant { larger[probe(larger, slot.key, @seed)] = slot }
+  }
+
+  @slots = larger
+}
+
+// A quarter of the slots stay vacant, which keeps probes short and makes sure that each one ends.
+fn room_in(capacity: Int) -> Int { capacity - capacity / 4 }
+
+fn vacant_slots(room: Int) -> List<Entry> {
+  var capacity = min_capacity
+  while room_in(capacity) < room { capacity *= 2 }
+  List.filled(capacity, Entry { key: vacant, value: 0 })
+}
+
+// The slot where the search for a key begins.
+fn home_of(key: Int, seed: u64, capacity: Int) -> Int {
+  Int.wrap(hash_of(key, seed)) & (capacity - 1)
+}
+
+// Returns the slot that holds the key, or else the vacant one where it belongs.
+inline fn probe(slots: [Entry], key: Int, seed: u64) -> Int {
+  var at = home_of(key, seed, slots.size)
+  while slots[at].key != key and slots[at].key != vacant { at = (at + 1) & (slots.size - 1) }
+  at
+}
+
+// Vacates a slot, and moves back each later entry whose search would have stopped there. So there
+// are no tombstones, and removals never make searches longer.
+fn close_gap(edit slots: [Entry], removed: Int, seed: u64) {
+  mask = slots.size - 1
+  var gap = removed, at = (removed + 1) & mask
+  while slots[at].key != vacant {
+    distance_from_home = (at - home_of(slots[at].key, seed, slots.size)) & mask
+    if distance_from_home >= ((at - gap) & mask) {
+      slots[gap] = slots[at]
+      gap = at
+    }
+
+    at = (at + 1) & mask
+  }
+
+  slots[gap].key = vacant
+}

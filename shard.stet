@@ -10,7 +10,7 @@ const vacant = 0
 
 pub data Entry { key: Int, value: Int }
 
-pub type Shard {
+internal type Shard {
   slots: List<Entry>,
   vacant_key_value: Int? = none,
   seed: u64,
@@ -18,7 +18,7 @@ pub type Shard {
 } where slots.size.is_power_of_two()
 
 // Mixes a key so that each of its bits affects all of the result's. It's SplitMix64's finalizer.
-pub fn hash_of(key: Int, seed: u64) -> u64 {
+internal fn hash_of(key: Int, seed: u64) -> u64 {
   var mixed = u64.wrap(key) ^ seed
   mixed = (mixed ^ (mixed >> 30)) *% 0xbf58_476d_1ce4_e5b9
   mixed = (mixed ^ (mixed >> 27)) *% 0x94d0_49bb_1331_11eb
@@ -26,16 +26,18 @@ pub fn hash_of(key: Int, seed: u64) -> u64 {
 }
 
 // Returns an empty shard that can take `room` keys before its array has to grow.
-pub fn Shard.new(seed: u64, room: Int = 0) -> Shard { Shard { slots: vacant_slots(room), seed } }
+internal fn Shard.new(seed: u64, room: Int = 0) -> Shard {
+  Shard { slots: vacant_slots(room), seed }
+}
 
-pub fn Shard.get(self, key: Int) -> Int? {
+internal fn Shard.get(self, key: Int) -> Int? {
   if key == vacant { return @vacant_key_value }
   slot = @slots[probe(@slots, key, @seed)]
   if slot.key == key { slot.value } else { none }
 }
 
 // Stores a value, and returns the one that it replaced.
-pub fn Shard.put(edit self, key: Int, value: Int) -> Int? {
+internal fn Shard.put(edit self, key: Int, value: Int) -> Int? {
   if key == vacant {
     if @vacant_key_value is none { @size += 1 }
     return replace(edit @vacant_key_value, value)
@@ -50,7 +52,7 @@ pub fn Shard.put(edit self, key: Int, value: Int) -> Int? {
 }
 
 // Removes a key, and returns the value that it had.
-pub fn Shard.remove(edit self, key: Int) -> Int? {
+internal fn Shard.remove(edit self, key: Int) -> Int? {
   if key == vacant {
     if @vacant_key_value is not none { @size -= 1 }
     return @vacant_key_value.take()
@@ -65,7 +67,7 @@ pub fn Shard.remove(edit self, key: Int) -> Int? {
 }
 
 // Visits every entry, in no particular order.
-pub fn Shard.each(self, visit: fn(Entry)) {
+internal fn Shard.each(self, visit: fn(Entry)) {
   if @vacant_key_value is some(value) { visit(Entry { key: vacant, value }) }
   for slot in @slots {
     if slot.key != vacant { visit(slot) }

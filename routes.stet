@@ -1,0 +1,40 @@
+// Says which lock guards a key.
+//
+// Each key falls in one of 128 lanes. A lock guards a range of lanes, and its number is the first
+// of them. No table of all the ranges is shared, since every call would have to lock it. Instead
+// each caller keeps its own Routes, and a lock that's asked about another's lane corrects them.
+
+// Stet gives a list of providers at most this many different locks.
+internal const lane_count = 128
+
+internal type Lane = Int where 0 <= it < lane_count
+internal type Lock = Lane
+internal type LockCount = Int where 1 <= it <= lane_count
+
+// The lock that guarded each lane when these routes last heard of it.
+internal type Routes { locks: [u8; lane_count] } where locks.all(lock => lock < lane_count)
+
+// Fibonacci hashing, which takes one multiplication and spreads consecutive keys evenly.
+internal fn lane_of(key: Int) -> Lane { Int((u64.wrap(key) *% 0x9e37_79b9_7f4a_7c15) >> 57) }
+
+// Divides the lanes among `count` locks, as evenly as it can.
+internal fn Routes.new(count: LockCount = 1) -> Routes {
+  var locks = [u8(0); lane_count]
+  for lane in 0..lane_count {
+    part = lane * count / lane_count
+    locks[lane] = u8((part * lane_count).ceil_div(count))
+  }
+
+  Routes { locks }
+}
+
+internal fn Routes.lock_of(self, lane: Lane) -> Lock { Int(@locks[lane]) }
+
+internal fn Routes.lock_for(self, key: Int) -> Lock { @lock_of(lane_of(key)) }
+
+// Takes a lock's own word for every lane that these routes send to it.
+internal fn Routes.learn_from(edit self, lock: Lock, its_routes: Routes) {
+  for lane in 0..lane_count {
+    if @locks[lane] == lock { @locks[lane] = its_routes.locks[lane] }
+  }
+}

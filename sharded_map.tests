@@ -1,0 +1,43 @@
+import cores
+
+test "a key can be stored, replaced and removed" with Shards = new() {
+  key = each(0, 1, -1, Int.min_value(), Int.max_value())
+  var map = Handle.new()
+  expect map.get(key) is none and map.size() == 0
+  expect map.put(key, 5) is none
+  expect map.put(key, 6) == 5
+  expect map.get(key) == 6 and map.size() == 1
+  expect map.remove(key) == 6
+  expect map.remove(key) is none
+  expect map.entries().is_empty()
+}
+
+test "keys are divided among the shards that were asked for" {
+  initial_shards = each(1, 3, 16, lane_count)
+  with Shards = new(Options { initial_shards }) {
+    var map = Handle.new()
+    for key in reverse -200..200 { map.put(key, 2 * key) }
+    expect map.shard_sizes().size == initial_shards and not map.shard_sizes().has(0)
+    expect map.entries() == List.filled_by(400, n => Entry { key: n - 200, value: 2 * (n - 200) })
+  }
+}
+
+test "a handle that has learned one map's layout still works on another" {
+  var map = Handle.new()
+  for initial_shards in [lane_count, 1, 7, 5] {
+    with Shards = new(Options { initial_shards }) {
+      for key in 0..200 { map.put(key, initial_shards) }
+      var fresh = Handle.new()
+      for key in 0..200 { expect fresh.get(key) == initial_shards }
+    }
+  }
+}
+
+test "threads see each other's keys" with Shards = new() {
+  simulate(only: [], () => cores.each(3, worker => {
+    var map = Handle.new()
+    for n in 0..4 { map.put(4 * worker + n, worker) }
+  }))
+
+  expect Handle.new().entries() == List.filled_by(12, key => Entry { key, value: key / 4 })
+}

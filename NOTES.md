@@ -2,6 +2,7 @@
 
 ## Open questions
 - **What is a value?** SPEC.md only says that keys are integers. Values are Ints too, because Stet can hold several locks at once only on a port that isn't generic. For the same reason, code reaches one map at a time: that of the nearest `with`.
+- **What kind of function can a caller supply?** A named one, with any of its arguments filled in, and not a closure. Stet doesn't let a package run its user's closure under a lock. Such a function can't fail.
 - **Does every shard have its own lock, however many there are?** Stet gives a list of providers at most 128 different locks, so "its own lock" and "splits any shard" can't both hold in a large map. Splitting wins. A shard gets its own lock while its part of the map has one to spare, and after that its halves share the lock that it had.
 
 ## Rules that must always hold
@@ -11,4 +12,4 @@
 4. My threads never deadlock on the map, because locks are always taken in one fixed order.
 5. My batch gives the answers that its calls would give one by one, and takes each lock as seldom as it can.
 6. A shard that grows too large is split.
-7. If my function fails, or my keys are refused, the map is as it was.
+7. If my keys are refused, the map is as it was.

@@ -36,34 +36,30 @@ internal fn Shard.get(self, key: Int) -> Int? {
   if slot.key == key { slot.value } else { none }
 }
 
-// Stores a value, and returns the one that it replaced.
-internal fn Shard.put(edit self, key: Int, value: Int) -> Int? {
+// Replaces a key's value by what `change` makes of it, and returns the value that it had. None
+// stands for a key that's absent, so this also adds and removes keys, all with one search.
+internal inline fn Shard.update(edit self, key: Int, change: fn(Int?) -> Int?) -> Int? {
   if key == vacant {
-    if @vacant_key_value is none { @size += 1 }
-    return replace(edit @vacant_key_value, value)
-  }
-
-  edit slot = @slots[probe(@slots, key, @seed)]
-  if slot.key == key { return replace(edit slot.value, value) }
-  slot = Entry { key, value }
-  @size += 1
-  if @size > room_in(@slots.size) { @grow() }
-  none
-}
-
-// Removes a key, and returns the value that it had.
-internal fn Shard.remove(edit self, key: Int) -> Int? {
-  if key == vacant {
-    if @vacant_key_value is not none { @size -= 1 }
-    return @vacant_key_value.take()
+    previous = @vacant_key_value
+    @vacant_key_value = change(previous)
+    @size += Int(@vacant_key_value is not none) - Int(previous is not none)
+    return previous
   }
 
   at = probe(@slots, key, @seed)
-  if @slots[at].key != key { return none }
-  value = @slots[at].value
-  close_gap(edit @slots, at, @seed)
-  @size -= 1
-  value
+  previous: Int? = if @slots[at].key == key { @slots[at].value } else { none }
+  if change(previous) is some(value) {
+    @slots[at] = Entry { key, value }
+    if previous is none {
+      @size += 1
+      if @size > room_in(@slots.size) { @grow() }
+    }
+  } else if previous is not none {
+    close_gap(edit @slots, at, @seed)
+    @size -= 1
+  }
+
+  previous
 }
 
 // Visits every entry, in no particular order.

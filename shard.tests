@@ -1,5 +1,9 @@
 import random
 
+fn Shard.put(edit self, key: Int, value: Int) -> Int? { @update(key, _ => value) }
+
+fn Shard.remove(edit self, key: Int) -> Int? { @update(key, _ => none) }
+
 fn Shard.as_map(self) -> Map<Int, Int> {
   var found = Map<Int, Int>()
   @each(entry => { found[entry.key] = entry.value })

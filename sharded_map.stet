@@ -21,6 +21,12 @@ pub locked port Shards = Stripe
 
 pub type Entry = shard.Entry
 
+// Works out a key's new value from its old one, where none stands for a key that's absent.
+//
+// It's called exactly once, with the key's lock held. So keep it short, and don't let it panic,
+// which would end the process. It can't use a port, and so can't take another lock.
+pub type Change = fn(Int?) -> Int?
+
 pub data Options {
   // How many shards the map starts with, each with its own lock.
   initial_shards: LockCount = 16,
@@ -54,6 +60,15 @@ pub fn Handle.put(edit self, key: Int, value: Int) -> ignorable Int? uses Shards
 
 // Removes a key, and returns the value that it had.
 pub fn Handle.remove(edit self, key: Int) -> ignorable Int? uses Shards { @store(key, none) }
+
+// Replaces a key's value by what `change` makes of it, and returns the value that it had before.
+// Pass a named function, with a _ for the value if it has other arguments, as in `plus(_, 5)`.
+pub fn Handle.update(edit self, key: Int, take change: Change) -> ignorable Int? uses Shards {
+  loop {
+    lock = @routes.lock_for(key)
+    if Shards.update(lock, key, change, edit @routes) is :done(previous) { return previous }
+  }
+}
 
 // Returns the number of keys at one moment. It holds every lock while it counts.
 pub fn Handle.size(self) -> Int uses Shards { @shard_sizes().sum() }

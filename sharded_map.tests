@@ -41,3 +41,38 @@ test "threads see each other's keys" with Shards = new() {
 
   expect Handle.new().entries() == List.filled_by(12, key => Entry { key, value: key / 4 })
 }
+
+fn plus(count: Int?, amount: Int) -> Int? { (count else 0) + amount }
+
+fn count_down(count: Int?) -> Int? {
+  if count is some(n) and n > 1 { n - 1 } else { none }
+}
+
+test "an update can add, change and remove a key" with Shards = new() {
+  key = each(0, 9)
+  var map = Handle.new()
+  expect map.update(key, count_down) is none and map.size() == 0
+  expect map.update(key, plus(_, 2)) is none
+  expect map.update(key, count_down) == 2
+  expect map.get(key) == 1 and map.size() == 1
+  expect map.update(key, count_down) == 1
+  expect map.get(key) is none and map.size() == 0
+}
+
+test "an update is made once, even if it first tries the wrong lock" with Shards = new() {
+  for key in 0..50 {
+    var map = Handle.new()
+    map.update(key, plus(_, 1))
+  }
+
+  expect Handle.new().entries() == List.filled_by(50, key => Entry { key, value: 1 })
+}
+
+test "threads that update one key lose no update" with Shards = new() {
+  counts = simulate(only: [], () => cores.map([0, 1, 2], _ => {
+    var map = Handle.new()
+    List.filled_by(2, _ => map.update(5, plus(_, 1)) else 0)
+  }))
+
+  expect counts.flatten().sorted() == [0, 1, 2, 3, 4, 5]
+}

@@ -34,7 +34,18 @@ internal fn Stripe.store(
   edit routes: Routes,
 ) -> Reply {
   if not @holds(key) { return @redirect(edit routes) }
-  :done(if value is some(number) { @shard.put(key, number) } else { @shard.remove(key) })
+  :done(@shard.update(key, _ => value))
+}
+
+internal fn Stripe.update(
+  edit self,
+  _lock: Int,
+  key: Int,
+  take change: Change,
+  edit routes: Routes,
+) -> Reply {
+  if not @holds(key) { return @redirect(edit routes) }
+  :done(@shard.update(key, value => change(value)))
 }
 
 // A stripe that guards no lanes has no shards.

@@ -32,6 +32,18 @@ internal fn Routes.lock_of(self, lane: Lane) -> Lock { Int(@locks[lane]) }
 
 internal fn Routes.lock_for(self, key: Int) -> Lock { @lock_of(lane_of(key)) }
 
+// The lane after the last one that a lock guards. That's the lock's own number if it guards none.
+internal fn Routes.end_of(self, lock: Lock) -> Int {
+  var end = Int(lock)
+  while end < lane_count and @locks[end] == lock { end += 1 }
+  end
+}
+
+// Gives the lanes from `lock` up to `end` to that lock.
+internal fn Routes.assign(edit self, lock: Lock, end: Int) {
+  for lane in lock..end { @locks[lane] = u8(lock) }
+}
+
 // Takes a lock's own word for every lane that these routes send to it.
 internal fn Routes.learn_from(edit self, lock: Lock, its_routes: Routes) {
   for lane in 0..lane_count {

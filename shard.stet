@@ -70,6 +70,23 @@ internal fn Shard.each(self, visit: fn(Entry)) {
   }
 }
 
+// Moves the keys that pass a test to a new shard, and returns it.
+internal fn Shard.split_off(edit self, leaves: fn(Int) -> Bool) -> Shard {
+  var leaving_count = 0
+  @each(entry => leaving_count += Int(leaves(entry.key)))
+
+  // An even half gets an array as large as the whole had, so that it can fill up without growing.
+  var leaving = Shard.new(@seed, min(2 * leaving_count, @size))
+  var staying = Shard.new(@seed, min(2 * (@size - leaving_count), @size))
+  @each(entry => {
+    edit half = if leaves(entry.key) { leaving } else { staying }
+    _ = half.update(entry.key, _ => entry.value)
+  })
+
+  self = staying
+  leaving
+}
+
 fn Shard.grow(edit self) {
   hint.no_inline()
   var larger = vacant_slots(@size)

@@ -62,3 +62,15 @@ test "a steady turnover of keys needs no more slots" {
 
   expect shard.slots.size == min_capacity
 }
+
+test "a split puts each entry in exactly one half" (entries: Map<Int, Int>, pivot: Int) {
+  var low = Shard.new(0)
+  for key, value in entries { _ = low.put(key, value) }
+  high = low.split_off(key => key >= pivot)
+  for key, value in entries {
+    expect (low.get(key), high.get(key))
+      == if key >= pivot { (none, some(value)) } else { (some(value), none) }
+  }
+
+  expect low.size + high.size == entries.size
+}

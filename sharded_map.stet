@@ -13,7 +13,7 @@ pub module
 part stripe
 
 import hint
-import ./routes { Lock, LockCount, Routes, lane_count }
+import ./routes { Lock, LockCount, Routes, lane_count, lane_of }
 import ./shard { Shard }
 
 // The map itself. Provide it around the call that starts the threads, and use it through a Handle.
@@ -27,9 +27,13 @@ pub type Entry = shard.Entry
 // which would end the process. It can't use a port, and so can't take another lock.
 pub type Change = fn(Int?) -> Int?
 
+pub type ShardSize = Int where it >= 1
+
 pub data Options {
   // How many shards the map starts with, each with its own lock.
   initial_shards: LockCount = 16,
+  // A shard with more keys than this is split. The default fits in an array of 64 KB.
+  max_shard_size: ShardSize = 3000,
   // If outsiders choose the keys, pass a random seed, so that they can't make them collide.
   seed: Int = 0,
 }
@@ -37,7 +41,7 @@ pub data Options {
 // Returns an empty map, to provide `Shards` with.
 pub fn new(options: Options = Options {}) -> List<Stripe> {
   layout = Routes.new(options.initial_shards)
-  List.filled_by(lane_count, lock => Stripe.new(lock, layout, u64.wrap(options.seed)))
+  List.filled_by(lane_count, lock => Stripe.new(lock, layout, options))
 }
 
 // One thread's way into the map. It holds no data, and only remembers which lock guards which keys,
@@ -55,19 +59,18 @@ pub fn Handle.get(edit self, key: Int) -> Int? uses Shards {
 
 // Stores a value, and returns the one that it replaced.
 pub fn Handle.put(edit self, key: Int, value: Int) -> ignorable Int? uses Shards {
-  @store(key, value)
+  @write(key, (lock, edit routes) => Shards.store(lock, key, value, edit routes))
 }
 
 // Removes a key, and returns the value that it had.
-pub fn Handle.remove(edit self, key: Int) -> ignorable Int? uses Shards { @store(key, none) }
+pub fn Handle.remove(edit self, key: Int) -> ignorable Int? uses Shards {
+  @write(key, (lock, edit routes) => Shards.store(lock, key, none, edit routes))
+}
 
 // Replaces a key's value by what `change` makes of it, and returns the value that it had before.
 // Pass a named function, with a _ for the value if it has other arguments, as in `plus(_, 5)`.
 pub fn Handle.update(edit self, key: Int, take change: Change) -> ignorable Int? uses Shards {
-  loop {
-    lock = @routes.lock_for(key)
-    if Shards.update(lock, key, change, edit @routes) is :done(previous) { return previous }
-  }
+  @write(key, (lock, edit routes) => Shards.update(lock, key, change, edit routes))
 }
 
 // Returns the number of keys at one moment. It holds every lock while it counts.
@@ -94,9 +97,33 @@ pub fn Handle.entries(self) -> List<Entry> uses Shards {
   entries
 }
 
-fn Handle.store(edit self, key: Int, value: Int?) -> Int? {
+// Tries a write until it reaches the key's lock, and then makes any split that's due.
+inline fn Handle.write(edit self, key: Int, try_at: fn(Lock, edit Routes) -> Reply) -> Int? {
   loop {
     lock = @routes.lock_for(key)
-    if Shards.store(lock, key, value, edit @routes) is :done(previous) { return previous }
+    match try_at(lock, edit @routes) {
+      :done(previous) => return previous
+      :crowded(previous) => {
+        split_while_crowded(lock)
+        return previous
+      }
+      :moved => {}
+    }
+  }
+}
+
+// Splits a stripe, and then its halves, until none of them is crowded. No lock may be held.
+//
+// Keys move with both locks held, so there's no moment at which they're in both stripes or neither.
+fn split_while_crowded(first: Lock) {
+  hint.no_inline()
+  var pending: List<Lock> = [first]
+  while pending.pop() is some(lock) {
+    spare = Shards.lock_for_split(lock) else continue
+    atomic Shards[lock, spare] {
+      if Shards.split_off(lock, spare) is some(half) { Shards.adopt(spare, half) }
+    }
+
+    pending.extend([lock, spare])
   }
 }

@@ -76,3 +76,39 @@ test "threads that update one key lose no update" with Shards = new() {
 
   expect counts.flatten().sorted() == [0, 1, 2, 3, 4, 5]
 }
+
+test "a shard is split once it has more keys than the limit" {
+  with Shards = new(Options { initial_shards: 1, max_shard_size: 10 }) {
+    var map = Handle.new()
+    for key in 0..10 { map.put(key, key) }
+    expect map.shard_sizes() == [10]
+    map.update(10, plus(_, 10))
+    expect map.shard_sizes().size == 2
+    expect map.entries() == List.filled_by(11, key => Entry { key, value: key })
+  }
+}
+
+test "a handle finds keys that moved while it was idle" {
+  with Shards = new(Options { initial_shards: each(1, 3), max_shard_size: 10 }) {
+    var idle = Handle.new(), busy = Handle.new()
+    for key in 0..500 {
+      busy.put(key, -key)
+      if key == 40 { expect idle.get(7) == -7 }
+    }
+
+    expect busy.shard_sizes().all(size => size <= 10)
+    for key in 0..500 { expect idle.get(key) == -key }
+  }
+}
+
+test "no update is lost while shards split" {
+  with Shards = new(Options { initial_shards: 1, max_shard_size: 1 }) {
+    simulate(only: [], () => cores.each(3, worker => {
+      var map = Handle.new()
+      for n in 0..4 { map.update((worker + n) % 4, plus(_, 1)) }
+    }))
+
+    expect Handle.new().entries() == List.filled_by(4, key => Entry { key, value: 3 })
+    expect Handle.new().shard_sizes().all(size => size <= 1)
+  }
+}

@@ -7,17 +7,27 @@
 part of sharded_map
 
 pub port type Stripe {
+  // It holds the keys of the lanes from `lock` up to `end`. If there are none, its lock is spare.
   lock: Lock,
+  end: Int,
   shard: Shard,
-  // These are exact about which lanes are this stripe's, and may be out of date about the rest.
+  max_shard_size: ShardSize,
+  // These may be out of date about other stripes' lanes, but then they name a lock that knows more.
   routes: Routes,
 }
 
-// `done` has the value that the key had before the call.
-internal type Reply = done(Int?) | moved
+// `done` has the value that the key had before the call. So does `crowded`, which also asks the
+// caller to split the stripe. That takes a second lock, which a method can't do.
+internal type Reply = done(Int?) | crowded(Int?) | moved
 
-fn Stripe.new(lock: Lock, routes: Routes, seed: u64) -> Stripe {
-  Stripe { lock, shard: Shard.new(seed), routes }
+fn Stripe.new(lock: Lock, routes: Routes, options: Options) -> Stripe {
+  Stripe {
+    lock,
+    end: routes.end_of(lock),
+    shard: Shard.new(u64.wrap(options.seed)),
+    max_shard_size: options.max_shard_size,
+    routes,
+  }
 }
 
 internal fn Stripe.get(self, _lock: Int, key: Int, edit routes: Routes) -> Reply {
@@ -34,7 +44,7 @@ internal fn Stripe.store(
   edit routes: Routes,
 ) -> Reply {
   if not @holds(key) { return @redirect(edit routes) }
-  :done(@shard.update(key, _ => value))
+  @write(key, _ => value)
 }
 
 internal fn Stripe.update(
@@ -45,19 +55,48 @@ internal fn Stripe.update(
   edit routes: Routes,
 ) -> Reply {
   if not @holds(key) { return @redirect(edit routes) }
-  :done(@shard.update(key, value => change(value)))
+  @write(key, value => change(value))
 }
 
-// A stripe that guards no lanes has no shards.
+// Returns the spare lock that half of this stripe should move to, if it's crowded.
+internal fn Stripe.lock_for_split(self, _lock: Int) -> Lock? {
+  if @is_crowded() { @middle() } else { none }
+}
+
+// Gives up the lanes from `spare` on, as a new stripe. The caller has to hold both locks until the
+// spare one has adopted it. Returns none if another thread has made the split or the need has gone.
+internal fn Stripe.split_off(edit self, _lock: Int, spare: Lock) -> Stripe? {
+  if not @is_crowded() or @middle() != spare { return none }
+  @routes.assign(spare, @end)
+  Stripe {
+    lock: spare,
+    end: replace(edit @end, spare),
+    shard: @shard.split_off(key => lane_of(key) >= spare),
+    max_shard_size: @max_shard_size,
+    routes: @routes,
+  }
+}
+
+internal fn Stripe.adopt(edit self, _lock: Int, take half: Stripe) { self = half }
+
 internal fn Stripe.shard_sizes(self, _lock: Int) -> List<Int> {
-  if @routes.lock_of(@lock) == @lock { [@shard.size] } else { [] }
+  if @lock < @end { [@shard.size] } else { [] }
 }
 
 internal fn Stripe.copy_entries(self, _lock: Int, edit entries: List<Entry>) {
   @shard.each(entry => entries.push(entry))
 }
 
-fn Stripe.holds(self, key: Int) -> Bool { @routes.lock_for(key) == @lock }
+fn Stripe.holds(self, key: Int) -> Bool { @lock <= lane_of(key) < @end }
+
+fn Stripe.is_crowded(self) -> Bool { @end - @lock > 1 and @shard.size > @max_shard_size }
+
+fn Stripe.middle(self) -> Lock { (@lock + @end) / 2 }
+
+inline fn Stripe.write(edit self, key: Int, change: fn(Int?) -> Int?) -> Reply {
+  previous = @shard.update(key, change)
+  if @is_crowded() { :crowded(previous) } else { :done(previous) }
+}
 
 fn Stripe.redirect(self, edit routes: Routes) -> Reply {
   hint.no_inline()

@@ -13,3 +13,7 @@
 5. My batch gives the answers that its calls would give one by one, and takes each lock as seldom as it can.
 6. A shard that grows too large is split.
 7. If my keys are refused, the map is as it was.
+
+## Other rules
+- A shard is split before the call that crowded it returns. Shards never merge, and their arrays don't shrink when keys are removed.
+- A shard whose keys' hashes are too alike to part within an index of 256 positions for each shard grows past its limit instead. That takes keys that were chosen to collide under the map's seed, or a `max_shard_size` of only a few keys.

@@ -13,7 +13,7 @@ pub data Entry { key: Int, value: Int }
 internal type Shard {
   slots: List<Entry>,
   vacant_key_value: Int? = none,
-  seed: u64,
+  pub readonly seed: u64,
   pub readonly size: Int = 0,
 } where slots.size.is_power_of_two()
 

@@ -13,6 +13,7 @@ pub module
 part stripe
 
 import hint
+import ./directory { Directory }
 import ./routes { Lock, LockCount, Routes, lane_count, lane_of }
 import ./shard { Shard }
 

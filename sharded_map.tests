@@ -112,3 +112,25 @@ test "no update is lost while shards split" {
     expect Handle.new().shard_sizes().all(size => size <= 1)
   }
 }
+
+test "shards go on splitting once every lock is in use" {
+  with Shards = new(Options { initial_shards: each(1, lane_count), max_shard_size: 4 }) {
+    var map = Handle.new()
+    for key in 0..2000 { map.put(key, -key) }
+    expect map.shard_sizes().all(size => size <= 4) and map.size() == 2000
+    for key in 0..2000 { expect map.get(key) == -key }
+  }
+}
+
+test "keys that all fall in one lane are still split up" {
+  keys = List.filled_by(10_000, key => key).filter(key => lane_of(key) == 77)
+  with Shards = new(Options { initial_shards: 1, max_shard_size: 8 }) {
+    var map = Handle.new()
+    for key in keys {
+      map.put(key, 1)
+      expect map.shard_sizes().all(size => size <= 8)
+    }
+
+    expect map.entries().map(entry => entry.key) == keys
+  }
+}

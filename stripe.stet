@@ -10,7 +10,8 @@ pub port type Stripe {
   // It holds the keys of the lanes from `lock` up to `end`. If there are none, its lock is spare.
   lock: Lock,
   end: Int,
-  shard: Shard,
+  // It has just one shard for as long as the stripe has several lanes.
+  directory: Directory,
   max_shard_size: ShardSize,
   // These may be out of date about other stripes' lanes, but then they name a lock that knows more.
   routes: Routes,
@@ -24,7 +25,7 @@ fn Stripe.new(lock: Lock, routes: Routes, options: Options) -> Stripe {
   Stripe {
     lock,
     end: routes.end_of(lock),
-    shard: Shard.new(u64.wrap(options.seed)),
+    directory: Directory.new(Shard.new(u64.wrap(options.seed))),
     max_shard_size: options.max_shard_size,
     routes,
   }
@@ -32,7 +33,7 @@ fn Stripe.new(lock: Lock, routes: Routes, options: Options) -> Stripe {
 
 internal fn Stripe.get(self, _lock: Int, key: Int, edit routes: Routes) -> Reply {
   if not @holds(key) { return @redirect(edit routes) }
-  :done(@shard.get(key))
+  :done(@directory.shard_for(key).get(key))
 }
 
 // Gives a key a value, or removes it if the value is none.
@@ -68,34 +69,51 @@ internal fn Stripe.lock_for_split(self, _lock: Int) -> Lock? {
 internal fn Stripe.split_off(edit self, _lock: Int, spare: Lock) -> Stripe? {
   if not @is_crowded() or @middle() != spare { return none }
   @routes.assign(spare, @end)
-  Stripe {
+  var half = Stripe {
     lock: spare,
     end: replace(edit @end, spare),
-    shard: @shard.split_off(key => lane_of(key) >= spare),
+    directory: Directory.new(@directory.shard_at(0).split_off(key => lane_of(key) >= spare)),
     max_shard_size: @max_shard_size,
     routes: @routes,
   }
+
+  @split_if_no_lock_is_spare(0)
+  half.split_if_no_lock_is_spare(0)
+  half
 }
 
 internal fn Stripe.adopt(edit self, _lock: Int, take half: Stripe) { self = half }
 
 internal fn Stripe.shard_sizes(self, _lock: Int) -> List<Int> {
-  if @lock < @end { [@shard.size] } else { [] }
+  if @lock < @end { @directory.shards.map(shard => shard.size) } else { [] }
 }
 
 internal fn Stripe.copy_entries(self, _lock: Int, edit entries: List<Entry>) {
-  @shard.each(entry => entries.push(entry))
+  for shard in @directory.shards { shard.each(entry => entries.push(entry)) }
 }
 
 fn Stripe.holds(self, key: Int) -> Bool { @lock <= lane_of(key) < @end }
 
-fn Stripe.is_crowded(self) -> Bool { @end - @lock > 1 and @shard.size > @max_shard_size }
+fn Stripe.has_spare_lock(self) -> Bool { @end - @lock > 1 }
+
+// Whether this stripe is due to give half of its lanes to a spare lock.
+fn Stripe.is_crowded(self) -> Bool {
+  @has_spare_lock() and @directory.shard_at(0).size > @max_shard_size
+}
 
 fn Stripe.middle(self) -> Lock { (@lock + @end) / 2 }
 
 inline fn Stripe.write(edit self, key: Int, change: fn(Int?) -> Int?) -> Reply {
-  previous = @shard.update(key, change)
+  position = @directory.position_of(key)
+  edit shard = @directory.shard_at(position)
+  previous = shard.update(key, change)
+  if shard.size <= @max_shard_size { return :done(previous) }
+  @split_if_no_lock_is_spare(position)
   if @is_crowded() { :crowded(previous) } else { :done(previous) }
+}
+
+fn Stripe.split_if_no_lock_is_spare(edit self, position: Int) {
+  if not @has_spare_lock() { @directory.split_while_crowded(position, @max_shard_size) }
 }
 
 fn Stripe.redirect(self, edit routes: Routes) -> Reply {

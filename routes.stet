@@ -32,6 +32,24 @@ internal fn Routes.lock_of(self, lane: Lane) -> Lock { Int(@locks[lane]) }
 
 internal fn Routes.lock_for(self, key: Int) -> Lock { @lock_of(lane_of(key)) }
 
+// Fills `locks` with the locks of some keys, each once and in rising order. That's the one order in
+// which the map ever asks for locks.
+internal fn Routes.list_locks(self, keys: [Int], edit locks: List<Int>) {
+  var wanted = [u64(0); lane_count / 64]
+  for key in keys {
+    lock = @lock_for(key)
+    wanted[lock / 64] |= u64(1) << (lock % 64)
+  }
+
+  locks.clear()
+  for word, edit bits in wanted {
+    while bits != 0 {
+      locks.push(64 * word + bits.trailing_zeros())
+      bits &= bits - 1
+    }
+  }
+}
+
 // The lane after the last one that a lock guards. That's the lock's own number if it guards none.
 internal fn Routes.end_of(self, lock: Lock) -> Int {
   var end = Int(lock)

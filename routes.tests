@@ -21,3 +21,13 @@ test "routes learn only about the lanes that they sent to a lock" {
   routes.learn_from(64, Routes.new(4))
   expect [0, 32, 64, 96].map(lane => routes.lock_of(lane)) == [0, 0, 64, 96]
 }
+
+test "the locks of some keys are listed once each, in rising order" (
+  keys: List<Int>,
+  count: LockCount,
+) {
+  routes = Routes.new(count)
+  var locks: List<Int> = [5]
+  routes.list_locks(keys, edit locks)
+  expect locks == Set.of(keys.map(key => Int(routes.lock_for(key)))).keys().sorted()
+}

@@ -28,6 +28,13 @@ pub type Entry = shard.Entry
 // which would end the process. It can't use a port, and so can't take another lock.
 pub type Change = fn(Int?) -> Int?
 
+// A change to several keys named this one twice. One of its two new values would have been lost.
+pub data DuplicateKey { key: Int }
+
+DuplicateKey is Shown {
+  fn text(self) -> Text { "key {@key} is named twice in one change" }
+}
+
 pub type ShardSize = Int where it >= 1
 
 pub data Options {
@@ -47,7 +54,12 @@ pub fn new(options: Options = Options {}) -> List<Stripe> {
 
 // One thread's way into the map. It holds no data, and only remembers which lock guards which keys,
 // so keep it for as long as the thread works. Its calls take `edit self` because they may learn.
-pub type Handle { routes: Routes }
+pub type Handle {
+  routes: Routes,
+  // Calls on several keys reuse these, so that they needn't allocate.
+  locks: List<Int> = [],
+  values: List<Int?> = [],
+}
 
 pub fn Handle.new() -> Handle { Handle { routes: Routes.new() } }
 
@@ -72,6 +84,43 @@ pub fn Handle.remove(edit self, key: Int) -> ignorable Int? uses Shards {
 // Pass a named function, with a _ for the value if it has other arguments, as in `plus(_, 5)`.
 pub fn Handle.update(edit self, key: Int, take change: Change) -> ignorable Int? uses Shards {
   @write(key, (lock, edit routes) => Shards.update(lock, key, change, edit routes))
+}
+
+// Returns the values that several keys all had at one moment, in the order of the keys.
+pub fn Handle.get_many(edit self, keys: [Int]) -> List<Int?> uses Shards {
+  var values = List<Int?>()
+  loop {
+    @routes.list_locks(keys, edit @locks)
+    atomic Shards[..@locks] {
+      if read_values(keys, edit @routes, edit values) { break }
+    }
+  }
+
+  values
+}
+
+// Changes several keys in one step, and returns what `change` does. It gets the keys' values, in
+// the order of the keys, and whatever it leaves there is stored. It runs as a Change does.
+pub fn Handle.update_many<R: Owned>(edit self, keys: [Int], take change: fn(edit [Int?]) -> R) -> R
+    fails DuplicateKey uses Shards {
+  if find_duplicate(keys) is some(key) { fail DuplicateKey { key } }
+
+  var is_split_due = false
+  loop {
+    @routes.list_locks(keys, edit @locks)
+    outcome = atomic Shards[..@locks] {
+      if not read_values(keys, edit @routes, edit @values) { continue }
+      changed = change(edit @values)
+      is_split_due = store_values(keys, @values, edit @routes)
+      changed
+    }
+
+    if is_split_due {
+      for lock in @locks { split_while_crowded(lock) }
+    }
+
+    return outcome
+  }
 }
 
 // Returns the number of keys at one moment. It holds every lock while it counts.
@@ -111,6 +160,51 @@ inline fn Handle.write(edit self, key: Int, try_at: fn(Lock, edit Routes) -> Rep
       :moved => {}
     }
   }
+}
+
+// Reads each key's value, inside a block that holds the locks which `routes` name for them. Returns
+// false if a key has moved. The block then has to start again, with all of the locks let go, since
+// taking one more could break the order.
+fn read_values(keys: [Int], edit routes: Routes, edit values: List<Int?>) -> Bool {
+  values.clear()
+  for key in keys {
+    :done(value) = Shards.get(routes.lock_for(key), key, edit routes) else return false
+    values.push(value)
+  }
+
+  true
+}
+
+// Stores each key's value, in the block that read them. Returns whether a split is due.
+fn store_values(keys: [Int], values: [Int?], edit routes: Routes) -> Bool {
+  var is_split_due = false
+  for at, key in keys {
+    match Shards.store(routes.lock_for(key), key, values[at], edit routes) {
+      :done(_) => {}
+      :crowded(_) => is_split_due = true
+      :moved => panic("a key can't move while its lock is held")
+    }
+  }
+
+  is_split_due
+}
+
+fn find_duplicate(keys: [Int]) -> Int? {
+  // Comparing every pair is faster than building a Set, for the few keys that most changes have.
+  if keys.size <= 32 {
+    for at, key in keys {
+      if keys[..at].has(key) { return key }
+    }
+
+    return none
+  }
+
+  var seen = Set<Int>()
+  for key in keys {
+    if not seen.add(key) { return key }
+  }
+
+  none
 }
 
 // Splits a stripe, and then its halves, until none of them is crowded. No lock may be held.

@@ -134,3 +134,60 @@ test "keys that all fall in one lane are still split up" {
     expect map.entries().map(entry => entry.key) == keys
   }
 }
+
+// Moves an amount from the first key to the second, if the first has that much.
+fn transfer(edit balances: [Int?], amount: Int) -> Bool {
+  if (balances[0] else 0) < amount { return false }
+  balances[0] = plus(balances[0], -amount)
+  balances[1] = plus(balances[1], amount)
+  true
+}
+
+fn set_all(edit values: [Int?], value: Int?) { values.fill(value) }
+
+test "several keys are changed and read together" with Shards = new() {
+  var map = Handle.new()
+  map.put(1, 10)
+  expect map.update_many([1, 2], transfer(_, 7))
+  expect not map.update_many([1, 2], transfer(_, 7))
+  expect map.get_many([2, 3, 1, 2]) == [7, none, 3, 7]
+  map.update_many([2, 1], set_all(_, none))
+  expect map.size() == 0
+}
+
+test "a call on no keys does nothing" with Shards = new() {
+  var map = Handle.new()
+  map.update_many([], set_all(_, 1))
+  expect map.get_many([]).is_empty() and map.size() == 0
+}
+
+test "a change that names a key twice is refused whole" with Shards = new() {
+  var map = Handle.new(), keys = List.filled_by(each(2, 31, 32, 100), key => key)
+  keys.push(1)
+  expect map.update_many(keys, set_all(_, 1)) fails DuplicateKey { key: 1 }
+  expect map.size() == 0
+}
+
+test "a change to many keys splits the shards that it crowds" {
+  with Shards = new(Options { initial_shards: each(1, 5), max_shard_size: 4 }) {
+    keys = List.filled_by(600, key => key)
+    var writer = Handle.new(), reader = Handle.new()
+    writer.update_many(keys, set_all(_, 1))
+    expect writer.shard_sizes().all(size => size <= 4)
+    expect reader.get_many(keys) == List<Int?>.filled(600, 1)
+  }
+}
+
+test "a change to several keys is seen whole or not at all, even while shards split" {
+  with Shards = new(Options { initial_shards: each(1, 4), max_shard_size: 1 }) {
+    simulate(only: [], () => cores.each(3, worker => {
+      var map = Handle.new()
+      keys = if worker == 1 { [3, 2, 1] } else { [1, 2, 3] }
+      if worker > 0 { map.update_many(keys, set_all(_, worker)) }
+      for _ in 0..2 {
+        seen = map.get_many(keys)
+        expect seen.all(value => value == seen[0])
+      }
+    }))
+  }
+}

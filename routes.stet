@@ -50,10 +50,10 @@ internal fn Routes.list_locks(self, keys: [Int], edit locks: List<Int>) {
   }
 }
 
-// The lane after the last one that a lock guards. That's the lock's own number if it guards none.
-internal fn Routes.end_of(self, lock: Lock) -> Int {
-  var end = Int(lock)
-  while end < lane_count and @locks[end] == lock { end += 1 }
+// The first lane after this one that goes to another lock, or else `lane_count`.
+internal fn Routes.next_boundary(self, lane: Lane) -> Int {
+  var end = lane + 1
+  while end < lane_count and @locks[end] == @locks[lane] { end += 1 }
   end
 }
 

@@ -10,7 +10,7 @@
 
 pub module
 
-part stripe
+part batch, stripe
 
 import hint
 import ./directory { Directory }

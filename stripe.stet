@@ -21,10 +21,13 @@ pub port type Stripe {
 // caller to split the stripe. That takes a second lock, which a method can't do.
 internal type Reply = done(Int?) | crowded(Int?) | moved
 
+// How many of a batch's operations a stripe made.
+internal data Progress { count: Int, is_split_due: Bool }
+
 fn Stripe.new(lock: Lock, routes: Routes, options: Options) -> Stripe {
   Stripe {
     lock,
-    end: routes.end_of(lock),
+    end: if routes.lock_of(lock) == lock { routes.next_boundary(lock) } else { lock },
     directory: Directory.new(Shard.new(u64.wrap(options.seed))),
     max_shard_size: options.max_shard_size,
     routes,
@@ -45,7 +48,7 @@ internal fn Stripe.store(
   edit routes: Routes,
 ) -> Reply {
   if not @holds(key) { return @redirect(edit routes) }
-  @write(key, _ => value)
+  @reply(@write(key, _ => value))
 }
 
 internal fn Stripe.update(
@@ -56,7 +59,35 @@ internal fn Stripe.update(
   edit routes: Routes,
 ) -> Reply {
   if not @holds(key) { return @redirect(edit routes) }
-  @write(key, value => change(value))
+  @reply(@write(key, value => change(value)))
+}
+
+// Makes operations from the start of a list, and stops at one whose key has moved or after one that
+// calls for a split.
+internal fn Stripe.run(
+  edit self,
+  _lock: Int,
+  operations: [Operation],
+  edit answers: [Int?],
+  edit routes: Routes,
+) -> Progress {
+  for at, operation in operations {
+    if not @holds(operation.key()) {
+      _ = @redirect(edit routes)
+      return Progress { count: at, is_split_due: false }
+    }
+
+    answers[at] = match operation {
+      :get(key) => @directory.shard_for(key).get(key)
+      :put(key, value) => @write(key, _ => value)
+      :remove(key) => @write(key, _ => none)
+      :update(key, change) => @write(key, value => change(value))
+    }
+
+    if @is_crowded() { return Progress { count: at + 1, is_split_due: true } }
+  }
+
+  Progress { count: operations.size, is_split_due: false }
 }
 
 // Returns the spare lock that half of this stripe should move to, if it's crowded.
@@ -103,12 +134,15 @@ fn Stripe.is_crowded(self) -> Bool {
 
 fn Stripe.middle(self) -> Lock { (@lock + @end) / 2 }
 
-inline fn Stripe.write(edit self, key: Int, change: fn(Int?) -> Int?) -> Reply {
+inline fn Stripe.write(edit self, key: Int, change: fn(Int?) -> Int?) -> Int? {
   position = @directory.position_of(key)
   edit shard = @directory.shard_at(position)
   previous = shard.update(key, change)
-  if shard.size <= @max_shard_size { return :done(previous) }
-  @split_if_no_lock_is_spare(position)
+  if shard.size > @max_shard_size { @split_if_no_lock_is_spare(position) }
+  previous
+}
+
+fn Stripe.reply(self, previous: Int?) -> Reply {
   if @is_crowded() { :crowded(previous) } else { :done(previous) }
 }
 

@@ -14,7 +14,7 @@ part batch, stripe
 
 import hint
 import ./directory { Directory }
-import ./routes { Lock, LockCount, Routes, lane_count, lane_of }
+import ./routes { Lock, Routes, lane_count, lane_of }
 import ./shard { Shard }
 
 // The map itself. Provide it around the call that starts the threads, and use it through a Handle.
@@ -35,11 +35,12 @@ DuplicateKey is Shown {
   fn text(self) -> Text { "key {@key} is named twice in one change" }
 }
 
+pub type ShardCount = Int where 1 <= it <= lane_count
 pub type ShardSize = Int where it >= 1
 
 pub data Options {
   // How many shards the map starts with, each with its own lock.
-  initial_shards: LockCount = 16,
+  initial_shards: ShardCount = 16,
   // A shard with more keys than this is split. The default fits in an array of 64 KB.
   max_shard_size: ShardSize = 3000,
   // If outsiders choose the keys, pass a random seed, so that they can't make them collide.

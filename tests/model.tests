@@ -1,0 +1,132 @@
+// Compares the package, as its users see it, with a plain Map that one thread uses at a time.
+import concurrency_check
+import cores
+import sharded_map { Handle, Operation, Options, Shards }
+
+// With so few keys, steps often overlap.
+type Key = Int where -2 <= it <= 9
+type Few = Int where 1 <= it <= 4
+type Single = get(Key) | put(Key, u8) | remove(Key) | add(Key, u8)
+type Singles = List<Single> where it.size <= 6
+type Keys = List<Key> where it.size <= 5
+type Step = single(Single) | batch(Singles) | get_many(Keys) | rotate(Keys) | size | entries
+type Steps = List<Step> where it.size <= 4
+type Answer = values(List<Int?>) | duplicate
+
+fn add(value: Int?, amount: Int) -> Int? { (value else 0) + amount }
+
+// Gives each key the next one's value, and returns the values that they had.
+fn rotate(edit values: [Int?]) -> List<Int?> {
+  before = values.list()
+  if not values.is_empty() { values.rotate_left(1) }
+  before
+}
+
+fn operation_for(single: Single) -> Operation {
+  match single {
+    :get(key) => :get(key)
+    :put(key, value) => :put(key, value)
+    :remove(key) => :remove(key)
+    :add(key, amount) => :update(key, add(_, amount))
+  }
+}
+
+fn on_map(edit map: Handle, step: Step) -> Answer {
+  :values(match step {
+    :single(:get(key)) => [map.get(key)]
+    :single(:put(key, value)) => [map.put(key, value)]
+    :single(:remove(key)) => [map.remove(key)]
+    :single(:add(key, amount)) => [map.update(key, add(_, amount))]
+    :batch(singles) => map.submit(singles.map(operation_for))
+    :get_many(keys) => map.get_many(keys.map(Int))
+    :rotate(keys) => map.update_many(keys.map(Int), rotate) catch _ { return :duplicate }
+    :size => [map.size()]
+    :entries => map.entries().flat_map(entry => [some(entry.key), some(entry.value)])
+  })
+}
+
+fn single_on_model(edit model: Map<Int, Int>, single: Single) -> Int? {
+  (:get(key) | :put(key, _) | :remove(key) | :add(key, _)) = single
+  before: Int? = model.get(key)
+  match single {
+    :get(_) => {}
+    :put(_, value) => model[key] = value
+    :remove(_) => model.swap_remove(key)
+    :add(_, amount) => model.get_or_insert(key, 0) += amount
+  }
+
+  before
+}
+
+fn on_model(edit model: Map<Int, Int>, step: Step) -> Answer {
+  :values(match step {
+    :single(single) => [single_on_model(edit model, single)]
+    :batch(singles) => singles.map(single => single_on_model(edit model, single))
+    :get_many(keys) => keys.map(key => model.get(key))
+    :rotate(keys) => {
+      if Set.of(keys).size < keys.size { return :duplicate }
+      before: List<Int?> = keys.map(key => model.get(key))
+      for at, key in keys {
+        if before[(at + 1) % keys.size] is some(value) {
+          model[key] = value
+        } else {
+          model.swap_remove(key)
+        }
+      }
+
+      before
+    }
+    :size => [model.size]
+    :entries => model.keys().sorted().flat_map(key => [some(key), model.get(key)])
+  })
+}
+
+test "the map agrees with a plain one, whichever handle is used" (
+  steps: List<(Bool, Step)>,
+  initial_shards: sharded_map.ShardCount,
+  max_shard_size: Few,
+  seed: Int,
+) {
+  with Shards = sharded_map.new(Options { initial_shards, max_shard_size, seed }) {
+    var handles = [Handle.new(), Handle.new()], model = Map<Int, Int>()
+    for (is_second, step) in steps {
+      expect on_map(edit handles[Int(is_second)], step) == on_model(edit model, step)
+    }
+
+    expect on_map(edit handles[0], :entries) == on_model(edit model, :entries)
+  }
+}
+
+// A batch isn't one step, so each of its operations is a call of its own here.
+fn record(step: Step) -> List<concurrency_check.Call<(Step, Int), Answer>> {
+  call = concurrency_check.call((step, 0), concurrency_check.Timing {}, _ => {
+    var map = Handle.new()
+    on_map(edit map, step)
+  })
+
+  :batch(singles) = step else return [call]
+  call.split(List.filled_by(singles.size, at => (Step.single(singles[at]), at)))
+}
+
+fn fits(edit model: Map<Int, Int>, call: concurrency_check.Call<(Step, Int), Answer>) -> Bool {
+  (step, at) = call.request
+  expected = on_model(edit model, step)
+  if step is :single(_) and call.result is some(:values(values)) {
+    return expected == :values([values[at]])
+  }
+
+  call.result == expected
+}
+
+test "threads get the answers of some order of their calls" (
+  threads: [Steps; 3],
+  initial_shards: Few,
+) {
+  with Shards = sharded_map.new(Options { initial_shards, max_shard_size: 1 }) {
+    var records = simulate(only: [], () => cores.map(threads, steps => steps.flat_map(record)))
+    records.push(record(:entries))
+    calls = concurrency_check.merge(records)
+    expect calls.all(call => call.result is not none)
+    expect concurrency_check.find_violation(Map<Int, Int>(), calls, fits) is none
+  }
+}

@@ -191,3 +191,22 @@ test "a change to several keys is seen whole or not at all, even while shards sp
     }))
   }
 }
+
+fn swap_values(edit values: [Int?]) { values.reverse() }
+
+test "size and entries see the whole map at one moment" with Shards = new() {
+  var first = Handle.new()
+  first.put(0, 7)
+  simulate(only: [], () => cores.each(2, worker => {
+    var map = Handle.new()
+    for _ in 0..3 {
+      if worker == 0 {
+        // Keys 0 and 1 have different locks, and only ever one of them has a value.
+        for _ in 0..20 { map.update_many([0, 1], swap_values) }
+      } else {
+        expect map.size() == 1
+        expect map.entries().size == 1
+      }
+    }
+  }))
+}

@@ -1,0 +1,69 @@
+// Runs real threads against one map while its shards split, and checks that nothing is lost, that
+// no change is seen half made and that nothing deadlocks. There are more threads than most machines
+// have cores, so some are paused while they hold a lock.
+import cores
+import random
+import sharded_map { Handle, Operation, Options, Shards }
+
+const thread_count = 8
+const account_count = 12
+const opening_balance = 1000
+
+data Broken { rule: Text }
+
+Broken is Shown {
+  fn text(self) -> Text { "this didn't hold: {@rule}" }
+}
+
+fn ensure(holds: Bool, rule: Str) {
+  if not holds { fail Broken { rule } }
+}
+
+fn plus(value: Int?, amount: Int) -> Int? { (value else 0) + amount }
+
+fn transfer(edit balances: [Int?], amount: Int) {
+  balances[0] = plus(balances[0], -amount)
+  balances[1] = plus(balances[1], amount)
+}
+
+// Adds 1 to each counter, by single calls or by a batch, and moves money about in between. The
+// counters' keys count up from 0, and the accounts' down from -1.
+fn work(thread: Int, counter_count: Int, accounts: [Int]) {
+  var map = Handle.new(), rng = random.new(thread)
+  for start in 0..counter_count by 100 {
+    if rng.below(2) == 0 {
+      for key in start..start + 100 { map.update(key, plus(_, 1)) }
+    } else {
+      map.submit(List<Operation>.filled_by(100, n => :update(start + n, plus(_, 1))))
+    }
+
+    from = rng.below(account_count)
+    to = (from + 1 + rng.below(account_count - 1)) % account_count
+    map.update_many([accounts[from], accounts[to]], transfer(_, rng.below(50)))
+    total = map.get_many(accounts).sum(balance => balance else 0)
+    ensure(total == account_count * opening_balance, "a transfer is seen whole")
+  }
+}
+
+fn check_one_map(counter_count: Int, options: Options) {
+  accounts = List.filled_by(account_count, n => -1 - n)
+  with Shards = sharded_map.new(options) {
+    var map = Handle.new()
+    for account in accounts { map.put(account, opening_balance) }
+    cores.each(thread_count, thread => work(thread, counter_count, accounts))
+
+    counters = map.entries().filter(entry => entry.key >= 0)
+    ensure(counters.size == counter_count, "no key is lost")
+    ensure(counters.all(counter => counter.value == thread_count), "no update is lost")
+    ensure(map.shard_sizes().all(size => size <= options.max_shard_size), "crowded shards split")
+  }
+}
+
+fn main() {
+  // Only a young map has locks to spare, so it takes many to race those splits.
+  for seed in 0..200 {
+    check_one_map(3000, Options { initial_shards: 1, max_shard_size: 16, seed })
+  }
+
+  check_one_map(3_000_000, Options {})
+}

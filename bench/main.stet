@@ -1,0 +1,110 @@
+// Times the sharded map beside an ordinary Map behind one lock, with random keys.
+//
+//     bench [KEYS [THREADS]]
+import cores
+import random
+import sharded_map { Handle, Operation, Shards }
+
+const calls_per_thread = 2_048_000
+const batch_size = 1024
+
+locked port OneLock = PlainMap { get, add }
+
+type PlainMap { values: Map<Int, Int> = Map() }
+
+fn PlainMap.get(self, key: Int) -> Int? { @values.get(key) }
+
+fn PlainMap.add(edit self, key: Int) { @values.get_or_insert(key, 0) += 1 }
+
+fn plus(value: Int?, amount: Int) -> Int? { (value else 0) + amount }
+
+fn transfer(edit balances: [Int?]) {
+  balances[0] = plus(balances[0], -1)
+  balances[1] = plus(balances[1], 1)
+}
+
+// Gives each thread its list of keys, and prints how many keys they got through in all.
+fn time(name: Str, keys: [List<Int>], work: concurrent fn([Int])) {
+  start = Clock.monotonic()
+  cores.each(keys.size, thread => work(keys[thread]))
+  millions = F64(keys.sum(list => list.size)) / 1e6
+  rate = millions / (Clock.monotonic() - start).float_seconds()
+  Console.print("{name.pad_end(28)}{rate.to_fixed(1).pad_start(7)} million keys a second")
+}
+
+fn time_one_lock(every_key: [List<Int>], picks: [List<Int>]) {
+  with OneLock = PlainMap {} {
+    time("one lock: fill", every_key, keys => for key in keys { OneLock.add(key) })
+    time(
+      "one lock: get",
+      picks,
+      keys => for key in keys { _ = OneLock.get(key) else panic("lost") },
+    )
+    time("one lock: update", picks, keys => for key in keys { OneLock.add(key) })
+  }
+}
+
+fn update_each(keys: [Int]) {
+  var map = Handle.new()
+  for key in keys { map.update(key, plus(_, 1)) }
+}
+
+fn in_batches(keys: [Int], operation_for: fn(Int) -> Operation) {
+  var map = Handle.new()
+  for chunk in keys.chunks(batch_size) { map.submit(chunk.map(operation_for)) }
+}
+
+fn time_sharded(every_key: [List<Int>], picks: [List<Int>]) {
+  with Shards = sharded_map.new() {
+    time("sharded: fill", every_key, update_each)
+    time("sharded: get", picks, keys => {
+      var map = Handle.new()
+      for key in keys { _ = map.get(key) else panic("lost") }
+    })
+
+    time("sharded: update", picks, update_each)
+    time("sharded: change two keys", picks, keys => {
+      var map = Handle.new()
+      for pair in keys.chunks(2) {
+        if pair[0] != pair[1] {
+          map.update_many(pair, transfer) catch _ { panic("they differ") }
+        }
+      }
+    })
+  }
+
+  with Shards = sharded_map.new() {
+    time("batches: fill", every_key, keys => in_batches(keys, key => :put(key, 1)))
+    time("batches: get", picks, keys => in_batches(keys, key => :get(key)))
+    time("batches: update", picks, keys => in_batches(keys, key => :update(key, plus(_, 1))))
+  }
+}
+
+data BadArgument {}
+
+BadArgument is Shown {
+  fn text(self) -> Text { "usage: bench [KEYS [THREADS]], with 1 to 256 threads" }
+}
+
+fn count_argument(at: Int, default: Int) -> Int {
+  arguments = Env.args()
+  argument = arguments.get(at) else return default
+  if argument.to_int() is some(count) and count >= 1 { count } else { fail BadArgument {} }
+}
+
+fn main() {
+  key_count = count_argument(0, 1_000_000)
+  thread_count = count_argument(1, cores.count())
+  if thread_count > 256 { fail BadArgument {} }
+
+  var rng = random.new(1)
+  all = List.filled_by(key_count, _ => rng.below(Int.max_value()))
+  every_key = all.chunks(key_count.ceil_div(thread_count)).map(share => share.list())
+  picks = List.filled_by(thread_count, _ => {
+    List.filled_by(calls_per_thread, _ => all[rng.below(key_count)])
+  })
+
+  Console.print("{key_count.with_commas()} keys, {thread_count.with_noun("thread", "threads")}")
+  time_one_lock(every_key, picks)
+  time_sharded(every_key, picks)
+}

@@ -16,10 +16,11 @@ pub fn Operation.key(self) -> Int {
 //
 // Operations on one key are made in the order given. The batch isn't one step, so another thread
 // may see some of it before the rest. It takes each lock once, and again only after a split.
-pub fn Handle.submit(edit self, operations: [Operation]) -> ignorable List<Int?> uses Shards {
+pub fn Handle.submit(edit self, take operations: List<Operation>) -> ignorable List<Int?>
+    uses Shards {
   batch = sort_by_lane(operations)
-  var answers = List<Int?>.filled(operations.size, none), done = 0
-  while done < operations.size {
+  var answers = List<Int?>.filled(batch.places.size, none), done = 0
+  while done < answers.size {
     lane = lane_of(batch.operations[done].key())
     lock = @routes.lock_of(lane)
     end = batch.starts[@routes.next_boundary(lane)]
@@ -40,7 +41,7 @@ data SortedBatch {
 }
 
 // A counting sort. It's stable, which is what keeps the operations on one key in order.
-fn sort_by_lane(operations: [Operation]) -> SortedBatch {
+fn sort_by_lane(take operations: List<Operation>) -> SortedBatch {
   var starts = [0; lane_count + 1]
   for operation in operations { starts[lane_of(operation.key()) + 1] += 1 }
   for lane in 0..lane_count { starts[lane + 1] += starts[lane] }
@@ -48,7 +49,7 @@ fn sort_by_lane(operations: [Operation]) -> SortedBatch {
   var next = copy starts
   var sorted = List<Operation>.filled(operations.size, :get(0))
   var places = List.filled(operations.size, 0)
-  for at, operation in operations {
+  for at, operation in take operations {
     edit place = next[lane_of(operation.key())]
     sorted[place] = operation
     places[at] = place

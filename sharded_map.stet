@@ -73,18 +73,16 @@ pub fn Handle.get(edit self, key: Int) -> Int? uses Shards {
 
 // Stores a value, and returns the one that it replaced.
 pub fn Handle.put(edit self, key: Int, value: Int) -> ignorable Int? uses Shards {
-  @write(key, (lock, edit routes) => Shards.store(lock, key, value, edit routes))
+  @apply(:put(key, value))
 }
 
 // Removes a key, and returns the value that it had.
-pub fn Handle.remove(edit self, key: Int) -> ignorable Int? uses Shards {
-  @write(key, (lock, edit routes) => Shards.store(lock, key, none, edit routes))
-}
+pub fn Handle.remove(edit self, key: Int) -> ignorable Int? uses Shards { @apply(:remove(key)) }
 
 // Replaces a key's value by what `change` makes of it, and returns the value that it had before.
 // Pass a named function, with a _ for the value if it has other arguments, as in `plus(_, 5)`.
 pub fn Handle.update(edit self, key: Int, take change: Change) -> ignorable Int? uses Shards {
-  @write(key, (lock, edit routes) => Shards.update(lock, key, change, edit routes))
+  @apply(:update(key, change))
 }
 
 // Returns the values that several keys all had at one moment, in the order of the keys.
@@ -148,11 +146,11 @@ pub fn Handle.entries(self) -> List<Entry> uses Shards {
   entries
 }
 
-// Tries a write until it reaches the key's lock, and then makes any split that's due.
-inline fn Handle.write(edit self, key: Int, try_at: fn(Lock, edit Routes) -> Reply) -> Int? {
+// Tries an operation until it reaches the key's lock, and then makes any split that's due.
+inline fn Handle.apply(edit self, operation: Operation) -> Int? {
   loop {
-    lock = @routes.lock_for(key)
-    match try_at(lock, edit @routes) {
+    lock = @routes.lock_for(operation.key())
+    match Shards.apply(lock, operation, edit @routes) {
       :done(previous) => return previous
       :crowded(previous) => {
         split_while_crowded(lock)
@@ -180,7 +178,8 @@ fn read_values(keys: [Int], edit routes: Routes, edit values: List<Int?>) -> Boo
 fn store_values(keys: [Int], values: [Int?], edit routes: Routes) -> Bool {
   var is_split_due = false
   for at, key in keys {
-    match Shards.store(routes.lock_for(key), key, values[at], edit routes) {
+    operation: Operation = if values[at] is some(value) { :put(key, value) } else { :remove(key) }
+    match Shards.apply(routes.lock_for(key), operation, edit routes) {
       :done(_) => {}
       :crowded(_) => is_split_due = true
       :moved => panic("a key can't move while its lock is held")

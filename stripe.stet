@@ -39,27 +39,15 @@ internal fn Stripe.get(self, _lock: Int, key: Int, edit routes: Routes) -> Reply
   :done(@directory.shard_for(key).get(key))
 }
 
-// Gives a key a value, or removes it if the value is none.
-internal fn Stripe.store(
+internal fn Stripe.apply(
   edit self,
   _lock: Int,
-  key: Int,
-  value: Int?,
+  operation: Operation,
   edit routes: Routes,
 ) -> Reply {
-  if not @holds(key) { return @redirect(edit routes) }
-  @reply(@write(key, _ => value))
-}
-
-internal fn Stripe.update(
-  edit self,
-  _lock: Int,
-  key: Int,
-  take change: Change,
-  edit routes: Routes,
-) -> Reply {
-  if not @holds(key) { return @redirect(edit routes) }
-  @reply(@write(key, value => change(value)))
+  if not @holds(operation.key()) { return @redirect(edit routes) }
+  previous = @make(operation)
+  if @is_crowded() { :crowded(previous) } else { :done(previous) }
 }
 
 // Makes operations from the start of a list, and stops at one whose key has moved or after one that
@@ -77,13 +65,7 @@ internal fn Stripe.run(
       return Progress { count: at, is_split_due: false }
     }
 
-    answers[at] = match operation {
-      :get(key) => @directory.shard_for(key).get(key)
-      :put(key, value) => @write(key, _ => value)
-      :remove(key) => @write(key, _ => none)
-      :update(key, change) => @write(key, value => change(value))
-    }
-
+    answers[at] = @make(operation)
     if @is_crowded() { return Progress { count: at + 1, is_split_due: true } }
   }
 
@@ -134,16 +116,20 @@ fn Stripe.is_crowded(self) -> Bool {
 
 fn Stripe.middle(self) -> Lock { (@lock + @end) / 2 }
 
-inline fn Stripe.write(edit self, key: Int, change: fn(Int?) -> Int?) -> Int? {
+// Makes an operation on a key that this stripe holds, and returns the value that the key had.
+inline fn Stripe.make(edit self, operation: Operation) -> Int? {
+  key = operation.key()
   position = @directory.position_of(key)
   edit shard = @directory.shard_at(position)
-  previous = shard.update(key, change)
+  previous = match operation {
+    :get(_) => return shard.get(key)
+    :put(_, value) => shard.update(key, _ => value)
+    :remove(_) => shard.update(key, _ => none)
+    :update(_, change) => shard.update(key, value => change(value))
+  }
+
   if shard.size > @max_shard_size { @split_if_no_lock_is_spare(position) }
   previous
-}
-
-fn Stripe.reply(self, previous: Int?) -> Reply {
-  if @is_crowded() { :crowded(previous) } else { :done(previous) }
 }
 
 fn Stripe.split_if_no_lock_is_spare(edit self, position: Int) {

@@ -27,6 +27,8 @@ internal fn Directory.shard_at(self, position: Int) -> edit Shard { @shards[@ind
 
 internal fn Directory.shard_for(self, key: Int) -> edit Shard { @shard_at(@position_of(key)) }
 
+internal fn Directory.prefetch(self, key: Int) { @shard_for(key).prefetch(key) }
+
 // Splits the shard at a position, and then its halves, until none has more than `max_size` keys.
 internal fn Directory.split_while_crowded(edit self, first: Int, max_size: Int) {
   hint.no_inline()

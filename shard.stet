@@ -36,6 +36,9 @@ internal fn Shard.get(self, key: Int) -> Int? {
   if slot.key == key { slot.value } else { none }
 }
 
+// Starts to load the slot where the search for a key begins.
+internal fn Shard.prefetch(self, key: Int) { @slots.prefetch(home_of(key, @seed, @slots.size)) }
+
 // Replaces a key's value by what `change` makes of it, and returns the value that it had. None
 // stands for a key that's absent, so this also adds and removes keys, all with one search.
 internal inline fn Shard.update(edit self, key: Int, change: fn(Int?) -> Int?) -> Int? {
@@ -72,12 +75,9 @@ internal fn Shard.each(self, visit: fn(Entry)) {
 
 // Moves the keys that pass a test to a new shard, and returns it.
 internal fn Shard.split_off(edit self, leaves: fn(Int) -> Bool) -> Shard {
-  var leaving_count = 0
-  @each(entry => leaving_count += Int(leaves(entry.key)))
-
-  // An even half gets an array as large as the whole had, so that it can fill up without growing.
-  var leaving = Shard.new(@seed, min(2 * leaving_count, @size))
-  var staying = Shard.new(@seed, min(2 * (@size - leaving_count), @size))
+  // With more room than half needs, an even half can fill up again without growing first.
+  room = @size - @size / 3
+  var leaving = Shard.new(@seed, room), staying = Shard.new(@seed, room)
   @each(entry => {
     edit half = if leaves(entry.key) { leaving } else { staying }
     _ = half.update(entry.key, _ => entry.value)

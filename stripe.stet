@@ -6,6 +6,9 @@
 
 part of sharded_map
 
+// A batch asks for each key's slot this many operations early, so that its cache misses overlap.
+const lookahead = 16
+
 pub port type Stripe {
   // It holds the keys of the lanes from `lock` up to `end`. If there are none, its lock is spare.
   lock: Lock,
@@ -59,7 +62,9 @@ internal fn Stripe.run(
   edit answers: [Int?],
   edit routes: Routes,
 ) -> Progress {
+  for operation in operations.first_items(lookahead) { @directory.prefetch(operation.key()) }
   for at, operation in operations {
+    if operations.get(at + lookahead) is some(later) { @directory.prefetch(later.key()) }
     if not @holds(operation.key()) {
       _ = @redirect(edit routes)
       return Progress { count: at, is_split_due: false }

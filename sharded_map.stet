@@ -40,7 +40,7 @@ pub type ShardSize = Int where it >= 1
 
 pub data Options {
   // How many shards the map starts with, each with its own lock.
-  initial_shards: ShardCount = 16,
+  initial_shards: ShardCount = 64,
   // A shard with more keys than this is split. The default fits in an array of 64 KB.
   max_shard_size: ShardSize = 3000,
   // If outsiders choose the keys, pass a random seed, so that they can't make them collide.

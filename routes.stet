@@ -35,6 +35,9 @@ internal fn Routes.lock_for(self, key: Int) -> Lock { @lock_of(lane_of(key)) }
 // Fills `locks` with the locks of some keys, each once and in rising order. That's the one order in
 // which the map ever asks for locks.
 internal fn Routes.list_locks(self, keys: [Int], edit locks: List<Int>) {
+  claim every at in 1..locks.size { locks[at - 1] < locks[at] }
+  tested claim every key in keys { locks.has(@lock_for(key)) }
+
   var wanted = [u64(0); lane_count / 64]
   for key in keys {
     lock = @lock_for(key)

@@ -102,6 +102,9 @@ pub fn Handle.get_many(edit self, keys: [Int]) -> List<Int?> uses Shards {
 // the order of the keys, and whatever it leaves there is stored. It runs as a Change does.
 pub fn Handle.update_many<R: Owned>(edit self, keys: [Int], take change: fn(edit [Int?]) -> R) -> R
     fails DuplicateKey uses Shards {
+  claim fails == not are_distinct(keys)
+  claim Shards.apply.calls.size == if succeeds { keys.size } else { 0 }
+
   if find_duplicate(keys) is some(key) { fail DuplicateKey { key } }
 
   var is_split_due = false
@@ -189,7 +192,15 @@ fn store_values(keys: [Int], values: [Int?], edit routes: Routes) -> Bool {
   is_split_due
 }
 
+spec fn are_distinct(keys: [Int]) -> Bool {
+  every later in 0..keys.size {
+    every earlier in 0..later { keys[earlier] != keys[later] }
+  }
+}
+
 fn find_duplicate(keys: [Int]) -> Int? {
+  claim (result is none) == are_distinct(keys)
+
   // Comparing every pair is faster than building a Set, for the few keys that most changes have.
   if keys.size <= 32 {
     for at, key in keys {

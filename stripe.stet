@@ -38,6 +38,8 @@ fn Stripe.new(lock: Lock, routes: Routes, options: Options) -> Stripe {
 }
 
 internal fn Stripe.get(self, _lock: Int, key: Int, edit routes: Routes) -> Reply {
+  claim (result is :moved) == not @holds(key)
+
   if not @holds(key) { return @redirect(edit routes) }
   :done(@directory.shard_for(key).get(key))
 }
@@ -48,6 +50,9 @@ internal fn Stripe.apply(
   operation: Operation,
   edit routes: Routes,
 ) -> Reply {
+  claim (result is :moved) == not (old self).holds(operation.key())
+  claim if result is :moved { identical(self, old self) }
+
   if not @holds(operation.key()) { return @redirect(edit routes) }
   previous = @make(operation)
   if @is_crowded() { :crowded(previous) } else { :done(previous) }
@@ -85,6 +90,21 @@ internal fn Stripe.lock_for_split(self, _lock: Int) -> Lock? {
 // Gives up the lanes from `spare` on, as a new stripe. The caller has to hold both locks until the
 // spare one has adopted it. Returns none if another thread has made the split or the need has gone.
 internal fn Stripe.split_off(edit self, _lock: Int, spare: Lock) -> Stripe? {
+  claim (result is not none) == ((old self).is_crowded() and (old self).middle() == spare)
+
+  // Each of this stripe's keys ends up in the care of exactly one half, and no other key does.
+  claim if result is some(half) {
+    every key: Int {
+      Int(@holds(key)) + Int(half.holds(key)) == Int((old self).holds(key))
+    }
+  } else {
+    identical(self, old self)
+  }
+
+  claim if result is some(half) {
+    @lock == old @lock and @lock < half.lock and half.lock == spare
+  }
+
   if not @is_crowded() or @middle() != spare { return none }
   @routes.assign(spare, @end)
   var half = Stripe {

@@ -1,7 +1,6 @@
 // The shards behind one lock. There's only one until the lock is down to a single lane, and so has
 // no spare lock to give a new half to. From then on they split here, by extendible hashing. That
 // keeps each shard small, so that no call holds the lock while a huge array is rebuilt.
-import hint
 import ./shard { Shard, hash_of }
 
 // Keys that were chosen to collide could otherwise double the index until memory ran out. A shard
@@ -31,7 +30,6 @@ internal fn Directory.prefetch(self, key: Int) { @shard_for(key).prefetch(key) }
 
 // Splits the shard at a position, and then its halves, until none has more than `max_size` keys.
 internal fn Directory.split_while_crowded(edit self, first: Int, max_size: Int) {
-  hint.no_inline()
   var pending: List<Int> = [first]
   while pending.pop() is some(position) {
     if @shard_at(position).size <= max_size { continue }

@@ -1,7 +1,5 @@
 // One shard: an open array of slots, searched by linear probing. It knows nothing about locks.
 
-import hint
-
 const min_capacity = 8
 
 // A slot with this key is vacant, so that a new array is all zeros and a slot is only 16 bytes. The
@@ -88,7 +86,6 @@ internal fn Shard.split_off(edit self, leaves: fn(Int) -> Bool) -> Shard {
 }
 
 fn Shard.grow(edit self) {
-  hint.no_inline()
   var larger = vacant_slots(@size)
   for slot in @slots {
     if slot.key != vacant { larger[probe(larger, slot.key, @seed)] = slot }

@@ -12,7 +12,6 @@ pub module
 
 part batch, stripe
 
-import hint
 import ./directory { Directory }
 import ./routes { Lock, Routes, lane_count, lane_of }
 import ./shard { Shard }
@@ -222,7 +221,6 @@ fn find_duplicate(keys: [Int]) -> Int? {
 //
 // Keys move with both locks held, so there's no moment at which they're in both stripes or neither.
 fn split_while_crowded(first: Lock) {
-  hint.no_inline()
   var pending: List<Lock> = [first]
   while pending.pop() is some(lock) {
     spare = Shards.lock_for_split(lock) else continue

@@ -162,7 +162,6 @@ fn Stripe.split_if_no_lock_is_spare(edit self, position: Int) {
 }
 
 fn Stripe.redirect(self, edit routes: Routes) -> Reply {
-  hint.no_inline()
   routes.learn_from(@lock, @routes)
   :moved
 }

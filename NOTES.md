@@ -1,6 +1,7 @@
 # Notes
 
 ## Open questions
+- **May the package ask to be trusted?** Stet only lets a trusted package hold several locks at once, so a program has to add this one as `trusted`. The alternative was locks built by hand, which would stay held if their task were stopped.
 - **What is a value?** SPEC.md only says that keys are integers. Values are Ints too, because Stet can hold several locks at once only on a port that isn't generic. For the same reason, code reaches one map at a time: that of the nearest `with`.
 - **What kind of function can a caller supply?** A named one, with any of its arguments filled in, and not a closure. Stet doesn't let a package run its user's closure under a lock. Such a function can't fail.
 - **Does every shard have its own lock, however many there are?** Stet gives a list of providers at most 128 different locks, so "its own lock" and "splits any shard" can't both hold in a large map. Splitting wins. A shard gets its own lock while its part of the map has one to spare, and after that its halves share the lock that it had.
@@ -17,3 +18,6 @@
 ## Other rules
 - A shard is split before the call that crowded it returns. Shards never merge, and their arrays don't shrink when keys are removed.
 - A shard whose keys' hashes are too alike to part within an index of 256 positions for each shard grows past its limit instead. That takes keys that were chosen to collide under the map's seed, or a `max_shard_size` of only a few keys.
+- The map has no limit on its number of keys or shards.
+- `get_many` accepts a key twice. A call on no keys, or an empty batch, changes nothing.
+- A handle may be used with any map. One that has learned another map's layout only takes a few more tries.

@@ -12,6 +12,16 @@ pub fn Operation.key(self) -> Int {
   }
 }
 
+// What an operation leaves under its key, if that had `value`.
+inline fn Operation.applied_to(self, value: Int?) -> Int? {
+  match self {
+    :get(_) => value
+    :put(_, new_value) => new_value
+    :remove(_) => none
+    :update(_, change) => change(value)
+  }
+}
+
 // Makes each operation, and returns for each one the value that its key had just before it.
 //
 // Operations on one key are made in the order given. The batch isn't one step, so another thread

@@ -1,7 +1,7 @@
 // The shards behind one lock. There's only one until the lock is down to a single lane, and so has
 // no spare lock to give a new half to. From then on they split here, by extendible hashing. That
 // keeps each shard small, so that no call holds the lock while a huge array is rebuilt.
-import ./shard { Shard, hash_of }
+import ./shard { Shard }
 
 // Keys that were chosen to collide could otherwise double the index until memory ran out. A shard
 // that can't be split within this grows instead.
@@ -12,27 +12,21 @@ internal type Directory {
   // shard are next to each other, and their number is a power of two.
   index: List<u32> = [0],
   pub readonly shards: List<Shard>,
-  seed: u64,
 }
 
-internal fn Directory.new(take shard: Shard) -> Directory {
-  Directory { seed: shard.seed, shards: [shard] }
-}
+internal fn Directory.new(take shard: Shard) -> Directory { Directory { shards: [shard] } }
 
-// This goes by the hash's high bits, and a shard by its low ones, so a shard's keys don't cluster.
-internal fn Directory.position_of(self, key: Int) -> Int { position_in(@index.size, key, @seed) }
+internal fn Directory.position_of(self, hash: u64) -> Int { Int(hash.mul_high(u64(@index.size))) }
 
 internal fn Directory.shard_at(self, position: Int) -> edit Shard { @shards[@index[position]] }
 
-internal fn Directory.shard_for(self, key: Int) -> edit Shard { @shard_at(@position_of(key)) }
-
-internal fn Directory.prefetch(self, key: Int) { @shard_for(key).prefetch(key) }
+internal fn Directory.shard_for(self, hash: u64) -> edit Shard { @shard_at(@position_of(hash)) }
 
 // Splits the shard at a position, and then its halves, until none has more than `max_size` keys.
 internal fn Directory.split_while_crowded(edit self, first: Int, max_size: Int) {
   var pending: List<Int> = [first]
   while pending.pop() is some(position) {
-    if @shard_at(position).size <= max_size { continue }
+    if @shard_at(position).size() <= max_size { continue }
     (start, end) = @positions_around(position)
     if end - start > 1 {
       middle = (start + end) / 2
@@ -56,11 +50,7 @@ fn Directory.positions_around(self, position: Int) -> (Int, Int) {
 
 // Gives the last positions of a shard, from `middle` up to `end`, to a new one.
 fn Directory.move_to_new_shard(edit self, middle: Int, end: Int) {
-  half = @shards[@index[middle]].split_off(key => position_in(@index.size, key, @seed) >= middle)
+  half = @shards[@index[middle]].split_off_upper_half()
   @index[middle..end].fill(u32(@shards.size))
   @shards.push(half)
-}
-
-fn position_in(index_size: Int, key: Int, seed: u64) -> Int {
-  Int(hash_of(key, seed).mul_high(u64(index_size)))
 }

@@ -1,134 +1,185 @@
-// One shard: an open array of slots, searched by linear probing. It knows nothing about locks.
+// One shard: an open array of slots, searched by linear probing. It knows nothing about locks, and
+// knows a key only by its hash.
+//
+// The entries are in rising order of hash, each in its home slot or as soon after it as that order
+// allows. So a search for an absent key is as short as any other, and growing or splitting is one
+// pass from left to right. Nothing wraps around. The last slot is always vacant, and ends a search.
+import ./slots { Slots, Width, vacant, width_of }
 
-const min_capacity = 8
+// Slots after the last home, for the entries that are pushed past it. More are added if need be.
+const overflow_slots = 4
 
-// A slot with this key is vacant, so that a new array is all zeros and a slot is only 16 bytes. The
-// value of the key itself is kept beside the array.
-const vacant = 0
-
-pub data Entry { key: Int, value: Int }
+// A search seldom reads further than this many bytes past its home.
+const search_reach = 48
 
 internal type Shard {
-  slots: List<Entry>,
-  vacant_key_value: Int? = none,
-  pub readonly seed: u64,
-  pub readonly size: Int = 0,
-} where slots.size.is_power_of_two()
-
-// Mixes a key so that each of its bits affects all of the result's. It's SplitMix64's finalizer.
-internal fn hash_of(key: Int, seed: u64) -> u64 {
-  var mixed = u64.wrap(key) ^ seed
-  mixed = (mixed ^ (mixed >> 30)) *% 0xbf58_476d_1ce4_e5b9
-  mixed = (mixed ^ (mixed >> 27)) *% 0x94d0_49bb_1331_11eb
-  mixed ^ (mixed >> 31)
+  slots: Slots,
+  // How many of the slots can be a hash's home.
+  home_count: Size,
+  // How many leading bits all of the shard's hashes have in common. The rest choose the home.
+  depth: Depth,
+  // The fields above seldom change, so every core can keep them in its cache. These are apart so
+  // that adding or removing a key doesn't spoil that.
+  changing: Box<Changing>,
 }
 
-// Returns an empty shard that can take `room` keys before its array has to grow.
-internal fn Shard.new(seed: u64, room: Int = 0) -> Shard {
-  Shard { slots: vacant_slots(room), seed }
+type Depth = Int where 0 <= it < 64
+
+// The hash that marks a vacant slot belongs to a key too, whose value is kept here.
+type Changing { size: Int = 0, vacant_hash_value: Int? = none }
+
+internal fn Shard.new() -> Shard { Shard.with_room(0, 1, 0) }
+
+internal fn Shard.size(self) -> Int { @changing.size }
+
+internal inline fn Shard.get(self, hash: u64) -> Int? {
+  if hash == vacant { return @changing.vacant_hash_value }
+  at = @find(hash)
+  if @slots.hash_at(at) == hash { @slots.value_at(at) } else { none }
 }
 
-internal fn Shard.get(self, key: Int) -> Int? {
-  if key == vacant { return @vacant_key_value }
-  slot = @slots[probe(@slots, key, @seed)]
-  if slot.key == key { slot.value } else { none }
+// Starts to load the slots that a search for a hash is likely to read.
+internal inline fn Shard.prefetch(self, hash: u64) {
+  home = @home_of(hash)
+  @slots.prefetch(home, 0)
+  @slots.prefetch(home, search_reach)
 }
-
-// Starts to load the slot where the search for a key begins.
-internal fn Shard.prefetch(self, key: Int) { @slots.prefetch(home_of(key, @seed, @slots.size)) }
 
 // Replaces a key's value by what `change` makes of it, and returns the value that it had. None
 // stands for a key that's absent, so this also adds and removes keys, all with one search.
-internal inline fn Shard.update(edit self, key: Int, change: fn(Int?) -> Int?) -> Int? {
-  if key == vacant {
-    previous = @vacant_key_value
-    @vacant_key_value = change(previous)
-    @size += Int(@vacant_key_value is not none) - Int(previous is not none)
+internal inline fn Shard.update(edit self, hash: u64, change: fn(Int?) -> Int?) -> Int? {
+  if hash == vacant {
+    previous = @changing.vacant_hash_value
+    @set_vacant_hash_value(change(previous))
     return previous
   }
 
-  at = probe(@slots, key, @seed)
-  previous: Int? = if @slots[at].key == key { @slots[at].value } else { none }
+  at = @find(hash)
+  previous: Int? = if @slots.hash_at(at) == hash { @slots.value_at(at) } else { none }
   if change(previous) is some(value) {
-    @slots[at] = Entry { key, value }
-    if previous is none {
-      @size += 1
-      if @size > room_in(@slots.size) { @grow() }
-    }
+    if not @slots.can_hold(value) { @widen(width_of(value)) }
+    if previous is none { @insert(at, hash, value) } else { @slots.set(at, hash, value) }
   } else if previous is not none {
-    close_gap(edit @slots, at, @seed)
-    @size -= 1
+    @remove_at(at)
   }
 
   previous
 }
 
-// Visits every entry, in no particular order.
-internal fn Shard.each(self, visit: fn(Entry)) {
-  if @vacant_key_value is some(value) { visit(Entry { key: vacant, value }) }
-  for slot in @slots {
-    if slot.key != vacant { visit(slot) }
+// Visits every hash and its value, in rising order.
+internal fn Shard.each(self, visit: fn(u64, Int)) {
+  for at in 0..@slots.count() {
+    if @slots.hash_at(at) != vacant { visit(@slots.hash_at(at), @slots.value_at(at)) }
   }
+
+  if @changing.vacant_hash_value is some(value) { visit(vacant, value) }
 }
 
-// Moves the keys that pass a test to a new shard, and returns it.
-internal fn Shard.split_off(edit self, leaves: fn(Int) -> Bool) -> Shard {
-  // With more room than half needs, an even half can fill up again without growing first.
-  room = @size - @size / 3
-  var leaving = Shard.new(@seed, room), staying = Shard.new(@seed, room)
-  @each(entry => {
-    edit half = if leaves(entry.key) { leaving } else { staying }
-    _ = half.update(entry.key, _ => entry.value)
-  })
+// Moves the hashes that pass a test to a new shard, and returns it.
+internal fn Shard.split_off(edit self, leaves: fn(u64) -> Bool) -> Shard { @divide(@depth, leaves) }
 
-  self = staying
+// Moves the upper half of this shard's range of hashes to a new one, and returns it.
+internal fn Shard.split_off_upper_half(edit self) -> Shard {
+  bit = u64(1) << (63 - @depth)
+  @divide(@depth + 1, hash => hash & bit != 0)
+}
+
+inline fn Shard.divide(edit self, depth: Depth, leaves: fn(u64) -> Bool) -> Shard {
+  var count = Int((@changing.vacant_hash_value is not none) & leaves(vacant))
+  for at in 0..@slots.count() {
+    hash = @slots.hash_at(at)
+    count += Int((hash != vacant) & leaves(hash))
+  }
+
+  leaving = @select(count, depth, leaves)
+  self = @select(@size() - count, depth, hash => not leaves(hash))
   leaving
 }
 
-fn Shard.grow(edit self) {
-  var larger = vacant_slots(@size)
-  for slot in @slots {
-    if slot.key != vacant { larger[probe(larger, slot.key, @seed)] = slot }
+// Returns a shard that's a good size for `count` keys, with those that pass a test.
+inline fn Shard.select(self, count: Int, depth: Depth, keeps: fn(u64) -> Bool) -> Shard {
+  var selected = Shard.with_room(count, @slots.width, depth), next = 0
+  selected.changing.size = count
+  if keeps(vacant) {
+    selected.changing.vacant_hash_value = @changing.vacant_hash_value
   }
 
-  @slots = larger
+  // A slot that isn't kept is written too, as a vacant one, since a branch would be mispredicted.
+  for from in 0..@slots.count() {
+    hash = @slots.hash_at(from) | (u64(keeps(@slots.hash_at(from))) -% 1)
+    at = max(next, selected.home_of(hash))
+    selected.slots.set(at, hash, @slots.value_at(from))
+    next = if hash == vacant { next } else { at + 1 }
+    if selected.slots.is_last(next - 1) { selected.slots.add_vacant(overflow_slots) }
+  }
+
+  selected
 }
 
-// A quarter of the slots stay vacant, which keeps probes short and makes sure that each one ends.
-fn room_in(capacity: Int) -> Int { capacity - capacity / 4 }
-
-fn vacant_slots(room: Int) -> List<Entry> {
-  var capacity = min_capacity
-  while room_in(capacity) < room { capacity *= 2 }
-  List.filled(capacity, Entry { key: vacant, value: 0 })
+// A new array is about 64% full, and is replaced when it's 80% full.
+fn Shard.with_room(count: Int, width: Width, depth: Depth) -> Shard {
+  home_count = count + count * 9 / 16 + 4
+  slots = Slots.new(home_count + overflow_slots, width)
+  Shard { slots, home_count, depth, changing: Box.of(Changing {}) }
 }
 
-// The slot where the search for a key begins.
-fn home_of(key: Int, seed: u64, capacity: Int) -> Int {
-  Int.wrap(hash_of(key, seed)) & (capacity - 1)
+fn Shard.is_full(self) -> Bool { 5 * @size() > 4 * @home_count }
+
+inline fn Shard.home_of(self, hash: u64) -> Int {
+  Int((hash <<% @depth).mul_high(u64(@home_count)))
 }
 
-// Returns the slot that holds the key, or else the vacant one where it belongs.
-inline fn probe(slots: [Entry], key: Int, seed: u64) -> Int {
-  var at = home_of(key, seed, slots.size)
-  while slots[at].key != key and slots[at].key != vacant { at = (at + 1) & (slots.size - 1) }
+// Returns the slot that holds a hash, or else the one where it belongs.
+inline fn Shard.find(self, hash: u64) -> Int {
+  var at = @home_of(hash)
+
+  // If the search runs into the next cache line, that miss then overlaps the first.
+  @slots.prefetch(at, search_reach)
+  while @slots.hash_at(at) < hash { at += 1 }
   at
 }
 
-// Vacates a slot, and moves back each later entry whose search would have stopped there. So there
-// are no tombstones, and removals never make searches longer.
-fn close_gap(edit slots: [Entry], removed: Int, seed: u64) {
-  mask = slots.size - 1
-  var gap = removed, at = (removed + 1) & mask
-  while slots[at].key != vacant {
-    distance_from_home = (at - home_of(slots[at].key, seed, slots.size)) & mask
-    if distance_from_home >= ((at - gap) & mask) {
-      slots[gap] = slots[at]
-      gap = at
-    }
-
-    at = (at + 1) & mask
+// Puts a new entry in a slot, and moves the entries from there to the next vacant slot along by
+// one.
+fn Shard.insert(edit self, first: Int, hash: u64, value: Int) {
+  @changing.size += 1
+  var at = first, carried = (hash, value)
+  while carried.0 != vacant {
+    displaced = (@slots.hash_at(at), @slots.value_at(at))
+    @slots.set(at, carried.0, carried.1)
+    carried = displaced
+    at += 1
   }
 
-  slots[gap].key = vacant
+  if @slots.is_last(at - 1) { @slots.add_vacant(overflow_slots) }
+  if @is_full() { @grow() }
+}
+
+// Vacates a slot, and moves back the entries after it that aren't at home. So there are no
+// tombstones, and removals never make searches longer.
+fn Shard.remove_at(edit self, removed: Int) {
+  @changing.size -= 1
+  var gap = removed
+  loop {
+    hash = @slots.hash_at(gap + 1)
+    if hash == vacant or @home_of(hash) > gap { break }
+    @slots.set(gap, hash, @slots.value_at(gap + 1))
+    gap += 1
+  }
+
+  @slots.set(gap, vacant, 0)
+}
+
+fn Shard.grow(edit self) { self = @select(@size(), @depth, _ => true) }
+
+// Makes room for larger values. Each entry keeps its slot.
+fn Shard.widen(edit self, width: Width) {
+  var wider = Slots.new(@slots.count(), width)
+  for at in 0..@slots.count() { wider.set(at, @slots.hash_at(at), @slots.value_at(at)) }
+  @slots = wider
+}
+
+fn Shard.set_vacant_hash_value(edit self, value: Int?) {
+  @changing.size += Int(value is not none) - Int(@changing.vacant_hash_value is not none)
+  @changing.vacant_hash_value = value
 }

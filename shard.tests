@@ -1,76 +1,123 @@
 import random
+import ./hash { hash_of }
 
-fn Shard.put(edit self, key: Int, value: Int) -> Int? { @update(key, _ => value) }
+fn Shard.put(edit self, hash: u64, value: Int) -> Int? { @update(hash, _ => value) }
 
-fn Shard.remove(edit self, key: Int) -> Int? { @update(key, _ => none) }
+fn Shard.remove(edit self, hash: u64) -> Int? { @update(hash, _ => none) }
 
-fn Shard.as_map(self) -> Map<Int, Int> {
-  var found = Map<Int, Int>()
-  @each(entry => { found[entry.key] = entry.value })
+fn Shard.as_map(self) -> Map<u64, Int> {
+  var found = Map<u64, Int>()
+  @each((hash, value) => { found[hash] = value })
   found
 }
 
-test "any Int can be a key, including the one that marks a vacant slot" {
-  key = each(vacant, 1, -1, Int.min_value(), Int.max_value())
-  var shard = Shard.new(0)
-  expect shard.get(key) is none and shard.remove(key) is none
-  expect shard.put(key, 0) is none
-  expect shard.put(key, 7) == 0
-  expect shard.get(key) == 7 and shard.size == 1
-  expect shard.as_map() == Map.of_pairs([(key, 7)])
-  expect shard.remove(key) == 7
-  expect shard.get(key) is none and shard.size == 0
+// Whether the entries are in order, each as near its home as it can be, and the last slot is
+// vacant.
+fn Shard.is_tidy(self) -> Bool {
+  var next = 0
+  for at in 0..@slots.count() {
+    hash = @slots.hash_at(at)
+    if hash == vacant { continue }
+    if at != max(next, @home_of(hash)) { return false }
+    if next > 0 and @slots.hash_at(next - 1) >= hash { return false }
+    next = at + 1
+  }
+
+  next < @slots.count()
 }
 
-test "a removal leaves the other keys in reach, in a run that wraps around the array" {
-  last = min_capacity - 1
-  keys = List.filled_by(200, n => n + 1).filter(key => home_of(key, 0, min_capacity) == last)[..5]
-  var shard = Shard.new(0)
-  for key in keys { _ = shard.put(key, -key) }
+test "any hash can be stored, including the one that marks a vacant slot" {
+  hash = each(vacant, vacant - 1, 0, 1, u64(1) << 63)
+  var shard = Shard.new()
+  expect shard.get(hash) is none and shard.remove(hash) is none
+  expect shard.put(hash, 0) is none
+  expect shard.put(hash, 7) == 0
+  expect shard.get(hash) == 7 and shard.size() == 1
+  expect shard.as_map() == Map.of_pairs([(hash, 7)])
+  expect shard.remove(hash) == 7
+  expect shard.get(hash) is none and shard.size() == 0
+}
 
-  removed = each(keys)
-  expect shard.remove(removed) == -removed
-  for key in keys {
-    expect shard.get(key) == if key == removed { none } else { some(-key) }
+test "a removal leaves the other keys in reach, in a run that goes past the last home" {
+  hashes = List.filled_by(40, n => vacant - 1 - u64(n * 7 % 40))
+  var shard = Shard.new()
+  for at, hash in hashes { _ = shard.put(hash, -at) }
+
+  removed = each(0..40)
+  expect shard.remove(hashes[removed]) == -removed
+  expect shard.is_tidy()
+  for at, hash in hashes {
+    expect shard.get(hash) == if at == removed { none } else { some(-at) }
   }
 }
 
-test "a shard agrees with a Map" (seed: u64, key_count: u8) {
-  var rng = random.new(Int.wrap(seed)), shard = Shard.new(seed), model = Map<Int, Int>()
+test "a larger value than a shard has had leaves the others as they were" {
+  large = each(128, -129, 1 << 31, Int.min_value(), Int.max_value())
+  is_new = each(false, true)
+  var shard = Shard.new(), model = Map<u64, Int>()
+  for key in 0..30 { model[hash_of(key, 0)] = key - 15 }
+  for hash, value in model { _ = shard.put(hash, value) }
+
+  hash = hash_of(if is_new { 30 } else { 3 }, 0)
+  expect shard.put(hash, large) == model.get(hash)
+  model[hash] = large
+  expect shard.as_map() == model and shard.is_tidy()
+}
+
+// The hashes are spread evenly, or crowded toward either end. The values grow as the test goes on.
+test "a shard agrees with a Map" (seed: u64, key_count: u8, crowding: u8, is_high: Bool) {
+  var rng = random.new(Int.wrap(seed)), shard = Shard.new(), model = Map<u64, Int>()
   for step in 0..600 {
-    key = rng.below(Int(key_count) + 1) - 3
-    expect shard.get(key) == model.get(key)
+    low = hash_of(rng.below(Int(key_count) + 1) - 3, seed) >> (crowding % 8 * 8)
+    hash = if is_high { ~low } else { low }
+    expect shard.get(hash) == model.get(hash)
     if rng.below(3) == 0 {
-      expect shard.remove(key) == model.swap_remove(key)
+      expect shard.remove(hash) == model.swap_remove(hash)
     } else {
-      expect shard.put(key, step) == model.get(key)
-      model[key] = step
+      value = Int.wrap(rng.next()) >> max(63 - step / 8, 0)
+      expect shard.put(hash, value) == model.get(hash)
+      model[hash] = value
     }
 
-    expect shard.size == model.size
+    expect shard.size() == model.size
   }
 
-  expect shard.as_map() == model
+  expect shard.as_map() == model and shard.is_tidy()
 }
 
 test "a steady turnover of keys needs no more slots" {
-  var shard = Shard.new(0)
+  var shard = Shard.new()
   for key in 0..1000 {
-    _ = shard.put(key, 0)
-    _ = shard.remove(key - 4)
+    _ = shard.put(hash_of(key, 0), 0)
+    _ = shard.remove(hash_of(key - 4, 0))
   }
 
-  expect shard.slots.size == min_capacity
+  expect shard.slots.count() <= Shard.with_room(5, 1, 0).slots.count()
 }
 
-test "a split puts each entry in exactly one half" (entries: Map<Int, Int>, pivot: Int) {
-  var low = Shard.new(0)
-  for key, value in entries { _ = low.put(key, value) }
-  high = low.split_off(key => key >= pivot)
-  for key, value in entries {
-    expect (low.get(key), high.get(key))
-      == if key >= pivot { (none, some(value)) } else { (some(value), none) }
+test "a split puts each entry in exactly one half" (entries: Map<u64, Int>, pivot: u64?) {
+  var low = Shard.new()
+  for hash, value in entries { _ = low.put(hash, value) }
+  high = if pivot is some(least) {
+    low.split_off(hash => hash >= least)
+  } else {
+    low.split_off_upper_half()
   }
 
-  expect low.size + high.size == entries.size
+  for hash, value in entries {
+    expect (low.get(hash), high.get(hash))
+      == if hash >= (pivot else (1 << 63)) { (none, some(value)) } else { (some(value), none) }
+  }
+
+  expect low.size() + high.size() == entries.size
+  expect low.is_tidy() and high.is_tidy()
+}
+
+test "a split moves the value of the hash that marks a vacant slot" {
+  var low = Shard.new()
+  _ = low.put(vacant, 7)
+  var high = low.split_off_upper_half()
+  expect (low.size(), low.get(vacant), high.size(), high.get(vacant)) == (0, none, 1, 7)
+  expect high.split_off(_ => false).size() == 0
+  expect high.size() == 1 and high.get(vacant) == 7
 }

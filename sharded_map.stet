@@ -13,13 +13,14 @@ pub module
 part batch, stripe
 
 import ./directory { Directory }
+import ./hash { hash_of, key_of }
 import ./routes { Lock, Routes, lane_count, lane_of }
 import ./shard { Shard }
 
 // The map itself. Provide it around the call that starts the threads, and use it through a Handle.
 pub locked port Shards = Stripe
 
-pub type Entry = shard.Entry
+pub data Entry { key: Int, value: Int }
 
 // Works out a key's new value from its old one, where none stands for a key that's absent.
 //
@@ -40,7 +41,7 @@ pub type ShardSize = Int where it >= 1
 pub data Options {
   // How many shards the map starts with, each with its own lock.
   initial_shards: ShardCount = 64,
-  // A shard with more keys than this is split. The default fits in an array of 64 KB.
+  // A shard with more keys than this is split. The default keeps an array under 80 KB.
   max_shard_size: ShardSize = 3000,
   // If outsiders choose the keys, pass a random seed, so that they can't make them collide.
   seed: Int = 0,

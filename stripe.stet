@@ -15,6 +15,7 @@ pub port type Stripe {
   end: Int,
   // It has just one shard for as long as the stripe has several lanes.
   directory: Directory,
+  seed: u64,
   max_shard_size: ShardSize,
   // These may be out of date about other stripes' lanes, but then they name a lock that knows more.
   routes: Routes,
@@ -31,7 +32,8 @@ fn Stripe.new(lock: Lock, routes: Routes, options: Options) -> Stripe {
   Stripe {
     lock,
     end: if routes.lock_of(lock) == lock { routes.next_boundary(lock) } else { lock },
-    directory: Directory.new(Shard.new(u64.wrap(options.seed))),
+    directory: Directory.new(Shard.new()),
+    seed: u64.wrap(options.seed),
     max_shard_size: options.max_shard_size,
     routes,
   }
@@ -41,7 +43,8 @@ internal fn Stripe.get(self, _lock: Int, key: Int, edit routes: Routes) -> Reply
   claim (result is :moved) == not @holds(key)
 
   if not @holds(key) { return @redirect(edit routes) }
-  :done(@directory.shard_for(key).get(key))
+  hash = hash_of(key, @seed)
+  :done(@directory.shard_for(hash).get(hash))
 }
 
 internal fn Stripe.apply(
@@ -67,9 +70,9 @@ internal fn Stripe.run(
   edit answers: [Int?],
   edit routes: Routes,
 ) -> Progress {
-  for operation in operations.first_items(lookahead) { @directory.prefetch(operation.key()) }
+  for operation in operations.first_items(lookahead) { @prefetch_key(operation.key()) }
   for at, operation in operations {
-    if operations.get(at + lookahead) is some(later) { @directory.prefetch(later.key()) }
+    if operations.get(at + lookahead) is some(later) { @prefetch_key(later.key()) }
     if not @holds(operation.key()) {
       _ = @redirect(edit routes)
       return Progress { count: at, is_split_due: false }
@@ -107,10 +110,12 @@ internal fn Stripe.split_off(edit self, _lock: Int, spare: Lock) -> Stripe? {
 
   if not @is_crowded() or @middle() != spare { return none }
   @routes.assign(spare, @end)
+  leaving = @directory.shard_at(0).split_off(hash => lane_of(key_of(hash, @seed)) >= spare)
   var half = Stripe {
     lock: spare,
     end: replace(edit @end, spare),
-    directory: Directory.new(@directory.shard_at(0).split_off(key => lane_of(key) >= spare)),
+    directory: Directory.new(leaving),
+    seed: @seed,
     max_shard_size: @max_shard_size,
     routes: @routes,
   }
@@ -123,11 +128,13 @@ internal fn Stripe.split_off(edit self, _lock: Int, spare: Lock) -> Stripe? {
 internal fn Stripe.adopt(edit self, _lock: Int, take half: Stripe) { self = half }
 
 internal fn Stripe.shard_sizes(self, _lock: Int) -> List<Int> {
-  if @lock < @end { @directory.shards.map(shard => shard.size) } else { [] }
+  if @lock < @end { @directory.shards.map(shard => shard.size()) } else { [] }
 }
 
 internal fn Stripe.copy_entries(self, _lock: Int, edit entries: List<Entry>) {
-  for shard in @directory.shards { shard.each(entry => entries.push(entry)) }
+  for shard in @directory.shards {
+    shard.each((hash, value) => entries.push(Entry { key: key_of(hash, @seed), value }))
+  }
 }
 
 fn Stripe.holds(self, key: Int) -> Bool { @lock <= lane_of(key) < @end }
@@ -136,25 +143,25 @@ fn Stripe.has_spare_lock(self) -> Bool { @end - @lock > 1 }
 
 // Whether this stripe is due to give half of its lanes to a spare lock.
 fn Stripe.is_crowded(self) -> Bool {
-  @has_spare_lock() and @directory.shard_at(0).size > @max_shard_size
+  @has_spare_lock() and @directory.shard_at(0).size() > @max_shard_size
 }
 
 fn Stripe.middle(self) -> Lock { (@lock + @end) / 2 }
 
 // Makes an operation on a key that this stripe holds, and returns the value that the key had.
 inline fn Stripe.make(edit self, operation: Operation) -> Int? {
-  key = operation.key()
-  position = @directory.position_of(key)
+  hash = hash_of(operation.key(), @seed)
+  position = @directory.position_of(hash)
   edit shard = @directory.shard_at(position)
-  previous = match operation {
-    :get(_) => return shard.get(key)
-    :put(_, value) => shard.update(key, _ => value)
-    :remove(_) => shard.update(key, _ => none)
-    :update(_, change) => shard.update(key, value => change(value))
-  }
-
-  if shard.size > @max_shard_size { @split_if_no_lock_is_spare(position) }
+  if operation is :get(_) { return shard.get(hash) }
+  previous = shard.update(hash, value => operation.applied_to(value))
+  if previous is none and shard.size() > @max_shard_size { @split_if_no_lock_is_spare(position) }
   previous
+}
+
+inline fn Stripe.prefetch_key(self, key: Int) {
+  hash = hash_of(key, @seed)
+  @directory.shard_for(hash).prefetch(hash)
 }
 
 fn Stripe.split_if_no_lock_is_spare(edit self, position: Int) {

@@ -1,6 +1,7 @@
 // Compares the package, as its users see it, with a plain Map that one thread uses at a time.
 import concurrency_check
 import cores
+import random
 import sharded_map { Handle, Operation, Options, Shards }
 
 // With so few keys, steps often overlap.
@@ -129,4 +130,70 @@ test "threads get the answers of some order of their calls" (
     expect calls.all(call => call.result is not none)
     expect concurrency_check.find_violation(Map<Int, Int>(), calls, fits) is none
   }
+}
+
+// Under the seed 0, this key has the hash that marks a vacant slot. hash.tests checks that.
+const last_key = 8_991_613_811_987_094_868
+
+// Has enough keys for arrays to grow and split, values of every size, and batches that span many
+// locks. The first two keys have the smallest hash and the largest.
+test "the map agrees with a plain one over a long run" (
+  seed: Int,
+  initial_shards: sharded_map.ShardCount,
+  limit: u8,
+) {
+  var rng = random.new(seed), model = Map<Int, Int>()
+  keys = [seed, last_key ^ seed].list()
+    + List.filled_by(600, n => if n % 2 == 0 { n } else { Int.wrap(rng.next()) })
+  with Shards = sharded_map.new(Options { initial_shards, max_shard_size: Int(limit) + 1, seed }) {
+    var map = Handle.new()
+    for round in 0..12 {
+      operations = List<Operation>.filled_by(rng.below(400), _ => {
+        key = keys[rng.below(keys.size)]
+        value = Int.wrap(rng.next()) >> rng.between(max(60 - 6 * round, 0), 63)
+        match rng.below(6) {
+          0 => :get(key)
+          1 => :remove(key)
+          2 => :update(key, flip(_, value))
+          else => :put(key, value)
+        }
+      })
+
+      expected = operations.map(operation => operation_on_model(edit model, operation))
+      answers = if rng.below(2) == 0 {
+        map.submit(operations)
+      } else {
+        operations.map(operation => operation_on_map(edit map, operation))
+      }
+
+      expect answers == expected
+    }
+
+    expect map.get_many(keys) == keys.map(key => model.get(key))
+    expect on_map(edit map, :entries) == on_model(edit model, :entries)
+    expect map.size() == model.size
+  }
+}
+
+fn flip(value: Int?, bits: Int) -> Int? { (value else 0) ^ bits }
+
+fn operation_on_map(edit map: Handle, operation: Operation) -> Int? {
+  match operation {
+    :get(key) => map.get(key)
+    :put(key, value) => map.put(key, value)
+    :remove(key) => map.remove(key)
+    :update(key, change) => map.update(key, change)
+  }
+}
+
+fn operation_on_model(edit model: Map<Int, Int>, operation: Operation) -> Int? {
+  before: Int? = model.get(operation.key())
+  match operation {
+    :get(_) => {}
+    :put(key, value) => model[key] = value
+    :remove(key) => model.swap_remove(key)
+    :update(key, change) => model[key] = change(before) else panic("flip always has a value")
+  }
+
+  before
 }

@@ -1,5 +1,5 @@
-// Batches. The operations are sorted by lane, so that each lock's are next to each other however
-// the lanes are divided, even if a stripe splits partway through.
+// Batches. The operations are put in order of lane, so that each lock's are next to each other
+// however the lanes are divided, even if a stripe splits partway through.
 
 part of sharded_map
 
@@ -29,42 +29,38 @@ inline fn Operation.applied_to(self, value: Int?) -> Int? {
 pub fn Handle.submit(edit self, take operations: List<Operation>) -> ignorable List<Int?>
     uses Shards {
   batch = sort_by_lane(operations)
-  var answers = List<Int?>.filled(batch.places.size, none), done = 0
-  while done < answers.size {
-    lane = lane_of(batch.operations[done].key())
+  var answers = List<Int?>.filled(operations.size, none), done = 0
+  while done < operations.size {
+    lane = lane_of(operations[batch.order[done]].key())
     lock = @routes.lock_of(lane)
-    end = batch.starts[@routes.next_boundary(lane)]
-    progress = Shards.run(lock, batch.operations[done..end], edit answers[done..end], edit @routes)
+    order = batch.order[done..batch.starts[@routes.next_boundary(lane)]]
+    progress = Shards.run(lock, operations, order, edit answers, edit @routes)
     done += progress.count
     if progress.is_split_due { split_while_crowded(lock) }
   }
 
-  batch.places.map(place => answers[place])
+  answers
 }
 
 data SortedBatch {
-  operations: List<Operation>,
-  // Where each of the caller's operations is in that list.
-  places: List<Int>,
-  // Where each lane's operations begin. The last item is where they all end.
+  // The operations' positions in the caller's list, in the order to make them in.
+  order: List<Int>,
+  // Where each lane's operations begin in that order. The last item is where they all end.
   starts: [Int; lane_count + 1],
 }
 
 // A counting sort. It's stable, which is what keeps the operations on one key in order.
-fn sort_by_lane(take operations: List<Operation>) -> SortedBatch {
+fn sort_by_lane(operations: [Operation]) -> SortedBatch {
+  lanes = operations.map(operation => u8(lane_of(operation.key())))
   var starts = [0; lane_count + 1]
-  for operation in operations { starts[lane_of(operation.key()) + 1] += 1 }
+  for lane in lanes { starts[lane] += 1 }
   for lane in 0..lane_count { starts[lane + 1] += starts[lane] }
 
-  var next = copy starts
-  var sorted = List<Operation>.filled(operations.size, :get(0))
-  var places = List.filled(operations.size, 0)
-  for at, operation in take operations {
-    edit place = next[lane_of(operation.key())]
-    sorted[place] = operation
-    places[at] = place
-    place += 1
+  var order = List.filled(operations.size, 0)
+  for at, lane in reverse lanes {
+    starts[lane] -= 1
+    order[starts[lane]] = at
   }
 
-  SortedBatch { operations: sorted, places, starts }
+  SortedBatch { order, starts }
 }

@@ -6,11 +6,12 @@
 // pass from left to right. Nothing wraps around. The last slot is always vacant, and ends a search.
 import ./slots { Slots, Width, vacant, width_of }
 
-// Slots after the last home, for the entries that are pushed past it. More are added if need be.
-const overflow_slots = 4
-
 // A search seldom reads further than this many bytes past its home.
 const search_reach = 48
+const cache_line = 64
+
+// A pass over a whole array asks for its memory this many bytes early.
+const pass_reach = 2048
 
 internal type Shard {
   slots: Slots,
@@ -18,22 +19,21 @@ internal type Shard {
   home_count: Size,
   // How many leading bits all of the shard's hashes have in common. The rest choose the home.
   depth: Depth,
-  // The fields above seldom change, so every core can keep them in its cache. These are apart so
-  // that adding or removing a key doesn't spoil that.
-  changing: Box<Changing>,
+  // The number of keys. It's kept apart so that changing it doesn't take the other fields out of
+  // other cores' caches, and in an array so that it can be prefetched.
+  tally: Box<[Int; 1]>,
+  // The hash that marks a vacant slot belongs to a key too, whose value is kept here.
+  vacant_hash_value: Int? = none,
 }
 
 type Depth = Int where 0 <= it < 64
 
-// The hash that marks a vacant slot belongs to a key too, whose value is kept here.
-type Changing { size: Int = 0, vacant_hash_value: Int? = none }
-
 internal fn Shard.new() -> Shard { Shard.with_room(0, 1, 0) }
 
-internal fn Shard.size(self) -> Int { @changing.size }
+internal fn Shard.size(self) -> Int { @tally[0] }
 
 internal inline fn Shard.get(self, hash: u64) -> Int? {
-  if hash == vacant { return @changing.vacant_hash_value }
+  if hash == vacant { return @vacant_hash_value }
   at = @find(hash)
   if @slots.hash_at(at) == hash { @slots.value_at(at) } else { none }
 }
@@ -45,15 +45,22 @@ internal inline fn Shard.prefetch(self, hash: u64) {
   @slots.prefetch(home, search_reach)
 }
 
+// Starts to load what else it takes to add or remove a key: the size, and the entries that move.
+internal inline fn Shard.prefetch_for_change(self, hash: u64) {
+  @tally.prefetch(0)
+  @slots.prefetch(@home_of(hash), search_reach + cache_line)
+}
+
 // Replaces a key's value by what `change` makes of it, and returns the value that it had. None
 // stands for a key that's absent, so this also adds and removes keys, all with one search.
 internal inline fn Shard.update(edit self, hash: u64, change: fn(Int?) -> Int?) -> Int? {
   if hash == vacant {
-    previous = @changing.vacant_hash_value
+    previous = @vacant_hash_value
     @set_vacant_hash_value(change(previous))
     return previous
   }
 
+  @prefetch_for_change(hash)
   at = @find(hash)
   previous: Int? = if @slots.hash_at(at) == hash { @slots.value_at(at) } else { none }
   if change(previous) is some(value) {
@@ -72,7 +79,7 @@ internal fn Shard.each(self, visit: fn(u64, Int)) {
     if @slots.hash_at(at) != vacant { visit(@slots.hash_at(at), @slots.value_at(at)) }
   }
 
-  if @changing.vacant_hash_value is some(value) { visit(vacant, value) }
+  if @vacant_hash_value is some(value) { visit(vacant, value) }
 }
 
 // Moves the hashes that pass a test to a new shard, and returns it.
@@ -85,8 +92,9 @@ internal fn Shard.split_off_upper_half(edit self) -> Shard {
 }
 
 inline fn Shard.divide(edit self, depth: Depth, leaves: fn(u64) -> Bool) -> Shard {
-  var count = Int((@changing.vacant_hash_value is not none) & leaves(vacant))
+  var count = Int((@vacant_hash_value is not none) & leaves(vacant))
   for at in 0..@slots.count() {
+    @slots.prefetch(at, pass_reach)
     hash = @slots.hash_at(at)
     count += Int((hash != vacant) & leaves(hash))
   }
@@ -99,31 +107,40 @@ inline fn Shard.divide(edit self, depth: Depth, leaves: fn(u64) -> Bool) -> Shar
 // Returns a shard that's a good size for `count` keys, with those that pass a test.
 inline fn Shard.select(self, count: Int, depth: Depth, keeps: fn(u64) -> Bool) -> Shard {
   var selected = Shard.with_room(count, @slots.width, depth), next = 0
-  selected.changing.size = count
-  if keeps(vacant) {
-    selected.changing.vacant_hash_value = @changing.vacant_hash_value
-  }
+  selected.tally[0] = count
+  if keeps(vacant) { selected.vacant_hash_value = @vacant_hash_value }
 
   // A slot that isn't kept is written too, as a vacant one, since a branch would be mispredicted.
   for from in 0..@slots.count() {
+    @slots.prefetch(from, pass_reach)
     hash = @slots.hash_at(from) | (u64(keeps(@slots.hash_at(from))) -% 1)
     at = max(next, selected.home_of(hash))
     selected.slots.set(at, hash, @slots.value_at(from))
     next = if hash == vacant { next } else { at + 1 }
-    if selected.slots.is_last(next - 1) { selected.slots.add_vacant(overflow_slots) }
+    if selected.slots.is_last(next - 1) { selected.slots.add_vacant(overflow_for(count)) }
   }
 
   selected
 }
 
-// A new array is about 64% full, and is replaced when it's 80% full.
+// A small array leaves room for as many keys again, and a large one for an eighth more.
 fn Shard.with_room(count: Int, width: Width, depth: Depth) -> Shard {
-  home_count = count + count * 9 / 16 + 4
-  slots = Slots.new(home_count + overflow_slots, width)
-  Shard { slots, home_count, depth, changing: Box.of(Changing {}) }
+  room = count + max(count / 8, min(count + 2, 240))
+  overflow = overflow_for(count)
+  slots = Slots.at_least(homes_for(room) + overflow, width)
+  Shard { home_count: slots.count() - overflow, slots, depth, tally: Box.of([0]) }
 }
 
-fn Shard.is_full(self) -> Bool { 5 * @size() > 4 * @home_count }
+// The fewest home slots for this many keys. A large array may be 80% full, and a fuller one would
+// cost time. A small one is likely to be in the cache, where each step of a search shows, so it's
+// kept half empty.
+fn homes_for(count: Int) -> Int { count + max(count / 4, min(count, 128)) }
+
+// How many slots to put after the last home, for the entries that are pushed past it. As many again
+// are added whenever they run out.
+fn overflow_for(count: Int) -> Int { min(count / 4 + 1, 16) }
+
+fn Shard.is_full(self) -> Bool { homes_for(@size()) > @home_count }
 
 inline fn Shard.home_of(self, hash: u64) -> Int {
   Int((hash <<% @depth).mul_high(u64(@home_count)))
@@ -142,7 +159,7 @@ inline fn Shard.find(self, hash: u64) -> Int {
 // Puts a new entry in a slot, and moves the entries from there to the next vacant slot along by
 // one.
 fn Shard.insert(edit self, first: Int, hash: u64, value: Int) {
-  @changing.size += 1
+  @tally[0] += 1
   var at = first, carried = (hash, value)
   while carried.0 != vacant {
     displaced = (@slots.hash_at(at), @slots.value_at(at))
@@ -151,14 +168,14 @@ fn Shard.insert(edit self, first: Int, hash: u64, value: Int) {
     at += 1
   }
 
-  if @slots.is_last(at - 1) { @slots.add_vacant(overflow_slots) }
+  if @slots.is_last(at - 1) { @slots.add_vacant(overflow_for(@size())) }
   if @is_full() { @grow() }
 }
 
 // Vacates a slot, and moves back the entries after it that aren't at home. So there are no
 // tombstones, and removals never make searches longer.
 fn Shard.remove_at(edit self, removed: Int) {
-  @changing.size -= 1
+  @tally[0] -= 1
   var gap = removed
   loop {
     hash = @slots.hash_at(gap + 1)
@@ -180,6 +197,6 @@ fn Shard.widen(edit self, width: Width) {
 }
 
 fn Shard.set_vacant_hash_value(edit self, value: Int?) {
-  @changing.size += Int(value is not none) - Int(@changing.vacant_hash_value is not none)
-  @changing.vacant_hash_value = value
+  @tally[0] += Int(value is not none) - Int(@vacant_hash_value is not none)
+  @vacant_hash_value = value
 }

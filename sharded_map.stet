@@ -88,6 +88,7 @@ pub fn Handle.update(edit self, key: Int, take change: Change) -> ignorable Int?
 // Returns the values that several keys all had at one moment, in the order of the keys.
 pub fn Handle.get_many(edit self, keys: [Int]) -> List<Int?> uses Shards {
   var values = List<Int?>()
+  values.reserve_exact(keys.size)
   loop {
     @routes.list_locks(keys, edit @locks)
     atomic Shards[..@locks] {
@@ -168,6 +169,9 @@ inline fn Handle.apply(edit self, operation: Operation) -> Int? {
 // false if a key has moved. The block then has to start again, with all of the locks let go, since
 // taking one more could break the order.
 fn read_values(keys: [Int], edit routes: Routes, edit values: List<Int?>) -> Bool {
+  // The keys' cache misses overlap if they're all started before the first is waited for.
+  for at in 1..keys.size { Shards.prefetch(routes.lock_for(keys[at]), keys[at]) }
+
   values.clear()
   for key in keys {
     :done(value) = Shards.get(routes.lock_for(key), key, edit routes) else return false

@@ -6,6 +6,10 @@ internal const vacant = u64.max_value()
 
 const hash_size = 8
 
+// From about this size, Stet's allocator gives a list whole pages.
+const paged_size = 16_000
+const page_size = 4096
+
 // How many bytes a value takes.
 internal type Width = Int where 1 <= it <= 8
 
@@ -16,6 +20,13 @@ internal fn width_of(value: Int) -> Width { u64.wrap(value ^ (value >> 63)).bit_
 
 internal fn Slots.new(count: Int, width: Width) -> Slots {
   Slots { bytes: List.filled(count * (hash_size + width), u8(0xff)), width }
+}
+
+// Returns `count` vacant slots, and as many more as the memory for those has room for.
+internal fn Slots.at_least(count: Int, width: Width) -> Slots {
+  stride = hash_size + width
+  if count * stride < paged_size { return Slots.new(count, width) }
+  Slots.new((count * stride).round_up(page_size) / stride, width)
 }
 
 internal fn Slots.count(self) -> Int { @bytes.size / @stride() }

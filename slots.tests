@@ -21,3 +21,12 @@ test "a slot keeps its hash and value, and leaves its neighbors alone" (
   expect (slots.hash_at(1), slots.value_at(1)) == (hash, value)
   expect slots.hash_at(2) == vacant and slots.is_last(2)
 }
+
+test "a large array fills its last page" {
+  slots = Slots.at_least(each(2000, 2048, 2049, 3000), each(1..=8))
+  expect slots.bytes.size.round_up(page_size) - slots.bytes.size < slots.stride()
+}
+
+test "an array has at least the slots that were asked for" (count: u16, width: Width) {
+  expect count <= Slots.at_least(count, width).count() < Int(count) + page_size / hash_size
+}

@@ -47,6 +47,12 @@ internal fn Stripe.get(self, _lock: Int, key: Int, edit routes: Routes) -> Reply
   :done(@directory.shard_for(hash).get(hash))
 }
 
+// Starts to load a key's slots. That does no harm if the key has moved.
+internal fn Stripe.prefetch(self, _lock: Int, key: Int) {
+  hash = hash_of(key, @seed)
+  @directory.shard_for(hash).prefetch(hash)
+}
+
 internal fn Stripe.apply(
   edit self,
   _lock: Int,
@@ -61,28 +67,29 @@ internal fn Stripe.apply(
   if @is_crowded() { :crowded(previous) } else { :done(previous) }
 }
 
-// Makes operations from the start of a list, and stops at one whose key has moved or after one that
-// calls for a split.
+// Makes the operations whose positions are in `order`, and puts each answer at the same position.
+// It stops at one whose key has moved, or after one that calls for a split.
 internal fn Stripe.run(
   edit self,
   _lock: Int,
   operations: [Operation],
+  order: [Int],
   edit answers: [Int?],
   edit routes: Routes,
 ) -> Progress {
-  for operation in operations.first_items(lookahead) { @prefetch_key(operation.key()) }
-  for at, operation in operations {
-    if operations.get(at + lookahead) is some(later) { @prefetch_key(later.key()) }
-    if not @holds(operation.key()) {
+  for at in order.first_items(lookahead) { @prefetch_for(operations[at]) }
+  for count, at in order {
+    if order.get(count + lookahead) is some(later) { @prefetch_for(operations[later]) }
+    if not @holds(operations[at].key()) {
       _ = @redirect(edit routes)
-      return Progress { count: at, is_split_due: false }
+      return Progress { count, is_split_due: false }
     }
 
-    answers[at] = @make(operation)
-    if @is_crowded() { return Progress { count: at + 1, is_split_due: true } }
+    answers[at] = @make(operations[at])
+    if @is_crowded() { return Progress { count: count + 1, is_split_due: true } }
   }
 
-  Progress { count: operations.size, is_split_due: false }
+  Progress { count: order.size, is_split_due: false }
 }
 
 // Returns the spare lock that half of this stripe should move to, if it's crowded.
@@ -159,9 +166,11 @@ inline fn Stripe.make(edit self, operation: Operation) -> Int? {
   previous
 }
 
-inline fn Stripe.prefetch_key(self, key: Int) {
-  hash = hash_of(key, @seed)
-  @directory.shard_for(hash).prefetch(hash)
+inline fn Stripe.prefetch_for(self, operation: Operation) {
+  hash = hash_of(operation.key(), @seed)
+  shard = @directory.shard_for(hash)
+  shard.prefetch(hash)
+  if operation is not :get(_) { shard.prefetch_for_change(hash) }
 }
 
 fn Stripe.split_if_no_lock_is_spare(edit self, position: Int) {

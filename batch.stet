@@ -51,15 +51,15 @@ data SortedBatch {
 
 // A counting sort. It's stable, which is what keeps the operations on one key in order.
 fn sort_by_lane(operations: [Operation]) -> SortedBatch {
-  lanes = operations.map(operation => u8(lane_of(operation.key())))
   var starts = [0; lane_count + 1]
-  for lane in lanes { starts[lane] += 1 }
+  for operation in operations { starts[lane_of(operation.key())] += 1 }
   for lane in 0..lane_count { starts[lane + 1] += starts[lane] }
 
   var order = List.filled(operations.size, 0)
-  for at, lane in reverse lanes {
-    starts[lane] -= 1
-    order[starts[lane]] = at
+  for at, operation in reverse operations {
+    edit start = starts[lane_of(operation.key())]
+    start -= 1
+    order[start] = at
   }
 
   SortedBatch { order, starts }

@@ -79,7 +79,14 @@ internal fn Stripe.run(
 ) -> Progress {
   for at in order.first_items(lookahead) { @prefetch_for(operations[at]) }
   for count, at in order {
-    if order.get(count + lookahead) is some(later) { @prefetch_for(operations[later]) }
+    if order.get(count + lookahead) is some(later) {
+      @prefetch_for(operations[later])
+
+      // In a very large batch, the operations and answers are out of the cache too.
+      answers.prefetch(later)
+      if order.get(count + 2 * lookahead) is some(latest) { operations.prefetch(latest) }
+    }
+
     if not @holds(operations[at].key()) {
       _ = @redirect(edit routes)
       return Progress { count, is_split_due: false }
@@ -162,7 +169,7 @@ inline fn Stripe.make(edit self, operation: Operation) -> Int? {
   edit shard = @directory.shard_at(position)
   if operation is :get(_) { return shard.get(hash) }
   previous = shard.update(hash, value => operation.applied_to(value))
-  if previous is none and shard.size() > @max_shard_size { @split_if_no_lock_is_spare(position) }
+  if shard.size() > @max_shard_size { @split_if_no_lock_is_spare(position) }
   previous
 }
 

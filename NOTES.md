@@ -16,8 +16,8 @@
 7. If my keys are refused, the map is as it was.
 
 ## Other rules
-- A shard is split before the call that crowded it returns. Shards never merge, and their arrays don't shrink when keys are removed.
-- A shard whose keys' hashes are too alike to part within an index of 256 positions for each shard grows past its limit instead. That takes keys that were chosen to collide under the map's seed, or a `max_shard_size` of only a few keys.
+- A shard is split before the call that crowded it returns. Shards never merge, and their arrays don't shrink when keys are removed or values get smaller.
+- A shard whose keys' hashes are too alike to part within an index of 256 positions for each shard grows past its limit instead, and its searches get longer. That takes keys that were chosen to collide under the map's seed, or a `max_shard_size` of only a few keys.
 - The map has no limit on its number of keys or shards.
 - `get_many` accepts a key twice. A call on no keys, or an empty batch, changes nothing.
 - A handle may be used with any map. One that has learned another map's layout only takes a few more tries.

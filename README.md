@@ -48,19 +48,26 @@ Each key falls in one of 128 *lanes*, and each lock guards a range of them. When
 
 There's no shared directory to lock. A handle remembers which lock guards each lane, and a lock that's asked about a key that has moved says where to try next. A call on several keys asks for all of its locks at once, and if a key has moved, lets go of them all before it tries again.
 
+A shard stores each key as a hash that can be turned back into it, and keeps its entries in order of hash. So a search for an absent key ends early, and growing or splitting a shard reads and writes its slots in order.
+
 ## Speed
 These are millions of keys a second, for four threads on four cores of a shared Xeon, with keys picked at random. To time your own machine, run `stet build bench/main.stet -o tmp/bench && tmp/bench 1000000 4`.
 
 | Keys in the map | Call | A Map behind one lock | This map | This map, in batches of 1,024 |
 |-:|-|-:|-:|-:|
-| 1,000 | get | 120 | 110 | 130 |
-| 1,000 | update | 14 | 28 | 90 |
-| 1,000,000 | get | 21 | 46 | 86 |
-| 1,000,000 | update | 7 | 24 | 66 |
-| 20,000,000 | get | 14 | 27 | 50 |
-| 20,000,000 | update | 6 | 16 | 47 |
+| 1,000 | get | 93 | 83 | 114 |
+| 1,000 | update | 10 | 22 | 71 |
+| 1,000,000 | get | 14 | 29 | 68 |
+| 1,000,000 | update | 3 | 20 | 47 |
+| 20,000,000 | get | 8 | 10 | 36 |
+| 20,000,000 | update | 2 | 9 | 29 |
 
-On one thread, an ordinary Map is faster. A slot is 16 bytes, and a map that has only grown has about 1.4 to 2.8 slots for each key.
+In a large map, a single call spends most of its time waiting for its lock's cache line and then for its slot's. A batch or a call on several keys overlaps the waits for its slots, so use those where you can. On one thread, an ordinary Map is faster.
+
+bench/load.stet times a mixed load. Four threads add 4 million keys in about 0.4 s, and then work through 80 million more, by every kind of call on keys, in 5.5 to 6 s.
+
+## Memory
+A slot is 9 to 16 bytes: eight for its key, and as many as the largest value that its shard has held needs. With the default options, a large map that has only grown has about 1.3 to 1.7 slots for each key. The mixed load peaks at 72 MB with values of around a million, and at 110 MB with values that take all eight bytes.
 
 ## What's proved
 - When a shard splits onto a new lock, each of its keys becomes the job of exactly one of the two locks. That the entries move with them is only tested.
@@ -69,7 +76,7 @@ On one thread, an ordinary Map is faster. A slot is 16 bytes, and a map that has
 - `update_many` is refused exactly when it names a key twice, and then writes nothing. Otherwise it makes one write for each key. That it writes the right values is only tested.
 
 ## What's only tested
-- The map gives a plain Map's answers, on generated calls and options.
+- The map gives a plain Map's answers, on generated calls and options. That includes getting each key back from its hash, and keeping values of every size as a shard's slots widen.
 - No update is lost, changes to several keys are seen whole, and nothing deadlocks, while shards split. Simulated threads run generated calls in many orders, and their answers have to fit some order of the same calls on a plain Map. test/stress.stet checks these rules on eight real threads, with up to three million keys.
 - A batch takes each lock once, in rising order, and crowded shards are split.
 

@@ -121,3 +121,50 @@ test "a split moves the value of the hash that marks a vacant slot" {
   expect high.split_off(_ => false).size() == 0
   expect high.size() == 1 and high.get(vacant) == 7
 }
+
+test "an array grows with its keys, so that it's never too full or too empty" {
+  value = each(0, 1_000_000, Int.max_value())
+  var shard = Shard.new()
+  for size in 1..=6000 {
+    _ = shard.put(hash_of(size, 0), value)
+    expect 5 * size / 4 <= shard.slots.count()
+    if size >= 1500 { expect 10 * shard.slots.count() <= 17 * size }
+  }
+}
+
+// How far past its home an entry is, on average.
+fn Shard.mean_distance(self) -> F64 {
+  var total = 0
+  @each((hash, _) => total += @find(hash) - @home_of(hash))
+  F64(total) / F64(@size())
+}
+
+// Linear probing in an array that's 80% full leaves an entry two slots from its home, on average.
+test "searches stay short as a shard grows, and in both halves of a split" {
+  var shard = Shard.new()
+  for size in 1..=6000 {
+    _ = shard.put(hash_of(size, 0), 0)
+    if size % 100 == 0 { expect shard.mean_distance() < 3.0 }
+  }
+
+  half = if each(false, true) {
+    shard.split_off(hash => hash & 1 == 0)
+  } else {
+    shard.split_off_upper_half()
+  }
+
+  expect shard.mean_distance() < 3.0 and half.mean_distance() < 3.0
+}
+
+test "slots are only as wide as the largest value needs, through growth and splits" {
+  (largest, width) = each((127, 1), (128, 2), (-1_000_000, 3), (1 << 40, 6), (Int.min_value(), 8))
+  var shard = Shard.new()
+  expect shard.slots.width == 1
+  for key in 0..300 {
+    _ = shard.put(hash_of(key, 0), if key == 100 { largest } else { key % 100 })
+  }
+
+  expect shard.slots.width == width
+  half = shard.split_off_upper_half()
+  expect shard.slots.width == width and half.slots.width == width
+}

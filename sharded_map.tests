@@ -135,6 +135,18 @@ test "keys that all fall in one lane are still split up" {
   }
 }
 
+test "keys that were chosen to collide under one seed are spread out under another" {
+  guessed_seed = each(0, 12_345)
+  seed = each(0, 12_345, Int.min_value())
+  keys = List.filled_by(3000, hash => key_of(u64(hash), u64(guessed_seed)))
+  with Shards = new(Options { initial_shards: each(1, lane_count), max_shard_size: 8, seed }) {
+    var map = Handle.new()
+    for key in keys { map.put(key, 1) }
+    expect map.shard_sizes().all(size => size <= 8) == (seed != guessed_seed)
+    expect map.entries().map(entry => entry.key) == keys.sorted()
+  }
+}
+
 // Moves an amount from the first key to the second, if the first has that much.
 fn transfer(edit balances: [Int?], amount: Int) -> Bool {
   if (balances[0] else 0) < amount { return false }

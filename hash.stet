@@ -1,5 +1,7 @@
 // Hashes a key, and gets it back. No two keys have the same hash, so a shard stores only the hash.
 
+part proofs/hash
+
 // Mixes a key so that each of its bits affects the result's high ones, which are those that place
 // it. It's SplitMix64's finalizer, without the last step, which only changes the low bits.
 internal fn hash_of(key: Int, seed: u64) -> u64 {
@@ -13,4 +15,31 @@ internal fn key_of(hash: u64, seed: u64) -> Int {
   var mixed = hash *% 0x3196_42b2_d24d_8ec3
   mixed = (mixed ^ (mixed >> 27) ^ (mixed >> 54)) *% 0x96de_1b17_3f11_9089
   Int.wrap(mixed ^ (mixed >> 30) ^ (mixed >> 60) ^ seed)
+}
+
+// A key comes back from its hash, so no two keys share one.
+internal proof fn key_comes_back(key: Int, seed: u64) {
+  claim key_of(hash_of(key, seed), seed) == key
+
+  seeded = u64.wrap(key) ^ seed
+  once = (seeded ^ (seeded >> 30)) *% 0xbf58_476d_1ce4_e5b9
+  shifts_cancel(seeded)
+  products_cancel(seeded ^ (seeded >> 30))
+  shifts_cancel(once)
+  products_cancel(once ^ (once >> 27))
+  prove Int.wrap(seeded ^ seed) == key by bits
+}
+
+// Every hash is some key's, so whatever a shard holds can be looked up.
+internal proof fn hash_comes_back(hash: u64, seed: u64) {
+  claim hash_of(key_of(hash, seed), seed) == hash
+
+  once = hash *% 0x3196_42b2_d24d_8ec3
+  twice = (once ^ (once >> 27) ^ (once >> 54)) *% 0x96de_1b17_3f11_9089
+  seeded = twice ^ (twice >> 30) ^ (twice >> 60)
+  prove u64.wrap(Int.wrap(seeded ^ seed)) ^ seed == seeded by bits
+  shifts_cancel(twice)
+  products_cancel(once ^ (once >> 27) ^ (once >> 54))
+  shifts_cancel(once)
+  products_cancel(hash)
 }

@@ -4,6 +4,8 @@
 // of them. No table of all the ranges is shared, since every call would have to lock it. Instead
 // each caller keeps its own Routes, and a lock that's asked about another's lane corrects them.
 
+part proofs/routes
+
 // Stet gives a list of providers at most this many different locks.
 internal const lane_count = 128
 
@@ -36,17 +38,52 @@ internal fn Routes.lock_for(self, key: Int) -> Lock { @lock_of(lane_of(key)) }
 // which the map ever asks for locks.
 internal fn Routes.list_locks(self, keys: [Int], edit locks: List<Int>) {
   claim every at in 1..locks.size { locks[at - 1] < locks[at] }
-  tested claim every key in keys { locks.has(@lock_for(key)) }
+  claim every key in keys { locks.has(@lock_for(key)) }
+  claim every lock in locks {
+    any key in keys { @lock_for(key) == lock }
+  }
 
   var wanted = [u64(0); lane_count / 64]
-  for key in keys {
+  proof zero_has_no_bits()
+  for done, key in keys {
+    invariant every lock in 0..lane_count {
+      has_lock(wanted, lock) == keys[..done].any(earlier => @lock_for(earlier) == lock)
+    }
+
     lock = @lock_for(key)
+    proof set_bit_if(wanted[lock / 64], lock % 64, true)
     wanted[lock / 64] |= u64(1) << (lock % 64)
   }
 
+  spec all = wanted
   locks.clear()
   for word, edit bits in wanted {
+    invariant every lock in locks { 0 <= lock < 64 * word and has_lock(all, lock) }
+    invariant every lock in 0..64 * word {
+      if has_lock(all, lock) { locks.has(lock) }
+    }
+
+    invariant every later in word..2 { wanted[later] == all[later] }
+    invariant every at in 1..locks.size { locks[at - 1] < locks[at] }
+
     while bits != 0 {
+      invariant every lock in locks { 0 <= lock < 64 * word + 64 and has_lock(all, lock) }
+      invariant every lock in 0..64 * word {
+        if has_lock(all, lock) { locks.has(lock) }
+      }
+
+      invariant every bit in 0..64 {
+        if has_bit(bits, bit) { has_bit(all[word], bit) }
+      }
+
+      invariant every bit in 0..64 {
+        if has_bit(all[word], bit) { has_bit(bits, bit) or locks.has(64 * word + bit) }
+      }
+
+      invariant every at in 1..locks.size { locks[at - 1] < locks[at] }
+      invariant bits == 0 or every lock in locks { lock < 64 * word + bits.trailing_zeros() }
+
+      proof lowest_bit_is_cleared(bits)
       locks.push(64 * word + bits.trailing_zeros())
       bits &= bits - 1
     }

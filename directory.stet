@@ -1,7 +1,10 @@
 // The shards behind one lock. There's only one until the lock is down to a single lane, and so has
 // no spare lock to give a new half to. From then on they split here, by extendible hashing. That
 // keeps each shard small, so that no call holds the lock while a huge array is rebuilt.
-import ./shard { Shard }
+
+part proofs/directory
+
+import ./shard { Depth, Shard, prefix_of }
 
 // Keys that were chosen to collide could otherwise double the index until memory ran out. A shard
 // that can't be split within this grows instead.
@@ -12,20 +15,123 @@ internal type Directory {
   // shard are next to each other, and their number is a power of two.
   index: List<u32> = [0],
   pub readonly shards: List<Shard>,
+  // A hash's position is this many of its leading bits.
+  pub readonly depth: ProofOnly<Depth> = proof_only(0),
+}
+  claim @index.size == 1 << @depth and @index.size <= max_positions_per_shard * @shards.size
+  claim every number in @index { number < @shards.size }
+  claim every shard in @shards {
+    shard.depth <= @depth and shard.prefix < 1 << shard.depth and shard.has_room()
+  }
+  // A position leads to a shard exactly if its hashes are in that shard's range.
+  claim every number, shard in @shards {
+    every position in 0..@index.size {
+      (@index[position] == number) == (start_of(shard, @depth) <= position < end_of(shard, @depth))
+    }
+  }
+
+// Where a shard's positions start and end, in an index of this depth.
+spec fn start_of(shard: Shard, depth: Depth) -> Int { scaled(shard.prefix, shard.depth, depth) }
+
+spec fn end_of(shard: Shard, depth: Depth) -> Int { scaled(shard.prefix + 1, shard.depth, depth) }
+
+// What the directory has under a hash.
+internal spec fn Directory.value_of(self, hash: u64) -> Int? {
+  opaque
+  number = try @index.get(prefix_of(hash, @depth))
+  (try @shards.get(number)).value_of(hash)
 }
 
-internal fn Directory.new(take shard: Shard) -> Directory { Directory { shards: [shard] } }
+// The number of keys in all of the shards.
+internal spec fn Directory.size(self) -> Int { @shards.sum(shard => shard.size()) }
 
-internal fn Directory.position_of(self, hash: u64) -> Int { Int(hash.mul_high(u64(@index.size))) }
+internal fn Directory.new(take shard: Shard) -> Directory {
+  proved require shard.depth == 0 and shard.prefix == 0 and shard.has_room()
+  claim result.depth == 0 and result.size() == shard.size()
+  claim every hash: u64 { result.value_of(hash) == shard.value_of(hash) }
 
-internal fn Directory.shard_at(self, position: Int) -> edit Shard { @shards[@index[position]] }
+  proof {
+    prefixes_are_in_range(0)
+    range_is_scaled(0, 0, 0)
+  }
 
-internal fn Directory.shard_for(self, hash: u64) -> edit Shard { @shard_at(@position_of(hash)) }
+  Directory { shards: [shard] }
+}
+
+internal fn Directory.position_of(self, hash: u64) -> Int {
+  claim result == prefix_of(hash, @depth) and result < @index.size
+
+  proof product_is_prefix(hash, @depth)
+  Int(hash.mul_high(u64(@index.size)))
+}
+
+internal fn Directory.shard_at(self, position: Int) -> read Shard { @shards[@index[position]] }
+
+internal fn Directory.shard_for(self, hash: u64) -> read Shard { @shard_at(@position_of(hash)) }
+
+internal inline fn Directory.get(self, hash: u64) -> Int? {
+  claim result == @value_of(hash)
+
+  @shard_for(hash).get(hash)
+}
+
+// Does what `Shard.update` does, in the hash's shard.
+internal inline fn Directory.update(edit self, hash: u64, change: fn(Int?) -> Int?) -> Int? {
+  claim result == (old self).value_of(hash) and @value_of(hash) == change(result)
+  claim every other: u64 {
+    other == hash or @value_of(other) == (old self).value_of(other)
+  }
+
+  claim @size() == (old self).size() + Int(@value_of(hash) is not none) - Int(result is not none)
+  claim @depth == old @depth
+
+  number = @index[@position_of(hash)]
+  proof position_is_in_range(hash, @shards[number].prefix, @shards[number].depth, @depth)
+  @shards[number].update(hash, change)
+}
+
+// Moves the hashes that pass a test to a new directory, and returns it.
+internal inline fn Directory.split_off(edit self, leaves: fn(u64) -> Bool) -> Directory {
+  proved require @depth == 0
+  claim every hash: u64 {
+    result.value_of(hash) == if leaves(hash) { (old self).value_of(hash) } else { none }
+  }
+
+  claim every hash: u64 {
+    @value_of(hash) == if leaves(hash) { none } else { (old self).value_of(hash) }
+  }
+
+  claim @size() + result.size() == (old self).size() and @depth == 0 and result.depth == 0
+
+  proof prefixes_are_in_range(0)
+  Directory.new(@shards[@index[0]].split_off(leaves))
+}
 
 // Splits the shard at a position, and then its halves, until none has more than `max_size` keys.
 internal fn Directory.split_while_crowded(edit self, first: Int, max_size: Int) {
+  proved require 0 <= first < @index.size
+  claim every hash: u64 { @value_of(hash) == (old self).value_of(hash) }
+  claim @size() == (old self).size()
+
+  // Neither that shard nor any new one is left crowded, unless the index has reached its limit.
+  claim 2 * @index.size > max_positions_per_shard * old @shards.size
+    or every number, shard in @shards {
+      if number == (old @index)[first] or number >= old @shards.size { shard.size() <= max_size }
+    }
+
   var pending: List<Int> = [first]
   while pending.pop() is some(position) {
+    invariant every waiting in pending { 0 <= waiting < @index.size }
+    invariant every hash: u64 { @value_of(hash) == (old self).value_of(hash) }
+    invariant @size() == (old self).size() and @shards.size >= old @shards.size
+    invariant 2 * @index.size > max_positions_per_shard * old @shards.size
+      or every number, shard in @shards {
+        if (number == (old @index)[first] or number >= old @shards.size)
+            and shard.size() > max_size {
+          any at in 0..pending.size { @index[pending[at]] == number }
+        }
+      }
+
     if @shard_at(position).size() <= max_size { continue }
     (start, end) = @positions_around(position)
     if end - start > 1 {
@@ -33,7 +139,7 @@ internal fn Directory.split_while_crowded(edit self, first: Int, max_size: Int) 
       @move_to_new_shard(middle, end)
       pending.extend([start, middle])
     } else if 2 * @index.size <= max_positions_per_shard * @shards.size {
-      @index = List.filled_by(2 * @index.size, at => @index[at / 2])
+      @double_index()
       pending.push(position)
       for edit waiting in pending { waiting *= 2 }
     }
@@ -42,15 +148,72 @@ internal fn Directory.split_while_crowded(edit self, first: Int, max_size: Int) 
 
 // The range of positions that lead to the same shard as this one.
 fn Directory.positions_around(self, position: Int) -> (Int, Int) {
+  proved require 0 <= position < @index.size
+  spec shard = @shards[@index[position]]
+  claim result.0 == start_of(shard, @depth) and result.1 == end_of(shard, @depth)
+  claim 0 <= result.0 <= position < result.1 <= @index.size
+
+  proof range_is_scaled(shard.prefix, shard.depth, @depth)
   var start = position, end = position + 1
-  while start > 0 and @index[start - 1] == @index[position] { start -= 1 }
-  while end < @index.size and @index[end] == @index[position] { end += 1 }
+  while start > 0 and @index[start - 1] == @index[position] {
+    invariant start_of(shard, @depth) <= start <= position
+
+    start -= 1
+  }
+
+  while end < @index.size and @index[end] == @index[position] {
+    invariant position < end <= end_of(shard, @depth)
+
+    end += 1
+  }
+
   (start, end)
 }
 
 // Gives the last positions of a shard, from `middle` up to `end`, to a new one.
 fn Directory.move_to_new_shard(edit self, middle: Int, end: Int) {
+  proved require 0 <= middle < end <= @index.size
+  spec number = (old @index)[middle]
+  spec whole = (old @shards)[number]
+  spec start = start_of(whole, old @depth)
+  proved require end == end_of(whole, @depth) and end - start > 1 and middle == (start + end) / 2
+  claim every hash: u64 { @value_of(hash) == (old self).value_of(hash) }
+  claim @size() == (old self).size() and @shards.size == old @shards.size + 1
+  claim @index.size == old @index.size
+  claim every position in 0..@index.size {
+    @index[position]
+      == if middle <= position < end { old @shards.size } else { (old @index)[position] }
+  }
+
+  claim every other in 0..old @shards.size {
+    other == number or @shards[other].size() == (old @shards)[other].size()
+  }
+
+  proof range_is_halved(whole.prefix, whole.depth, @depth)
   half = @shards[@index[middle]].split_off_upper_half()
   @index[middle..end].fill(u32(@shards.size))
   @shards.push(half)
+  prove every hash: u64 { @value_of(hash) == (old self).value_of(hash) } by {
+    prefixes_are_in_range(@depth)
+    position_is_in_range(hash, 2 * whole.prefix, whole.depth + 1, @depth)
+    position_is_in_range(hash, 2 * whole.prefix + 1, whole.depth + 1, @depth)
+  }
+}
+
+// Gives each shard twice as many positions.
+fn Directory.double_index(edit self) {
+  proved require 2 * @index.size <= max_positions_per_shard * @shards.size
+  claim every hash: u64 { @value_of(hash) == (old self).value_of(hash) }
+  claim identical(@shards, old @shards) and @index.size == 2 * old @index.size
+  claim every position in 0..old @index.size { @index[2 * position] == (old @index)[position] }
+
+  proof {
+    depth_has_room(@depth)
+    ranges_are_doubled(@depth)
+    prefixes_are_in_range(@depth)
+    prefix_is_half_of_next(@depth)
+  }
+
+  @index = List.filled_by(2 * @index.size, at => @index[at / 2])
+  @depth = proof_only(@depth + 1)
 }

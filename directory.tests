@@ -1,11 +1,9 @@
 import ./hash { hash_of }
 
 fn Directory.put(edit self, hash: u64, value: Int, max_size: Int) {
-  _ = @shard_for(hash).update(hash, _ => value)
+  _ = @update(hash, _ => value)
   @split_while_crowded(@position_of(hash), max_size)
 }
-
-fn Directory.get(self, hash: u64) -> Int? { @shard_for(hash).get(hash) }
 
 test "shards stay within their limit as keys arrive, and no key is lost" (seed: u64) {
   var directory = Directory.new(Shard.new())

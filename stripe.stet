@@ -20,6 +20,7 @@ pub port type Stripe {
   // These may be out of date about other stripes' lanes, but then they name a lock that knows more.
   routes: Routes,
 }
+  claim @end - @lock <= 1 or @directory.depth == 0
 
 // `done` has the value that the key had before the call. So does `crowded`, which also asks the
 // caller to split the stripe. That takes a second lock, which a method can't do.
@@ -43,8 +44,7 @@ internal fn Stripe.get(self, _lock: Int, key: Int, edit routes: Routes) -> Reply
   claim (result is :moved) == not @holds(key)
 
   if not @holds(key) { return @redirect(edit routes) }
-  hash = hash_of(key, @seed)
-  :done(@directory.shard_for(hash).get(hash))
+  :done(@directory.get(hash_of(key, @seed)))
 }
 
 // Starts to load a key's slots. That does no harm if the key has moved.
@@ -124,11 +124,11 @@ internal fn Stripe.split_off(edit self, _lock: Int, spare: Lock) -> Stripe? {
 
   if not @is_crowded() or @middle() != spare { return none }
   @routes.assign(spare, @end)
-  leaving = @directory.shard_at(0).split_off(hash => lane_of(key_of(hash, @seed)) >= spare)
+  leaving = @directory.split_off(hash => lane_of(key_of(hash, @seed)) >= spare)
   var half = Stripe {
     lock: spare,
     end: replace(edit @end, spare),
-    directory: Directory.new(leaving),
+    directory: leaving,
     seed: @seed,
     max_shard_size: @max_shard_size,
     routes: @routes,
@@ -165,11 +165,10 @@ fn Stripe.middle(self) -> Lock { (@lock + @end) / 2 }
 // Makes an operation on a key that this stripe holds, and returns the value that the key had.
 inline fn Stripe.make(edit self, operation: Operation) -> Int? {
   hash = hash_of(operation.key(), @seed)
+  if operation is :get(_) { return @directory.get(hash) }
+  previous = @directory.update(hash, value => operation.applied_to(value))
   position = @directory.position_of(hash)
-  edit shard = @directory.shard_at(position)
-  if operation is :get(_) { return shard.get(hash) }
-  previous = shard.update(hash, value => operation.applied_to(value))
-  if shard.size() > @max_shard_size { @split_if_no_lock_is_spare(position) }
+  if @directory.shard_at(position).size() > @max_shard_size { @split_if_no_lock_is_spare(position) }
   previous
 }
 
@@ -181,6 +180,8 @@ inline fn Stripe.prefetch_for(self, operation: Operation) {
 }
 
 fn Stripe.split_if_no_lock_is_spare(edit self, position: Int) {
+  proved require 0 <= position < 1 << @directory.depth
+
   if not @has_spare_lock() { @directory.split_while_crowded(position, @max_shard_size) }
 }
 

@@ -22,6 +22,13 @@ inline fn Operation.applied_to(self, value: Int?) -> Int? {
   }
 }
 
+// The same for claims, which is kept apart so that one slip can't change both.
+spec fn value_left_by(operation: Operation, value: Int?) -> Int? {
+  if operation is :put(_, new_value) { return new_value }
+  if operation is :update(_, change) { return change(value) }
+  if operation is :remove(_) { none } else { value }
+}
+
 // Makes each operation, and returns for each one the value that its key had just before it.
 //
 // Operations on one key are made in the order given. The batch isn't one step, so another thread

@@ -13,7 +13,7 @@ pub module
 part batch, stripe
 
 import ./directory { Directory }
-import ./hash { hash_of, key_of }
+import ./hash { hash_of, key_comes_back, key_of }
 import ./routes { Lock, Routes, lane_count, lane_of }
 import ./shard { Shard }
 

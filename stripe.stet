@@ -20,7 +20,24 @@ pub port type Stripe {
   // These may be out of date about other stripes' lanes, but then they name a lock that knows more.
   routes: Routes,
 }
-  claim @end - @lock <= 1 or @directory.depth == 0
+  claim @lock <= @end <= lane_count and (@end - @lock <= 1 or @directory.depth == 0)
+  // No key is left behind in a stripe that doesn't answer for it.
+  claim every key: Int {
+    @lock <= lane_of(key) < @end or @directory.value_of(hash_of(key, @seed)) is none
+  }
+  claim every method except [split_off, adopt] { @lock == old @lock and @end == old @end }
+
+// What the stripe has under a key.
+spec fn Stripe.value_of(self, key: Int) -> Int? { @directory.value_of(hash_of(key, @seed)) }
+
+// Whether this stripe is what another becomes when one operation is made, and nothing else is.
+spec fn Stripe.follows(self, before: Stripe, operation: Operation) -> Bool {
+  key = operation.key()
+  @value_of(key) == value_left_by(operation, before.value_of(key))
+    and (every other: Int { other == key or @value_of(other) == before.value_of(other) })
+    and @directory.size() - before.directory.size()
+      == Int(@value_of(key) is not none) - Int(before.value_of(key) is not none)
+}
 
 // `done` has the value that the key had before the call. So does `crowded`, which also asks the
 // caller to split the stripe. That takes a second lock, which a method can't do.
@@ -30,6 +47,9 @@ internal type Reply = done(Int?) | crowded(Int?) | moved
 internal data Progress { count: Int, is_split_due: Bool }
 
 fn Stripe.new(lock: Lock, routes: Routes, options: Options) -> Stripe {
+  claim every key: Int { result.value_of(key) is none }
+  claim result.directory.size() == 0 and result.seed == u64.wrap(options.seed)
+
   Stripe {
     lock,
     end: if routes.lock_of(lock) == lock { routes.next_boundary(lock) } else { lock },
@@ -42,6 +62,7 @@ fn Stripe.new(lock: Lock, routes: Routes, options: Options) -> Stripe {
 
 internal fn Stripe.get(self, _lock: Int, key: Int, edit routes: Routes) -> Reply {
   claim (result is :moved) == not @holds(key)
+  claim result is :moved or result == :done(@value_of(key))
 
   if not @holds(key) { return @redirect(edit routes) }
   :done(@directory.get(hash_of(key, @seed)))
@@ -60,7 +81,13 @@ internal fn Stripe.apply(
   edit routes: Routes,
 ) -> Reply {
   claim (result is :moved) == not (old self).holds(operation.key())
-  claim if result is :moved { identical(self, old self) }
+  claim match result {
+    :done(previous) | :crowded(previous) =>
+      previous == (old self).value_of(operation.key()) and @follows(old self, operation)
+    :moved => identical(self, old self)
+  }
+
+  claim result is :moved or (result is :crowded(_)) == @is_crowded()
 
   if not @holds(operation.key()) { return @redirect(edit routes) }
   previous = @make(operation)
@@ -119,12 +146,28 @@ internal fn Stripe.split_off(edit self, _lock: Int, spare: Lock) -> Stripe? {
   }
 
   claim if result is some(half) {
-    @lock == old @lock and @lock < half.lock and half.lock == spare
+    @lock == old @lock
+      and @lock < half.lock
+      and half.lock == spare
+      and @end == spare
+      and spare < half.end
+      and half.end == old @end
+  }
+
+  // Each entry moves with its key.
+  claim if result is some(half) {
+    (every key: Int {
+      (if @holds(key) { @value_of(key) } else { half.value_of(key) }) == (old self).value_of(key)
+    }) and @directory.size() + half.directory.size() == old @directory.size()
   }
 
   if not @is_crowded() or @middle() != spare { return none }
   @routes.assign(spare, @end)
   leaving = @directory.split_off(hash => lane_of(key_of(hash, @seed)) >= spare)
+  prove every key: Int { key_of(hash_of(key, @seed), @seed) == key } by {
+    key_comes_back(key, @seed)
+  }
+
   var half = Stripe {
     lock: spare,
     end: replace(edit @end, spare),
@@ -139,7 +182,11 @@ internal fn Stripe.split_off(edit self, _lock: Int, spare: Lock) -> Stripe? {
   half
 }
 
-internal fn Stripe.adopt(edit self, _lock: Int, take half: Stripe) { self = half }
+internal fn Stripe.adopt(edit self, _lock: Int, take half: Stripe) {
+  claim identical(self, half)
+
+  self = half
+}
 
 internal fn Stripe.shard_sizes(self, _lock: Int) -> List<Int> {
   if @lock < @end { @directory.shards.map(shard => shard.size()) } else { [] }
@@ -164,7 +211,14 @@ fn Stripe.middle(self) -> Lock { (@lock + @end) / 2 }
 
 // Makes an operation on a key that this stripe holds, and returns the value that the key had.
 inline fn Stripe.make(edit self, operation: Operation) -> Int? {
+  proved require @holds(operation.key())
+  claim result == (old self).value_of(operation.key()) and @follows(old self, operation)
+
   hash = hash_of(operation.key(), @seed)
+  prove every key: Int { key_of(hash_of(key, @seed), @seed) == key } by {
+    key_comes_back(key, @seed)
+  }
+
   if operation is :get(_) { return @directory.get(hash) }
   previous = @directory.update(hash, value => operation.applied_to(value))
   position = @directory.position_of(hash)
@@ -181,6 +235,8 @@ inline fn Stripe.prefetch_for(self, operation: Operation) {
 
 fn Stripe.split_if_no_lock_is_spare(edit self, position: Int) {
   proved require 0 <= position < 1 << @directory.depth
+  claim every key: Int { @value_of(key) == (old self).value_of(key) }
+  claim @directory.size() == old @directory.size()
 
   if not @has_spare_lock() { @directory.split_while_crowded(position, @max_shard_size) }
 }

@@ -22,11 +22,25 @@ inline fn Operation.applied_to(self, value: Int?) -> Int? {
   }
 }
 
-// The same for claims, which is kept apart so that one slip can't change both.
+// What `applied_to` has to return. It's kept apart so that one slip can't change both.
 spec fn value_left_by(operation: Operation, value: Int?) -> Int? {
   if operation is :put(_, new_value) { return new_value }
   if operation is :update(_, change) { return change(value) }
   if operation is :remove(_) { none } else { value }
+}
+
+// What a key had before the operations at some positions were made in turn. That's the answer to
+// the first one on the key, or if there's none, what the stripe still has.
+spec fn Stripe.value_before(
+  self,
+  key: Int,
+  operations: [Operation],
+  answers: [Int?],
+  order: [Int],
+) -> Int? {
+  at = order.first() else return @value_of(key)
+  if operations.get(at) is some(operation) and operation.key() == key { return try answers.get(at) }
+  @value_before(key, operations, answers, order[1..])
 }
 
 // Makes each operation, and returns for each one the value that its key had just before it.

@@ -10,7 +10,7 @@
 
 pub module
 
-part batch, stripe
+part batch, stripe, proofs/batch
 
 import ./directory { Directory }
 import ./hash { hash_of, key_comes_back, key_of }

@@ -28,7 +28,10 @@ pub port type Stripe {
   claim every method except [split_off, adopt] { @lock == old @lock and @end == old @end }
 
 // What the stripe has under a key.
-spec fn Stripe.value_of(self, key: Int) -> Int? { @directory.value_of(hash_of(key, @seed)) }
+spec fn Stripe.value_of(self, key: Int) -> Int? {
+  opaque
+  @directory.value_of(hash_of(key, @seed))
+}
 
 // Whether this stripe is what another becomes when one operation is made, and nothing else is.
 spec fn Stripe.follows(self, before: Stripe, operation: Operation) -> Bool {
@@ -104,8 +107,60 @@ internal fn Stripe.run(
   edit answers: [Int?],
   edit routes: Routes,
 ) -> Progress {
+  claim 0 <= result.count <= order.size
+  claim every at in order[..result.count] {
+    0 <= at < min(operations.size, answers.size) and @holds(operations[at].key())
+  }
+
+  // Each key starts with what it had, and each operation leaves what it should for the next.
+  claim if are_distinct(order) {
+    every key: Int {
+      @value_before(key, operations, answers, order[..result.count]) == (old self).value_of(key)
+    }
+  }
+
+  claim if are_distinct(order) {
+    every step, at in order[..result.count] {
+      @value_before(operations[at].key(), operations, answers, order[step + 1..result.count])
+        == value_left_by(operations[at], answers[at])
+    }
+  }
+
+  claim answers.size == old answers.size
+  claim every at in 0..answers.size {
+    order[..result.count].has(at) or answers[at] == (old answers)[at]
+  }
+
+  // It only stops early for one of those two reasons.
+  claim result.is_split_due == (result.count > 0 and @is_crowded())
+  claim result.count == order.size
+    or result.is_split_due
+    or (operations.get(order[result.count]) is some(next) and not @holds(next.key()))
+
   for at in order.first_items(lookahead) { @prefetch_for(operations[at]) }
   for count, at in order {
+    invariant @lock == old @lock and @end == old @end and (count == 0 or not @is_crowded())
+    invariant every made in order[..count] {
+      0 <= made < min(operations.size, answers.size) and @holds(operations[made].key())
+    }
+
+    invariant if are_distinct(order) {
+      every key: Int {
+        @value_before(key, operations, answers, order[..count]) == (old self).value_of(key)
+      }
+    }
+
+    invariant if are_distinct(order) {
+      every step, made in order[..count] {
+        @value_before(operations[made].key(), operations, answers, order[step + 1..count])
+          == value_left_by(operations[made], answers[made])
+      }
+    }
+
+    invariant every other in 0..answers.size {
+      order[..count].has(other) or answers[other] == (old answers)[other]
+    }
+
     if order.get(count + lookahead) is some(later) {
       @prefetch_for(operations[later])
 
@@ -119,7 +174,12 @@ internal fn Stripe.run(
       return Progress { count, is_split_due: false }
     }
 
+    spec (earlier, earlier_answers) = (self, answers)
     answers[at] = @make(operations[at])
+    proof if are_distinct(order) {
+      history_is_kept(earlier, self, operations, earlier_answers, answers, order, count)
+    }
+
     if @is_crowded() { return Progress { count: count + 1, is_split_due: true } }
   }
 

@@ -70,18 +70,77 @@ data SortedBatch {
   starts: [Int; lane_count + 1],
 }
 
+// Whether an order has each operation's position exactly once, sorted by lane and then by position.
+// So the operations on one key are in the order that they were given in.
+spec fn is_lane_order(order: [Int], operations: [Operation]) -> Bool {
+  order.size == operations.size
+    and (every at in order { 0 <= at < operations.size })
+    and (every at in 0..operations.size { order.has(at) })
+    and every later in 0..order.size {
+      every earlier in 0..later {
+        (lane_at(operations, order[earlier]), order[earlier])
+          < (lane_at(operations, order[later]), order[later])
+      }
+    }
+}
+
+spec fn lane_at(operations: [Operation], at: Int) -> Int {
+  opaque
+
+  claim 0 <= result < lane_count
+
+  if operations.get(at) is some(operation) { lane_of(operation.key()) } else { 0 }
+}
+
 // A counting sort. It's stable, which is what keeps the operations on one key in order.
 fn sort_by_lane(operations: [Operation]) -> SortedBatch {
+  claim is_lane_order(result.order, operations)
+  claim every lane in 0..lane_count + 1 {
+    0 <= result.starts[lane] <= operations.size and every step, at in result.order {
+      (step < result.starts[lane]) == (lane_at(operations, at) < lane)
+    }
+  }
+
+  spec size = operations.size
   var starts = [0; lane_count + 1]
-  for operation in operations { starts[lane_of(operation.key())] += 1 }
-  for lane in 0..lane_count { starts[lane + 1] += starts[lane] }
+  for done, operation in operations {
+    invariant every lane in 0..lane_count + 1 { starts[lane] == count_in(operations, lane, done) }
+
+    prove lane_of(operation.key()) == lane_at(operations, done)
+    starts[lane_of(operation.key())] += 1
+  }
+
+  proof next_lane_follows(operations, size)
+  for lane in 0..lane_count {
+    invariant every summed in 0..lane + 1 { starts[summed] == lane_start(operations, summed + 1) }
+    invariant every later in lane + 1..lane_count + 1 {
+      starts[later] == count_in(operations, later, size)
+    }
+
+    starts[lane + 1] += starts[lane]
+  }
 
   var order = List.filled(operations.size, 0)
   for at, operation in reverse operations {
+    invariant order.size == size
+    invariant every lane in 0..lane_count + 1 {
+      starts[lane] == lane_start(operations, lane) + count_in(operations, lane, at)
+    }
+
+    invariant every placed in at..size { order.get(rank(operations, placed)) == placed }
+
+    prove lane_of(operation.key()) == lane_at(operations, at)
     edit start = starts[lane_of(operation.key())]
     start -= 1
+    prove start == rank(operations, at)
+    prove every placed in at + 1..size { rank(operations, placed) != start } by {
+      ranks_are_in_order(operations, at, placed)
+      ranks_are_in_order(operations, placed, at)
+    }
+
     order[start] = at
   }
 
+  proof ranks_give_lane_order(operations, order)
   SortedBatch { order, starts }
 }

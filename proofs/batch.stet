@@ -73,3 +73,132 @@ spec fn is_recorded(
       key == operations[made].key() or after.value_of(key) == before.value_of(key)
     }
 }
+
+// How many of the operations before `end` are in a lane.
+spec fn count_in(operations: [Operation], lane: Int, end: Int) -> Int {
+  claim result >= 0
+
+  if end <= 0 {
+    0
+  } else {
+    count_in(operations, lane, end - 1) + Int(lane_at(operations, end - 1) == lane)
+  }
+}
+
+// How many of the operations before `end` are in lower lanes.
+spec fn count_below(operations: [Operation], lane: Int, end: Int) -> Int {
+  claim 0 <= result <= max(end, 0)
+  claim if lane <= 0 { result == 0 }
+  claim if lane >= lane_count { result == max(end, 0) }
+
+  if end <= 0 {
+    0
+  } else {
+    count_below(operations, lane, end - 1) + Int(lane_at(operations, end - 1) < lane)
+  }
+}
+
+spec fn lane_start(operations: [Operation], lane: Int) -> Int {
+  count_below(operations, lane, operations.size)
+}
+
+// Where an operation belongs in the sorted order.
+spec fn rank(operations: [Operation], at: Int) -> Int {
+  lane_start(operations, lane_at(operations, at))
+    + count_in(operations, lane_at(operations, at), at)
+}
+
+proof fn next_lane_follows(operations: [Operation], end: Int) {
+  decreases end
+  claim every lane in 0..lane_count + 1 {
+    count_below(operations, lane + 1, end)
+      == count_below(operations, lane, end) + count_in(operations, lane, end)
+  }
+
+  if end > 0 { next_lane_follows(operations, end - 1) }
+}
+
+proof fn counts_rise(operations: [Operation], lane: Int, end: Int, later_end: Int) {
+  require end <= later_end
+  claim count_in(operations, lane, end) <= count_in(operations, lane, later_end)
+}
+
+proof fn starts_rise(operations: [Operation], lane: Int, later_lane: Int, end: Int) {
+  require lane <= later_lane
+  claim count_below(operations, lane, end) <= count_below(operations, later_lane, end)
+}
+
+proof fn rank_is_in_lane(operations: [Operation], at: Int, lane: Int) {
+  require 0 <= at < operations.size
+  claim (rank(operations, at) < lane_start(operations, lane)) == (lane_at(operations, at) < lane)
+
+  own = lane_at(operations, at)
+  next_lane_follows(operations, operations.size)
+  counts_rise(operations, own, at + 1, operations.size)
+  if own < lane {
+    starts_rise(operations, own + 1, lane, operations.size)
+  } else {
+    starts_rise(operations, lane, own, operations.size)
+  }
+}
+
+proof fn ranks_are_in_order(operations: [Operation], a: Int, b: Int) {
+  require 0 <= a < operations.size, 0 <= b < operations.size
+  claim if (lane_at(operations, a), a) < (lane_at(operations, b), b) {
+    rank(operations, a) < rank(operations, b)
+  }
+
+  rank_is_in_lane(operations, a, lane_at(operations, b))
+  if a < b { counts_rise(operations, lane_at(operations, a), a + 1, b) }
+}
+
+// The operation that has a rank, which is among the first `end` of a lane or in a lower one.
+spec fn with_rank(operations: [Operation], step: Int, lane: Int, end: Int) -> Int {
+  require 0 <= lane < lane_count, 0 <= end <= operations.size
+  require 0 <= step < lane_start(operations, lane) + count_in(operations, lane, end)
+  decreases (lane, end)
+  claim 0 <= result < operations.size and rank(operations, result) == step
+
+  proof next_lane_follows(operations, operations.size)
+
+  if end == 0 {
+    return with_rank(operations, step, lane - 1, operations.size)
+  }
+
+  if step < lane_start(operations, lane) + count_in(operations, lane, end - 1) {
+    return with_rank(operations, step, lane, end - 1)
+  }
+
+  end - 1
+}
+
+proof fn ranks_give_lane_order(operations: [Operation], order: [Int]) {
+  require order.size == operations.size
+  require every at in 0..order.size { order.get(rank(operations, at)) == at }
+  claim is_lane_order(order, operations)
+  claim every lane in 0..lane_count + 1 {
+    every step, at in order {
+      (step < lane_start(operations, lane)) == (lane_at(operations, at) < lane)
+    }
+  } by {
+    rank_is_in_lane(operations, at, lane)
+  }
+
+  next_lane_follows(operations, order.size)
+  prove every step, at in order { 0 <= at < order.size and rank(operations, at) == step } by {
+    prove at == with_rank(operations, step, lane_count - 1, order.size)
+  }
+
+  prove every at in 0..order.size { order.has(at) } by {
+    prove order.get(rank(operations, at)) == at
+  }
+
+  prove every later in 0..order.size {
+    every earlier in 0..later {
+      (lane_at(operations, order[earlier]), order[earlier])
+        < (lane_at(operations, order[later]), order[later])
+    }
+  } by {
+    ranks_are_in_order(operations, order[later], order[earlier])
+  }
+}

@@ -49,9 +49,37 @@ spec fn Stripe.value_before(
 // may see some of it before the rest. It takes each lock once, and again only after a split.
 pub fn Handle.submit(edit self, take operations: List<Operation>) -> ignorable List<Int?>
     uses Shards {
+  spec sorted = sort_by_lane(old operations).order
+
+  // Each call offers a stripe the operations that come next, starting with the first that none has
+  // made, and the calls go on until all are made.
+  claim before Shards.run(_, offered, order, _, _) {
+    made = made_count(Shards.run.calls)
+    identical(offered, operations)
+      and 0 <= made < made + order.size <= sorted.size
+      and order == sorted[made..made + order.size]
+  }
+
+  claim made_count(Shards.run.calls) >= operations.size
+  claim never uses Shards except [Shards.run, split_while_crowded]
+
+  // The answers are what the stripes wrote.
+  claim before Shards.run(_, _, _, answers, _) {
+    answers.size == operations.size
+      and (not Shards.run called
+        or (last Shards.run(_, _, _, left, _) returned _ and left == answers))
+  }
+
+  claim result.size == operations.size
+  claim operations.is_empty() or (last Shards.run(_, _, _, left, _) returned _ and left == result)
+
   batch = sort_by_lane(operations)
   var answers = List<Int?>.filled(operations.size, none), done = 0
   while done < operations.size {
+    invariant done == made_count(Shards.run.calls) and answers.size == operations.size
+    invariant (done == 0 and not Shards.run called)
+      or (last Shards.run(_, _, _, left, _) returned _ and left == answers)
+
     lane = lane_of(operations[batch.order[done]].key())
     lock = @routes.lock_of(lane)
     order = batch.order[done..batch.starts[@routes.next_boundary(lane)]]
@@ -61,6 +89,10 @@ pub fn Handle.submit(edit self, take operations: List<Operation>) -> ignorable L
   }
 
   answers
+}
+
+spec fn made_count(calls: [CallOf<Shards.run>]) -> Int {
+  calls.sum(call => call.result?.count else 0)
 }
 
 data SortedBatch {

@@ -92,6 +92,10 @@ internal fn Routes.list_locks(self, keys: [Int], edit locks: List<Int>) {
 
 // The first lane after this one that goes to another lock, or else `lane_count`.
 internal fn Routes.next_boundary(self, lane: Lane) -> Int {
+  claim lane < result <= lane_count
+  claim every between in lane..result { @lock_of(between) == @lock_of(lane) }
+  claim result == lane_count or @lock_of(result) != @lock_of(lane)
+
   var end = lane + 1
   while end < lane_count and @locks[end] == @locks[lane] { end += 1 }
   end

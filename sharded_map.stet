@@ -65,6 +65,9 @@ pub type Handle {
 pub fn Handle.new() -> Handle { Handle { routes: Routes.new() } }
 
 pub fn Handle.get(edit self, key: Int) -> Int? uses Shards {
+  claim last Shards.get(_, key) returned :done(value) and value == result
+  claim never uses Shards except [Shards.get]
+
   loop {
     lock = @routes.lock_for(key)
     if Shards.get(lock, key, edit @routes) is :done(value) { return value }
@@ -73,20 +76,31 @@ pub fn Handle.get(edit self, key: Int) -> Int? uses Shards {
 
 // Stores a value, and returns the one that it replaced.
 pub fn Handle.put(edit self, key: Int, value: Int) -> ignorable Int? uses Shards {
+  claim is_made_once(:put(key, value), result)
+
   @apply(:put(key, value))
 }
 
 // Removes a key, and returns the value that it had.
-pub fn Handle.remove(edit self, key: Int) -> ignorable Int? uses Shards { @apply(:remove(key)) }
+pub fn Handle.remove(edit self, key: Int) -> ignorable Int? uses Shards {
+  claim is_made_once(:remove(key), result)
+
+  @apply(:remove(key))
+}
 
 // Replaces a key's value by what `change` makes of it, and returns the value that it had before.
 // Pass a named function, with a _ for the value if it has other arguments, as in `plus(_, 5)`.
 pub fn Handle.update(edit self, key: Int, take change: Change) -> ignorable Int? uses Shards {
+  claim is_made_once(:update(key, change), result)
+
   @apply(:update(key, change))
 }
 
 // Returns the values that several keys all had at one moment, in the order of the keys.
 pub fn Handle.get_many(edit self, keys: [Int]) -> List<Int?> uses Shards {
+  claim last read_values(asked, _, found) returned true and asked == keys and found == result
+  claim never uses Shards except [read_values]
+
   var values = List<Int?>()
   values.reserve_exact(keys.size)
   loop {
@@ -106,6 +120,16 @@ pub fn Handle.update_many<R: Owned>(edit self, keys: [Int], take change: fn(edit
   claim fails == not are_distinct(keys)
   claim Shards.apply.calls.size == if succeeds { keys.size } else { 0 }
 
+  // The change gets what was read, and what it leaves is stored.
+  claim run_change.calls.size == Int(succeeds) and store_values.calls.size == Int(succeeds)
+  claim before run_change(given) {
+    last read_values(asked, _, found) returned true and asked == keys and found == given
+  }
+
+  claim before store_values(written, stored) {
+    written == keys and last run_change(left) returned _ and left == stored
+  }
+
   if find_duplicate(keys) is some(key) { fail DuplicateKey { key } }
 
   var is_split_due = false
@@ -113,7 +137,7 @@ pub fn Handle.update_many<R: Owned>(edit self, keys: [Int], take change: fn(edit
     @routes.list_locks(keys, edit @locks)
     outcome = atomic Shards[..@locks] {
       if not read_values(keys, edit @routes, edit @values) { continue }
-      changed = change(edit @values)
+      changed = run_change(edit @values, change)
       is_split_due = store_values(keys, @values, edit @routes)
       changed
     }
@@ -150,9 +174,27 @@ pub fn Handle.entries(self) -> List<Entry> uses Shards {
   entries
 }
 
+// Whether stripes were asked to make this operation and no other, and exactly one did, with this
+// answer.
+spec fn is_made_once(operation: Operation, answer: Int?) -> Bool {
+  (every Shards.apply(_, asked) returned _ { identical(asked, operation) })
+    and Shards.apply.calls.count(call => call.result is not some(:moved)) == 1
+    and last Shards.apply returned reply
+    and (reply == :done(answer) or reply == :crowded(answer))
+}
+
 // Tries an operation until it reaches the key's lock, and then makes any split that's due.
 inline fn Handle.apply(edit self, operation: Operation) -> Int? {
+  claim is_made_once(operation, result)
+  claim after Shards.apply(lock) returned :crowded(_) { split_while_crowded(lock) called }
+
   loop {
+    invariant every Shards.apply(_, asked) returned reply {
+      identical(asked, operation) and reply is :moved
+    }
+
+    invariant Shards.apply.calls.count(call => call.result is not some(:moved)) == 0
+
     lock = @routes.lock_for(operation.key())
     match Shards.apply(lock, operation, edit @routes) {
       :done(previous) => return previous
@@ -169,6 +211,16 @@ inline fn Handle.apply(edit self, operation: Operation) -> Int? {
 // false if a key has moved. The block then has to start again, with all of the locks let go, since
 // taking one more could break the order.
 fn read_values(keys: [Int], edit routes: Routes, edit values: List<Int?>) -> Bool {
+  claim if result {
+    values.size == keys.size
+      and Shards.get.calls.size == keys.size
+      and every at, call in Shards.get.calls {
+        call.args.key == keys[at] and call.result == some(:done(values[at]))
+      }
+  }
+
+  claim never uses Shards except [Shards.get, Shards.prefetch]
+
   // The keys' cache misses overlap if they're all started before the first is waited for.
   for at in 1..keys.size { Shards.prefetch(routes.lock_for(keys[at]), keys[at]) }
 
@@ -181,8 +233,22 @@ fn read_values(keys: [Int], edit routes: Routes, edit values: List<Int?>) -> Boo
   true
 }
 
+// A claim can't ask about the calls of a parameter, but it can about this function's.
+inline fn run_change<R: Owned>(edit values: [Int?], change: fn(edit [Int?]) -> R) -> R {
+  change(edit values)
+}
+
 // Stores each key's value, in the block that read them. Returns whether a split is due.
 fn store_values(keys: [Int], values: [Int?], edit routes: Routes) -> Bool {
+  claim Shards.apply.calls.size == keys.size
+  claim every at, call in Shards.apply.calls {
+    call.result is not some(:moved)
+      and values.get(at) is some(value)
+      and stores(call.args.operation, keys[at], value)
+  }
+
+  claim result == any Shards.apply returned reply { reply is :crowded(_) }
+
   var is_split_due = false
   for at, key in keys {
     operation: Operation = if values[at] is some(value) { :put(key, value) } else { :remove(key) }
@@ -194,6 +260,14 @@ fn store_values(keys: [Int], values: [Int?], edit routes: Routes) -> Bool {
   }
 
   is_split_due
+}
+
+spec fn stores(operation: Operation, key: Int, value: Int?) -> Bool {
+  match operation {
+    :put(written, stored) => written == key and value == stored
+    :remove(written) => written == key and value is none
+    :get(_) | :update(_, _) => false
+  }
 }
 
 spec fn are_distinct(keys: [Int]) -> Bool {

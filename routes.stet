@@ -21,13 +21,30 @@ internal fn lane_of(key: Int) -> Lane { Int((u64.wrap(key) *% 0x9e37_79b9_7f4a_7
 
 // Divides the lanes among `count` locks, as evenly as it can.
 internal fn Routes.new(count: LockCount = 1) -> Routes {
+  claim result.is_in_ranges()
+
   var locks = [u8(0); lane_count]
   for lane in 0..lane_count {
+    invariant every done in 0..lane { locks[done] == first_of_part(done, count) }
+
     part = lane * count / lane_count
     locks[lane] = u8((part * lane_count).ceil_div(count))
   }
 
+  prove every lane in 0..lane_count {
+    locks[lane] == lane or (lane > 0 and locks[lane] == locks[lane - 1])
+  } by {
+    parts_are_ranges(lane, count)
+  }
+
   Routes { locks }
+}
+
+// Whether each lock has one range of lanes, which starts at its number.
+internal spec fn Routes.is_in_ranges(self) -> Bool {
+  every lane in 0..lane_count {
+    @locks[lane] == lane or (lane > 0 and @locks[lane] == @locks[lane - 1])
+  }
 }
 
 internal fn Routes.lock_of(self, lane: Lane) -> Lock { Int(@locks[lane]) }

@@ -10,11 +10,11 @@
 
 pub module
 
-part batch, stripe, proofs/batch
+part batch, stripe, proofs/batch, proofs/splitting
 
 import ./directory { Directory }
 import ./hash { hash_of, key_comes_back, key_of }
-import ./routes { Lock, Routes, lane_count, lane_of }
+import ./routes { Lock, Routes, lane_count, lane_of, lock_starts_range }
 import ./shard { Shard }
 
 // The map itself. Provide it around the call that starts the threads, and use it through a Handle.
@@ -49,8 +49,29 @@ pub data Options {
 
 // Returns an empty map, to provide `Shards` with.
 pub fn new(options: Options = Options {}) -> List<Stripe> {
+  claim divide_lanes(result)
+  claim every stripe in result {
+    stripe.seed == u64.wrap(options.seed)
+      and stripe.max_shard_size == options.max_shard_size
+      and every key: Int { stripe.value_of(key) is none }
+  }
+
   layout = Routes.new(options.initial_shards)
-  List.filled_by(lane_count, lock => Stripe.new(lock, layout, options))
+  stripes = List.filled_by(lane_count, lock => Stripe.new(lock, layout, options))
+  proof ranges_divide_lanes(layout, stripes)
+  stripes
+}
+
+// Whether each lock has its own stripe, and each lane is held by exactly one of them.
+spec fn divide_lanes(stripes: [Stripe]) -> Bool {
+  stripes.size == lane_count
+    and (every lock, stripe in stripes { stripe.lock == lock })
+    and (every lane in 0..lane_count {
+      any lock in 0..lane + 1 { lane < stripes[lock].end }
+    })
+    and every lock, stripe in stripes {
+      every inside in lock + 1..stripe.end { stripes[inside].end == inside }
+    }
 }
 
 // One thread's way into the map. It holds no data, and only remembers which lock guards which keys,
@@ -300,6 +321,16 @@ fn find_duplicate(keys: [Int]) -> Int? {
 //
 // Keys move with both locks held, so there's no moment at which they're in both stripes or neither.
 fn split_while_crowded(first: Lock) {
+  // Whatever a stripe gives up goes to the spare lock that it was split for, and nothing else does.
+  claim before Shards.adopt(spare, half) {
+    last Shards.split_off(_, asked) returned some(given)
+      and asked == spare
+      and identical(given, half)
+  }
+
+  claim Shards.adopt.calls.size
+    == Shards.split_off.calls.count(call => call.result is some(some(_)))
+
   var pending: List<Lock> = [first]
   while pending.pop() is some(lock) {
     spare = Shards.lock_for_split(lock) else continue

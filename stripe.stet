@@ -25,7 +25,12 @@ pub port type Stripe {
   claim every key: Int {
     @lock <= lane_of(key) < @end or @directory.value_of(hash_of(key, @seed)) is none
   }
-  claim every method except [split_off, adopt] { @lock == old @lock and @end == old @end }
+  claim every method except [split_off, adopt] {
+    @lock == old @lock
+      and @end == old @end
+      and @seed == old @seed
+      and @max_shard_size == old @max_shard_size
+  }
 
 // What the stripe has under a key.
 spec fn Stripe.value_of(self, key: Int) -> Int? {
@@ -52,6 +57,8 @@ internal data Progress { count: Int, is_split_due: Bool }
 fn Stripe.new(lock: Lock, routes: Routes, options: Options) -> Stripe {
   claim every key: Int { result.value_of(key) is none }
   claim result.directory.size() == 0 and result.seed == u64.wrap(options.seed)
+  claim result.max_shard_size == options.max_shard_size and result.lock == lock
+  claim result.has_range_in(routes)
 
   Stripe {
     lock,
@@ -212,6 +219,10 @@ internal fn Stripe.split_off(edit self, _lock: Int, spare: Lock) -> Stripe? {
       and @end == spare
       and spare < half.end
       and half.end == old @end
+      and @seed == old @seed
+      and half.seed == @seed
+      and @max_shard_size == old @max_shard_size
+      and half.max_shard_size == @max_shard_size
   }
 
   // Each entry moves with its key.

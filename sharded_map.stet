@@ -10,7 +10,7 @@
 
 pub module
 
-part batch, stripe, proofs/batch, proofs/splitting
+part batch, stripe, proofs/batch, proofs/reading_back, proofs/splitting
 
 import ./directory { Directory }
 import ./hash { hash_of, key_comes_back, key_of }

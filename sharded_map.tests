@@ -22,6 +22,15 @@ test "keys are divided among the shards that were asked for" {
   }
 }
 
+test "by default there are 64 shards, and one is split at its 3,001st key" with Shards = new() {
+  var map = Handle.new()
+  keys = List.filled_by(250_000, key => key).filter(key => lane_of(key) < 2)
+  for key in keys[..3000] { map.put(key, 0) }
+  expect map.shard_sizes().size == 64 and map.shard_sizes().max() == 3000
+  map.put(keys[3000], 0)
+  expect map.shard_sizes().size == 65
+}
+
 test "a handle that has learned one map's layout still works on another" {
   var map = Handle.new()
   for initial_shards in [lane_count, 1, 7, 5] {

@@ -138,11 +138,9 @@ fn sort_by_lane(operations: [Operation]) -> SortedBatch {
   for done, operation in operations {
     invariant every lane in 0..lane_count + 1 { starts[lane] == count_in(operations, lane, done) }
 
-    prove lane_of(operation.key()) == lane_at(operations, done)
     starts[lane_of(operation.key())] += 1
   }
 
-  proof next_lane_follows(operations, size)
   for lane in 0..lane_count {
     invariant every summed in 0..lane + 1 { starts[summed] == lane_start(operations, summed + 1) }
     invariant every later in lane + 1..lane_count + 1 {
@@ -154,11 +152,11 @@ fn sort_by_lane(operations: [Operation]) -> SortedBatch {
 
   var order = List.filled(operations.size, 0)
   for at, operation in reverse operations {
-    invariant order.size == size
     invariant every lane in 0..lane_count + 1 {
       starts[lane] == lane_start(operations, lane) + count_in(operations, lane, at)
     }
 
+    // Each operation that's been placed is where it belongs.
     invariant every placed in at..size { order.get(rank(operations, placed)) == placed }
 
     prove lane_of(operation.key()) == lane_at(operations, at)

@@ -50,11 +50,6 @@ internal fn Directory.new(take shard: Shard) -> Directory {
   claim result.depth == 0 and result.size() == shard.size()
   claim every hash: u64 { result.value_of(hash) == shard.value_of(hash) }
 
-  proof {
-    prefixes_are_in_range(0)
-    range_is_scaled(0, 0, 0)
-  }
-
   Directory { shards: [shard] }
 }
 
@@ -103,7 +98,6 @@ internal inline fn Directory.split_off(edit self, leaves: fn(u64) -> Bool) -> Di
 
   claim @size() + result.size() == (old self).size() and @depth == 0 and result.depth == 0
 
-  proof prefixes_are_in_range(0)
   Directory.new(@shards[@index[0]].split_off(leaves))
 }
 
@@ -123,7 +117,6 @@ internal fn Directory.split_while_crowded(edit self, first: Int, max_size: Int) 
   while pending.pop() is some(position) {
     invariant every waiting in pending { 0 <= waiting < @index.size }
     invariant every hash: u64 { @value_of(hash) == (old self).value_of(hash) }
-    invariant @size() == (old self).size() and @shards.size >= old @shards.size
     invariant 2 * @index.size > max_positions_per_shard * old @shards.size
       or every number, shard in @shards {
         if (number == (old @index)[first] or number >= old @shards.size)
@@ -153,19 +146,10 @@ fn Directory.positions_around(self, position: Int) -> (Int, Int) {
   claim result.0 == start_of(shard, @depth) and result.1 == end_of(shard, @depth)
   claim 0 <= result.0 <= position < result.1 <= @index.size
 
-  proof range_is_scaled(shard.prefix, shard.depth, @depth)
   var start = position, end = position + 1
-  while start > 0 and @index[start - 1] == @index[position] {
-    invariant start_of(shard, @depth) <= start <= position
+  while start > 0 and @index[start - 1] == @index[position] { start -= 1 }
 
-    start -= 1
-  }
-
-  while end < @index.size and @index[end] == @index[position] {
-    invariant position < end <= end_of(shard, @depth)
-
-    end += 1
-  }
+  while end < @index.size and @index[end] == @index[position] { end += 1 }
 
   (start, end)
 }
@@ -194,7 +178,6 @@ fn Directory.move_to_new_shard(edit self, middle: Int, end: Int) {
   @index[middle..end].fill(u32(@shards.size))
   @shards.push(half)
   prove every hash: u64 { @value_of(hash) == (old self).value_of(hash) } by {
-    prefixes_are_in_range(@depth)
     position_is_in_range(hash, 2 * whole.prefix, whole.depth + 1, @depth)
     position_is_in_range(hash, 2 * whole.prefix + 1, whole.depth + 1, @depth)
   }
@@ -208,9 +191,7 @@ fn Directory.double_index(edit self) {
   claim every position in 0..old @index.size { @index[2 * position] == (old @index)[position] }
 
   proof {
-    depth_has_room(@depth)
     ranges_are_doubled(@depth)
-    prefixes_are_in_range(@depth)
     prefix_is_half_of_next(@depth)
   }
 

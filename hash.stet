@@ -23,11 +23,12 @@ internal proof fn key_comes_back(key: Int, seed: u64) {
 
   seeded = u64.wrap(key) ^ seed
   once = (seeded ^ (seeded >> 30)) *% 0xbf58_476d_1ce4_e5b9
+
+  // Each of the four steps is undone, and then the seed.
   shifts_cancel(seeded)
   products_cancel(seeded ^ (seeded >> 30))
   shifts_cancel(once)
   products_cancel(once ^ (once >> 27))
-  prove Int.wrap(seeded ^ seed) == key by bits
 }
 
 // Every hash is some key's, so whatever a shard holds can be looked up.

@@ -25,16 +25,8 @@ internal fn Routes.new(count: LockCount = 1) -> Routes {
 
   var locks = [u8(0); lane_count]
   for lane in 0..lane_count {
-    invariant every done in 0..lane { locks[done] == first_of_part(done, count) }
-
     part = lane * count / lane_count
     locks[lane] = u8((part * lane_count).ceil_div(count))
-  }
-
-  prove every lane in 0..lane_count {
-    locks[lane] == lane or (lane > 0 and locks[lane] == locks[lane - 1])
-  } by {
-    parts_are_ranges(lane, count)
   }
 
   Routes { locks }
@@ -61,14 +53,12 @@ internal fn Routes.list_locks(self, keys: [Int], edit locks: List<Int>) {
   }
 
   var wanted = [u64(0); lane_count / 64]
-  proof zero_has_no_bits()
   for done, key in keys {
     invariant every lock in 0..lane_count {
       has_lock(wanted, lock) == keys[..done].any(earlier => @lock_for(earlier) == lock)
     }
 
     lock = @lock_for(key)
-    proof set_bit_if(wanted[lock / 64], lock % 64, true)
     wanted[lock / 64] |= u64(1) << (lock % 64)
   }
 
@@ -84,11 +74,6 @@ internal fn Routes.list_locks(self, keys: [Int], edit locks: List<Int>) {
     invariant every at in 1..locks.size { locks[at - 1] < locks[at] }
 
     while bits != 0 {
-      invariant every lock in locks { 0 <= lock < 64 * word + 64 and has_lock(all, lock) }
-      invariant every lock in 0..64 * word {
-        if has_lock(all, lock) { locks.has(lock) }
-      }
-
       invariant every bit in 0..64 {
         if has_bit(bits, bit) { has_bit(all[word], bit) }
       }
@@ -97,7 +82,6 @@ internal fn Routes.list_locks(self, keys: [Int], edit locks: List<Int>) {
         if has_bit(all[word], bit) { has_bit(bits, bit) or locks.has(64 * word + bit) }
       }
 
-      invariant every at in 1..locks.size { locks[at - 1] < locks[at] }
       invariant bits == 0 or every lock in locks { lock < 64 * word + bits.trailing_zeros() }
 
       proof lowest_bit_is_cleared(bits)

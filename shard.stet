@@ -119,9 +119,9 @@ internal inline fn Shard.get(self, hash: u64) -> Int? {
 
 // Starts to load the slots that a search for a hash is likely to read.
 internal inline fn Shard.prefetch(self, hash: u64) {
-  home = @home_of(hash)
-  @slots.prefetch(home, 0)
-  @slots.prefetch(home, search_reach)
+  start = @home_of(hash)
+  @slots.prefetch(start, 0)
+  @slots.prefetch(start, search_reach)
 }
 
 // Starts to load what else it takes to add or remove a key: the size, and the entries that move.
@@ -283,7 +283,6 @@ inline fn Shard.select(
 
   // A slot that isn't kept is written too, as a vacant one, since a branch would be mispredicted.
   for from in 0..@slots.count() {
-    invariant selected.slots.width == @slots.width and home_count <= selected.slots.hashes.size
     invariant ends_at(selected.slots.hashes, next) and next < selected.slots.hashes.size
     invariant is_laid_out(selected.slots.hashes, depth, prefix, home_count)
     invariant next == 0 or every later in from..@slots.hashes.size {
@@ -340,9 +339,7 @@ inline fn keep_last_vacant(edit slots: Slots, end: Int, count: Int) {
 
   claim entry_count(slots.hashes) == entry_count(old slots.hashes)
 
-  spec before = slots
   if slots.is_last(end - 1) { slots.add_vacant(overflow_for(count)) }
-  proof padding_keeps_entries(before.hashes, before.values, slots.hashes, slots.values)
 }
 
 // A small array leaves room for as many keys again, and a large one for an eighth more.
@@ -390,12 +387,7 @@ inline fn Shard.find(self, hash: u64) -> Int {
 
   // If the search runs into the next cache line, that miss then overlaps the first.
   @slots.prefetch(at, search_reach)
-  while @slots.hash_at(at) < hash {
-    invariant home(hash, @depth, @home_count) <= at < @slots.hashes.size
-    invariant every passed in home(hash, @depth, @home_count)..at { @slots.hashes[passed] < hash }
-
-    at += 1
-  }
+  while @slots.hash_at(at) < hash { at += 1 }
 
   proof search_is_right(@slots.hashes, @slots.values, @depth, @prefix, @home_count, hash, at)
   at
@@ -409,7 +401,6 @@ inline fn Shard.overwrite(edit self, at: Int, hash: u64, value: Int) {
 
   spec before = @slots
   @slots.set(at, hash, value)
-  prove @slots.hashes == before.hashes
   proof overwriting_changes_one(before.hashes, before.values, at, value)
 }
 
@@ -467,12 +458,7 @@ fn Shard.remove_at(edit self, removed: Int) {
   @tally[0] -= 1
   var gap = removed
   loop {
-    invariant @slots.width == before.width and removed <= gap < before.hashes.size - 1
     invariant is_shifted_left(before.hashes, @slots.hashes, removed, gap)
-    invariant is_shifted_left(before.values, @slots.values, removed, gap)
-    invariant every moved in removed + 1..gap + 1 {
-      before.hashes[moved] != vacant and home(before.hashes[moved], @depth, @home_count) < moved
-    }
 
     invariant entry_count(@slots.hashes) == entry_count(before.hashes)
 
@@ -507,7 +493,6 @@ fn Shard.widen(edit self, width: Width) {
 
   var wider = Slots.new(@slots.count(), width)
   for at in 0..@slots.count() {
-    invariant wider.width == width and wider.hashes.size == @slots.hashes.size
     invariant every done in 0..at {
       wider.hashes[done] == @slots.hashes[done] and wider.values[done] == @slots.values[done]
     }
@@ -515,7 +500,6 @@ fn Shard.widen(edit self, width: Width) {
     wider.set(at, @slots.hash_at(at), @slots.value_at(at))
   }
 
-  prove wider.hashes == @slots.hashes
   @slots = wider
 }
 

@@ -14,7 +14,7 @@ part batch, stripe, proofs/batch, proofs/reading_back, proofs/splitting
 
 import ./directory { Directory }
 import ./hash { hash_of, key_comes_back, key_of }
-import ./routes { Lock, Routes, lane_count, lane_of, lock_starts_range }
+import ./routes { Lock, Routes, lane_count, lane_of }
 import ./shard { Shard }
 
 // The map itself. Provide it around the call that starts the threads, and use it through a Handle.

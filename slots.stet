@@ -42,10 +42,8 @@ internal fn Slots.new(count: Int, width: Width) -> Slots {
   claim result.width == width and result.hashes.size == count
   claim every hash in result.hashes { hash == vacant }
 
-  bytes = List.filled(count * (hash_size + width), u8(0xff))
-  proof padding_is_vacant([], bytes, width, [], [], count)
   Slots {
-    bytes,
+    bytes: List.filled(count * (hash_size + width), u8(0xff)),
     width,
     hashes: proof_only([vacant].repeat(count)),
     values: proof_only([-1].repeat(count)),
@@ -80,11 +78,9 @@ internal fn Slots.add_vacant(edit self, count: Int) {
   claim @hashes == old @hashes + [vacant].repeat(count)
   claim @values == old @values + [-1].repeat(count)
 
-  spec before = @bytes
   size = count * @stride()
   @bytes.reserve_exact(size)
   @bytes.grow_by(size, 0xff)
-  proof padding_is_vacant(before, @bytes, @width, @hashes, @values, count)
   @hashes = proof_only(@hashes + [vacant].repeat(count))
   @values = proof_only(@values + [-1].repeat(count))
 }
@@ -93,7 +89,6 @@ internal inline fn Slots.hash_at(self, at: Int) -> u64 {
   proved require 0 <= at < @hashes.size
   claim result == @hashes[at]
 
-  proof slot_is_encoded(@bytes, @width, @hashes, @values, at)
   @bytes.load_le64(at * @stride())
 }
 
@@ -102,14 +97,12 @@ internal inline fn Slots.value_at(self, at: Int) -> Int {
   proved require 0 <= at < @hashes.size
   claim result == @values[at]
 
-  proof slot_is_encoded(@bytes, @width, @hashes, @values, at)
   Int.wrap(@bytes.load_le64(at * @stride() + @width)) >> @spare_bits()
 }
 
 internal inline fn Slots.can_hold(self, value: Int) -> Bool {
   claim result == fits(value, @width)
 
-  proof shift_keeps_what_fits(value, @width)
   Int.wrap(u64.wrap(value) <<% @spare_bits()) >> @spare_bits() == value
 }
 

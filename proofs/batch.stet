@@ -19,43 +19,7 @@ proof fn history_is_kept(
       after.value_before(key, operations, answers, order[from..count + 1])
         == before.value_before(key, operations, earlier_answers, order[from..count])
     }
-  } by {
-    prove order[from..count + 1] == order[from..count] + [order[count]]
-    key_history_is_kept(
-      before,
-      after,
-      key,
-      operations,
-      earlier_answers,
-      answers,
-      order[from..count],
-      order[count],
-    )
   }
-}
-
-proof fn key_history_is_kept(
-  before: Stripe,
-  after: Stripe,
-  key: Int,
-  operations: [Operation],
-  earlier_answers: [Int?],
-  answers: [Int?],
-  order: [Int],
-  made: Int,
-) {
-  require Int.min_value() <= key <= Int.max_value(), not order.has(made)
-  require is_recorded(before, after, operations, earlier_answers, answers, made)
-  decreases order.size
-  claim after.value_before(key, operations, answers, order + [made])
-    == before.value_before(key, operations, earlier_answers, order)
-
-  if order.size > 0 {
-    prove (order + [made])[1..] == order[1..] + [made]
-    key_history_is_kept(before, after, key, operations, earlier_answers, answers, order[1..], made)
-  }
-
-  unfold after.value_before(key, operations, answers, order + [made]) 2
 }
 
 // Whether only one operation's key has changed, and its answer has what the key had.
@@ -123,23 +87,11 @@ proof fn counts_rise(operations: [Operation], lane: Int, end: Int, later_end: In
   claim count_in(operations, lane, end) <= count_in(operations, lane, later_end)
 }
 
-proof fn starts_rise(operations: [Operation], lane: Int, later_lane: Int, end: Int) {
-  require lane <= later_lane
-  claim count_below(operations, lane, end) <= count_below(operations, later_lane, end)
-}
-
 proof fn rank_is_in_lane(operations: [Operation], at: Int, lane: Int) {
   require 0 <= at < operations.size
   claim (rank(operations, at) < lane_start(operations, lane)) == (lane_at(operations, at) < lane)
 
-  own = lane_at(operations, at)
-  next_lane_follows(operations, operations.size)
-  counts_rise(operations, own, at + 1, operations.size)
-  if own < lane {
-    starts_rise(operations, own + 1, lane, operations.size)
-  } else {
-    starts_rise(operations, lane, own, operations.size)
-  }
+  counts_rise(operations, lane_at(operations, at), at + 1, operations.size)
 }
 
 proof fn ranks_are_in_order(operations: [Operation], a: Int, b: Int) {
@@ -149,7 +101,6 @@ proof fn ranks_are_in_order(operations: [Operation], a: Int, b: Int) {
   }
 
   rank_is_in_lane(operations, a, lane_at(operations, b))
-  if a < b { counts_rise(operations, lane_at(operations, a), a + 1, b) }
 }
 
 // The operation that has a rank, which is among the first `end` of a lane or in a lower one.
@@ -189,9 +140,7 @@ proof fn ranks_give_lane_order(operations: [Operation], order: [Int]) {
     prove at == with_rank(operations, step, lane_count - 1, order.size)
   }
 
-  prove every at in 0..order.size { order.has(at) } by {
-    prove order.get(rank(operations, at)) == at
-  }
+  prove every at in 0..order.size { order.has(at) }
 
   prove every later in 0..order.size {
     every earlier in 0..later {

@@ -8,42 +8,15 @@ spec fn scaled(prefix: Int, depth: Depth, index_depth: Depth) -> Int {
   prefix * (1 << max(index_depth - depth, 0))
 }
 
-proof fn prefixes_are_in_range(depth: Depth) {
-  claim every hash: u64 { prefix_of(hash, depth) < 1 << depth } by {
-    unfold prefix_of(hash, depth)
-    cases depth
-  }
-}
-
 proof fn product_is_prefix(hash: u64, depth: Depth) {
-  claim hash * (1 << depth) / (1 << 64) == prefix_of(hash, depth) by {
-    unfold prefix_of(hash, depth)
-    cases depth
-  }
+  claim hash * (1 << depth) / (1 << 64) == prefix_of(hash, depth)
 
-  claim prefix_of(hash, depth) < 1 << depth by { prefixes_are_in_range(depth) }
+  claim prefix_of(hash, depth) < 1 << depth
 }
 
 proof fn prefix_is_half_of_next(depth: Depth) {
   require depth < 63
-  claim every hash: u64 { prefix_of(hash, depth + 1) / 2 == prefix_of(hash, depth) } by {
-    unfold prefix_of(hash, depth + 1)
-    unfold prefix_of(hash, depth)
-    cases depth
-  }
-}
-
-proof fn depth_has_room(depth: Depth) {
-  require 1 << depth <= 1 << 56
-  claim depth < 63
-}
-
-proof fn range_is_scaled(prefix: Int, depth: Depth, index_depth: Depth) {
-  require depth <= index_depth, 0 <= prefix < 1 << depth
-  claim 0 <= scaled(prefix, depth, index_depth) < scaled(prefix + 1, depth, index_depth)
-  claim scaled(prefix + 1, depth, index_depth) <= 1 << index_depth
-
-  prove (1 << depth) * (1 << (index_depth - depth)) == 1 << index_depth
+  claim every hash: u64 { prefix_of(hash, depth + 1) / 2 == prefix_of(hash, depth) }
 }
 
 proof fn range_is_halved(prefix: Int, depth: Depth, index_depth: Depth) {
@@ -56,9 +29,6 @@ proof fn range_is_halved(prefix: Int, depth: Depth, index_depth: Depth) {
   claim scaled(2 * prefix, depth + 1, index_depth) == start
   claim 2 * scaled(2 * prefix + 1, depth + 1, index_depth) == start + end
   claim scaled(2 * prefix + 2, depth + 1, index_depth) == end
-
-  prove depth < index_depth
-  prove 1 << (index_depth - depth) == 2 * (1 << (index_depth - depth - 1))
 }
 
 proof fn ranges_are_doubled(index_depth: Depth) {
@@ -68,17 +38,7 @@ proof fn ranges_are_doubled(index_depth: Depth) {
       start_of(shard, index_depth + 1) == 2 * start_of(shard, index_depth)
         and end_of(shard, index_depth + 1) == 2 * end_of(shard, index_depth)
     }
-  } by {
-    scaled_is_doubled(shard.prefix, shard.depth, index_depth)
-    scaled_is_doubled(shard.prefix + 1, shard.depth, index_depth)
   }
-}
-
-proof fn scaled_is_doubled(prefix: Int, depth: Depth, index_depth: Depth) {
-  require depth <= index_depth < 63
-  claim scaled(prefix, depth, index_depth + 1) == 2 * scaled(prefix, depth, index_depth)
-
-  prove 1 << (index_depth + 1 - depth) == 2 * (1 << (index_depth - depth))
 }
 
 proof fn position_is_in_range(hash: u64, prefix: Int, depth: Depth, index_depth: Depth) {
@@ -92,7 +52,5 @@ proof fn position_is_in_range(hash: u64, prefix: Int, depth: Depth, index_depth:
   if depth < index_depth {
     position_is_in_range(hash, prefix, depth, index_depth - 1)
     prefix_is_half_of_next(index_depth - 1)
-    scaled_is_doubled(prefix, depth, index_depth - 1)
-    scaled_is_doubled(prefix + 1, depth, index_depth - 1)
   }
 }

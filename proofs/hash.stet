@@ -18,6 +18,7 @@ proof fn inverse_cancels(n: u64, factor: u64, inverse: u64) {
   require factor * inverse % (1 << 64) == 1
   claim (n *% factor) *% inverse == n
 
+  // Each product only loses a multiple of 2^64.
   lost = n * factor / (1 << 64)
   turns = factor * inverse / (1 << 64)
   prove n *% factor == n * factor - lost * (1 << 64)

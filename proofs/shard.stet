@@ -20,8 +20,7 @@ proof fn homes_rise(low: u64, high: u64, depth: Depth, home_count: Size) {
   claim home(low, depth, home_count) <= home(high, depth, home_count)
 
   prove (low >> 1) >> (63 - depth) == (high >> 1) >> (63 - depth)
-  prove low <<% depth <= high <<% depth by { cases depth }
-  prove Int(low <<% depth) * home_count <= Int(high <<% depth) * home_count
+  prove low <<% depth <= high <<% depth
 }
 
 proof fn next_bit_extends_prefix(depth: Depth) {
@@ -29,10 +28,6 @@ proof fn next_bit_extends_prefix(depth: Depth) {
   claim every hash: u64 {
     prefix_of(hash, depth + 1)
       == 2 * prefix_of(hash, depth) + Int(hash & (u64(1) << (63 - depth)) != 0)
-  } by {
-    unfold prefix_of(hash, depth + 1)
-    unfold prefix_of(hash, depth)
-    cases depth
   }
 }
 
@@ -47,11 +42,6 @@ proof fn slot_follows_rules(hashes: [u64], depth: Depth, prefix: u64, at: Int) {
 proof fn found_in_slot(hashes: [u64], values: [Int], at: Int) {
   require rises(hashes), hashes.size == values.size, 0 <= at < hashes.size, hashes[at] != vacant
   claim look_up(hashes, values, hashes[at]) == values[at]
-}
-
-proof fn found_nowhere(hashes: [u64], values: [Int], hash: u64) {
-  require every stored in hashes { stored != hash }
-  claim look_up(hashes, values, hash) is none
 }
 
 // Whether a search for a hash that starts at its home stops at this slot.
@@ -71,7 +61,6 @@ proof fn entry_is_in_reach(hashes: [u64], depth: Depth, prefix: u64, home_count:
   claim every passed in home(hashes[at], depth, home_count)..at { hashes[passed] != vacant }
 
   if home(hashes[at], depth, home_count) != at {
-    prove home(hashes[at], depth, home_count) < at and hashes[at - 1] != vacant
     homes_rise(hashes[at - 1], hashes[at], depth, home_count)
     entry_is_in_reach(hashes, depth, prefix, home_count, at - 1)
   }
@@ -92,15 +81,10 @@ proof fn search_is_right(
     look_up(hashes, values, hash) == if hashes[at] == hash { some(values[at]) } else { none }
   }
 
-  if hash == vacant { return }
-  if hashes[at] == hash {
-    found_in_slot(hashes, values, at)
-  } else {
+  if hash != vacant and hashes[at] != hash {
     prove every other in 0..hashes.size { hashes[other] != hash } by {
       entry_is_in_reach(hashes, depth, prefix, home_count, other)
     }
-
-    found_nowhere(hashes, values, hash)
   }
 }
 
@@ -113,9 +97,6 @@ proof fn overwriting_changes_one(hashes: [u64], values: [Int], at: Int, value: I
     look_up(hashes, values.with_item_at(at, value), hash)
       == if hash == hashes[at] { some(value) } else { look_up(hashes, values, hash) }
   }
-
-  found_in_slot(hashes, values, at)
-  found_in_slot(hashes, values.with_item_at(at, value), at)
 }
 
 // Inserting
@@ -154,24 +135,13 @@ proof fn inserting_keeps_layout(
   require is_shifted_right(before, after, first, end, hash)
   claim is_laid_out(after, depth, prefix, home_count)
 
+  // Homes rise with hashes, so the slot that the search found is the hash's place in the order.
   prove every at in 0..first { before[at] == vacant or before[at] < hash } by {
-    entry_is_in_reach(before, depth, prefix, home_count, at)
     homes_rise(hash, before[at], depth, home_count)
   }
 
   prove every at in first..before.size { hash < before[at] } by {
-    entry_is_in_reach(before, depth, prefix, home_count, at)
     homes_rise(before[at], hash, depth, home_count)
-  }
-
-  prove rises(after) by {
-    unfold rises(after)
-    unfold rises(before)
-  }
-
-  prove has_no_gaps(after, depth, home_count) by {
-    unfold has_no_gaps(after, depth, home_count)
-    unfold has_no_gaps(before, depth, home_count)
   }
 }
 
@@ -189,22 +159,12 @@ proof fn inserting_adds_entry(
   require 0 <= first < end <= hashes.size, hashes[end - 1] == vacant
   require is_shifted_right(hashes, new_hashes, first, end, hash)
   require is_shifted_right(values, new_values, first, end, value)
-  claim look_up(new_hashes, new_values, hash) == value by {
-    found_in_slot(new_hashes, new_values, first)
-  }
+  claim look_up(new_hashes, new_values, hash) == value
 
   claim every other: u64 {
     other == vacant
       or other == hash
       or look_up(new_hashes, new_values, other) == look_up(hashes, values, other)
-  } by {
-    if hashes.find_where(stored => stored == other) is some(at) {
-      found_in_slot(hashes, values, at)
-      found_in_slot(new_hashes, new_values, if first <= at < end { at + 1 } else { at })
-    } else {
-      found_nowhere(hashes, values, other)
-      found_nowhere(new_hashes, new_values, other)
-    }
   }
 }
 
@@ -236,19 +196,8 @@ proof fn removing_keeps_layout(
   require before[gap + 1] == vacant or home(before[gap + 1], depth, home_count) > gap
   claim is_laid_out(shifted.with_item_at(gap, vacant), depth, prefix, home_count)
 
-  after = shifted.with_item_at(gap, vacant)
   if removed < gap {
     homes_rise(before[removed], before[removed + 1], depth, home_count)
-  }
-
-  prove rises(after) by {
-    unfold rises(after)
-    unfold rises(before)
-  }
-
-  prove has_no_gaps(after, depth, home_count) by {
-    unfold has_no_gaps(after, depth, home_count)
-    unfold has_no_gaps(before, depth, home_count)
   }
 }
 
@@ -269,23 +218,12 @@ proof fn removing_drops_entry(
 
   require rises(hashes), rises(new_hashes)
 
-  claim look_up(new_hashes, new_values, hashes[removed]) is none by {
-    prove every at in 0..hashes.size { at == removed or hashes[at] != hashes[removed] }
-    found_nowhere(new_hashes, new_values, hashes[removed])
-  }
+  claim look_up(new_hashes, new_values, hashes[removed]) is none
 
   claim every other: u64 {
     other == vacant
       or other == hashes[removed]
       or look_up(new_hashes, new_values, other) == look_up(hashes, values, other)
-  } by {
-    if hashes.find_where(stored => stored == other) is some(at) {
-      found_in_slot(hashes, values, at)
-      found_in_slot(new_hashes, new_values, if removed < at <= gap { at - 1 } else { at })
-    } else {
-      found_nowhere(hashes, values, other)
-      found_nowhere(new_hashes, new_values, other)
-    }
   }
 }
 
@@ -304,9 +242,6 @@ proof fn one_more_is_searched(hashes: [u64], values: [Int], at: Int) {
     hash == vacant
       or look_up(hashes[..at + 1], values, hash)
         == if hash == hashes[at] { some(values[at]) } else { look_up(hashes[..at], values, hash) }
-  } by {
-    unfold look_up(hashes[..at + 1], values, hash)
-    unfold look_up(hashes[..at], values, hash)
   }
 }
 
@@ -324,18 +259,6 @@ proof fn appending_keeps_layout(
   require end == 0 or hashes[end - 1] < hash
   require hash == vacant or prefix_of(hash, depth) == prefix
   claim is_laid_out(hashes.with_item_at(at, hash), depth, prefix, home_count)
-
-  after = hashes.with_item_at(at, hash)
-  prove every earlier in 0..at { hashes[earlier] == vacant or hashes[earlier] < hash }
-  prove rises(after) by {
-    unfold rises(after)
-    unfold rises(hashes)
-  }
-
-  prove has_no_gaps(after, depth, home_count) by {
-    unfold has_no_gaps(after, depth, home_count)
-    unfold has_no_gaps(hashes, depth, home_count)
-  }
 }
 
 proof fn appending_adds_entry(
@@ -352,16 +275,6 @@ proof fn appending_adds_entry(
     other == vacant
       or look_up(hashes.with_item_at(at, hash), values.with_item_at(at, value), other)
         == if other == hash { some(value) } else { look_up(hashes, values, other) }
-  } by {
-    if other == hash {
-      found_in_slot(hashes.with_item_at(at, hash), values.with_item_at(at, value), at)
-    } else if hashes.find_where(stored => stored == other) is some(found) {
-      found_in_slot(hashes, values, found)
-      found_in_slot(hashes.with_item_at(at, hash), values.with_item_at(at, value), found)
-    } else {
-      found_nowhere(hashes, values, other)
-      found_nowhere(hashes.with_item_at(at, hash), values.with_item_at(at, value), other)
-    }
   }
 }
 
@@ -382,19 +295,4 @@ proof fn padding_keeps_layout(
 ) {
   require is_laid_out(before, depth, prefix, home_count), is_padded(before, after)
   claim is_laid_out(after, depth, prefix, home_count)
-}
-
-proof fn padding_keeps_entries(hashes: [u64], values: [Int], new_hashes: [u64], new_values: [Int]) {
-  require hashes.size == values.size, is_padded(hashes, new_hashes), values.is_prefix_of(new_values)
-  claim entry_count(new_hashes) == entry_count(hashes) by {
-    prove new_hashes == hashes + new_hashes[hashes.size..]
-    count_range(new_hashes[hashes.size..], hash => hash != vacant)
-  }
-
-  claim every hash: u64 {
-    hash == vacant or look_up(new_hashes, new_values, hash) == look_up(hashes, values, hash)
-  } by {
-    unfold look_up(new_hashes, new_values, hash)
-    unfold look_up(hashes, values, hash)
-  }
 }

@@ -23,29 +23,13 @@ spec fn has_slot(bytes: [u8], start: Int, width: Width, hash: u64, value: Int) -
 spec fn top_of(word: u64, width: Width) -> Int { Int.wrap(word) >> (64 - 8 * width) }
 
 proof fn shift_keeps_what_fits(value: Int, width: Width) {
-  claim (top_of(u64.wrap(value) <<% (64 - 8 * width), width) == value) == fits(value, width) by {
-    cases width
-  }
+  claim (top_of(u64.wrap(value) <<% (64 - 8 * width), width) == value) == fits(value, width)
 }
 
 proof fn top_bytes_decide(a: [u8], b: [u8], start: Int, width: Width) {
   require 0 <= start, start + 8 <= a.size, start + 8 <= b.size
   require every at in start + 8 - width..start + 8 { a[at] == b[at] }
-  claim top_of(a.load_le64(start), width) == top_of(b.load_le64(start), width) by { cases width }
-}
-
-proof fn slot_is_encoded(bytes: [u8], width: Width, hashes: [u64], values: [Int], at: Int) {
-  require encodes(bytes, width, hashes, values), 0 <= at < hashes.size
-  claim has_slot(bytes, at * (hash_size + width), width, hashes[at], values[at])
-}
-
-proof fn slot_is_kept(before: [u8], after: [u8], start: Int, width: Width, hash: u64, value: Int) {
-  require has_slot(before, start, width, hash, value), before.size <= after.size
-  require every at in start..start + hash_size + width { after[at] == before[at] }
-  claim has_slot(after, start, width, hash, value)
-
-  loads_same(before, start, after, start)
-  loads_same(before, start + width, after, start + width)
+  claim top_of(a.load_le64(start), width) == top_of(b.load_le64(start), width)
 }
 
 proof fn one_slot_is_written(
@@ -72,54 +56,4 @@ proof fn one_slot_is_written(
     hashes.with_item_at(written, hash),
     values.with_item_at(written, value),
   )
-
-  prove every at in 0..hashes.size {
-    if at != written { has_slot(after, at * stride, width, hashes[at], values[at]) }
-  } by {
-    prove at * stride + stride <= written * stride or written * stride + stride <= at * stride
-    slot_is_encoded(before, width, hashes, values, at)
-    slot_is_kept(before, after, at * stride, width, hashes[at], values[at])
-  }
-}
-
-proof fn ones_are_vacant(bytes: [u8], start: Int, width: Width) {
-  require 0 <= start <= bytes.size - hash_size - width
-  require every at in start..start + hash_size + width { bytes[at] == 0xff }
-  claim has_slot(bytes, start, width, vacant, -1)
-
-  prove bytes.load_le64(start) == vacant and bytes.load_le64(start + width) == vacant
-  prove top_of(vacant, width) == -1 by { cases width }
-}
-
-proof fn padding_is_vacant(
-  before: [u8],
-  after: [u8],
-  width: Width,
-  hashes: [u64],
-  values: [Int],
-  count: Int,
-) {
-  spec stride = hash_size + width
-
-  require encodes(before, width, hashes, values), count >= 0
-  require after.size == before.size + count * stride
-  require every at in 0..after.size {
-    after[at] == if at < before.size { before[at] } else { 0xff }
-  }
-
-  claim encodes(after, width, hashes + [vacant].repeat(count), values + [-1].repeat(count))
-
-  prove every at in 0..hashes.size {
-    has_slot(after, at * stride, width, hashes[at], values[at])
-  } by {
-    slot_is_encoded(before, width, hashes, values, at)
-    slot_is_kept(before, after, at * stride, width, hashes[at], values[at])
-  }
-
-  prove every at in hashes.size..hashes.size + count {
-    has_slot(after, at * stride, width, vacant, -1)
-  } by {
-    prove before.size <= at * stride <= after.size - stride
-    ones_are_vacant(after, at * stride, width)
-  }
 }

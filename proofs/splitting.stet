@@ -36,7 +36,6 @@ proof fn ranges_divide_lanes(routes: Routes, stripes: [Stripe]) {
   prove every lane in 0..lane_count {
     any lock in 0..lane + 1 { lane < stripes[lock].end }
   } by {
-    lock_starts_range(routes, lane)
     prove lane < stripes[routes.lock_of(lane)].end
   }
 }

@@ -70,14 +70,29 @@ bench/load.stet times a mixed load. Four threads add 4 million keys in about 0.4
 A slot is 9 to 16 bytes: eight for its key, and as many as the largest value that its shard has held needs. With the default options, a large map that has only grown has about 1.3 to 1.7 slots for each key. The mixed load peaks at 72 MB with values of around a million, and at 110 MB with values that take all eight bytes.
 
 ## What's proved
-- When a shard splits onto a new lock, each of its keys becomes the job of exactly one of the two locks. That the entries move with them is only tested.
-- A single call reads or writes a key only under a lock that answers for it. Any other lock refuses, and changes nothing. For batches, that's only tested.
-- A call on several keys lists its locks in rising order, with none twice. Taking them in order is left to Stet's runtime.
-- `update_many` is refused exactly when it names a key twice, and then writes nothing. Otherwise it makes one write for each key. That it writes the right values is only tested.
+A proof can't see through a lock, so the proofs are in two halves: what happens under one lock, and what a handle asks of the locks. That the halves add up to one map while threads run is only tested. All are about calls that return. The claims are beside the code, and most of their lemmas are in proofs/.
+
+**Under one lock**
+- A read returns what was last stored under its key. A put, removal or update returns the old value, stores what it should and changes no other key, even if it widens, grows or splits the shard. A lock that doesn't answer for the key refuses, and changes nothing.
+- The same goes for each operation of a batch. A lock makes them in the order that it's given them, and only stops early at a key that isn't its own, or for a split.
+- A key comes back from its hash under any seed, and every lock of the map gets the seed that you passed.
+- In every shard the hashes rise, no vacant slot lies between an entry and its home, the last slot is vacant and the tally is the number of keys. No value is stored in a slot that's too narrow for it, and no array is more than 80% full, give or take a key.
+- Each key is the job of exactly one lock in a new map. A split onto a spare lock keeps that true, and moves each entry with its key. That's proved of the split's two calls made together, and that both locks are held for them is only tested.
+
+**In a handle**
+- `get` returns the answer of a lock that answered for its key. `put`, `remove` and `update` are made by exactly one lock, however many refuse first, and return its answer.
+- `submit` has each operation made exactly once, those on one key in the order given, and returns the answers that the locks wrote.
+- `get_many` returns the values that it read in one pass over its keys. `update_many` calls `change` once, on the values that it read, and stores what that leaves under the same keys. It's refused exactly when it names a key twice, and then writes nothing.
+- The list of locks for several keys has the lock that the handle expects for each, in rising order, with none twice and no others. Taking them in order is left to Stet's runtime.
+- Whatever a split takes from one lock is handed to the spare one.
 
 ## What's only tested
-- The map gives a plain Map's answers, on generated calls and options. That includes getting each key back from its hash, and keeping values of every size as a shard's slots widen.
+- The whole map gives a plain Map's answers, on generated calls and options. For `size`, `shard_sizes` and `entries`, no proof says what they return.
 - No update is lost, changes to several keys are seen whole, and nothing deadlocks, while shards split. Simulated threads run generated calls in many orders, and their answers have to fit some order of the same calls on a plain Map. test/stress.stet checks these rules on eight real threads, with up to three million keys.
-- A batch takes each lock once, in rising order, and crowded shards are split.
+- A call that's refused goes on to find its key's lock, and a batch takes each lock once, in rising order.
+- Crowded shards are split. Some steps of that are proved, but not that every call leaves its shards within the limit.
+- Searches are short, and keys that were chosen to collide under one seed are spread out under another. Slots are no wider than their values need, and a shard of 1,500 to 6,000 keys that has only grown has at most 1.7 slots for each.
+
+The figures for time and peak memory were measured by hand.
 
 Array indexes, and that a call on several keys holds the lock of each, are checked at run time wherever the compiler couldn't prove them.

@@ -35,3 +35,14 @@ test "keys that were chosen to collide can't blow up the index" {
   expect directory.index.size <= max_positions_per_shard * directory.shards.size < 1 << 14
   expect keys.all(key => directory.get(hash_of(key, 0)) == 1)
 }
+
+test "a shard that the index had no room to split is split once it has" {
+  // It takes 4,096 positions to part these two, and the shards on the way only allow 2,048.
+  var directory = Directory.new(Shard.new())
+  for hash in [0, u64(1) << 52] { directory.put(hash, 1, 1) }
+  expect directory.shard_for(0).size() == 2
+
+  // These make more shards, at the other end of the index.
+  for n in 16..32 { directory.put(u64(n) << 59, 1, 1) }
+  expect directory.shard_for(0).size() == 1
+}

@@ -199,6 +199,17 @@ test "a change to many keys splits the shards that it crowds" {
   }
 }
 
+test "a change that crowds one shard thousands of times over leaves none of it crowded" {
+  // The multiples of a large Fibonacci number share a lane, but their hashes aren't alike.
+  keys = List.filled_by(50_000, n => n * 1_134_903_170)
+  expect keys.all(key => lane_of(key) == 0)
+  with Shards = new(Options { max_shard_size: 16 }) {
+    var map = Handle.new()
+    map.update_many(keys, set_all(_, 1))
+    expect map.shard_sizes().all(size => size <= 16) and map.size() == keys.size
+  }
+}
+
 test "a change to several keys is seen whole or not at all, even while shards split" {
   with Shards = new(Options { initial_shards: each(1, 4), max_shard_size: 1 }) {
     simulate(only: [], () => cores.each(3, worker => {

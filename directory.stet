@@ -45,6 +45,24 @@ internal spec fn Directory.value_of(self, hash: u64) -> Int? {
 // The number of keys in all of the shards.
 internal spec fn Directory.size(self) -> Int { @shards.sum(shard => shard.size()) }
 
+// Whether every shard has been split as far as it needs to be, or as far as it can be.
+internal spec fn Directory.is_settled(self, max_size: Int) -> Bool {
+  every shard in @shards { not @is_split_due(shard, max_size) }
+}
+
+// The same, but for the shard at one position.
+internal spec fn Directory.is_settled_except(self, position: Int, max_size: Int) -> Bool {
+  every number, shard in @shards {
+    @index.get(position) == number or not @is_split_due(shard, max_size)
+  }
+}
+
+// A crowded shard is only excused if it's down to one position, and the index may not double.
+spec fn Directory.is_split_due(self, shard: Shard, max_size: Int) -> Bool {
+  shard.size() > max_size
+    and (shard.depth < @depth or 2 * @index.size <= max_positions_per_shard * @shards.size)
+}
+
 internal fn Directory.new(take shard: Shard) -> Directory {
   proved require shard.depth == 0 and shard.prefix == 0 and shard.has_room()
   claim result.depth == 0 and result.size() == shard.size()
@@ -79,6 +97,9 @@ internal inline fn Directory.update(edit self, hash: u64, change: fn(Int?) -> In
 
   claim @size() == (old self).size() + Int(@value_of(hash) is not none) - Int(result is not none)
   claim @depth == old @depth
+  claim every max_size: Int {
+    if (old self).is_settled(max_size) { @is_settled_except(@position_of(hash), max_size) }
+  }
 
   number = @index[@position_of(hash)]
   proof position_is_in_range(hash, @shards[number].prefix, @shards[number].depth, @depth)
@@ -103,27 +124,20 @@ internal inline fn Directory.split_off(edit self, leaves: fn(u64) -> Bool) -> Di
 
 // Splits the shard at a position, and then its halves, until none has more than `max_size` keys.
 internal fn Directory.split_while_crowded(edit self, first: Int, max_size: Int) {
-  proved require 0 <= first < @index.size
+  proved require 0 <= first < @index.size and @is_settled_except(first, max_size)
+  claim @is_settled(max_size)
   claim every hash: u64 { @value_of(hash) == (old self).value_of(hash) }
   claim @size() == (old self).size()
-
-  // Neither that shard nor any new one is left crowded, unless the index has reached its limit.
-  claim 2 * @index.size > max_positions_per_shard * old @shards.size
-    or every number, shard in @shards {
-      if number == (old @index)[first] or number >= old @shards.size { shard.size() <= max_size }
-    }
 
   var pending: List<Int> = [first]
   while pending.pop() is some(position) {
     invariant every waiting in pending { 0 <= waiting < @index.size }
     invariant every hash: u64 { @value_of(hash) == (old self).value_of(hash) }
-    invariant 2 * @index.size > max_positions_per_shard * old @shards.size
-      or every number, shard in @shards {
-        if (number == (old @index)[first] or number >= old @shards.size)
-            and shard.size() > max_size {
-          any at in 0..pending.size { @index[pending[at]] == number }
-        }
+    invariant every number, shard in @shards {
+      if @is_split_due(shard, max_size) {
+        any at in 0..pending.size { @index[pending[at]] == number }
       }
+    }
 
     if @shard_at(position).size() <= max_size { continue }
     (start, end) = @positions_around(position)

@@ -25,6 +25,8 @@ pub port type Stripe {
   claim every key: Int {
     @lock <= lane_of(key) < @end or @directory.value_of(hash_of(key, @seed)) is none
   }
+  // With no lock to spare, no call leaves a shard crowded that could be split.
+  claim @end - @lock > 1 or @directory.is_settled(@max_shard_size)
   claim every method except [split_off, adopt] {
     @lock == old @lock
       and @end == old @end
@@ -234,12 +236,15 @@ internal fn Stripe.split_off(edit self, _lock: Int, spare: Lock) -> Stripe? {
 
   if not @is_crowded() or @middle() != spare { return none }
   @routes.assign(spare, @end)
-  leaving = @directory.split_off(hash => lane_of(key_of(hash, @seed)) >= spare)
+  var leaving = @directory.split_off(hash => lane_of(key_of(hash, @seed)) >= spare)
   prove every key: Int { key_of(hash_of(key, @seed), @seed) == key } by {
     key_comes_back(key, @seed)
   }
 
-  var half = Stripe {
+  // A half that's down to one lane has no lock to spare, so it's split where it is.
+  if spare - @lock == 1 { @directory.split_while_crowded(0, @max_shard_size) }
+  if @end - spare == 1 { leaving.split_while_crowded(0, @max_shard_size) }
+  Stripe {
     lock: spare,
     end: replace(edit @end, spare),
     directory: leaving,
@@ -247,10 +252,6 @@ internal fn Stripe.split_off(edit self, _lock: Int, spare: Lock) -> Stripe? {
     max_shard_size: @max_shard_size,
     routes: @routes,
   }
-
-  @split_if_no_lock_is_spare(0)
-  half.split_if_no_lock_is_spare(0)
-  half
 }
 
 internal fn Stripe.adopt(edit self, _lock: Int, take half: Stripe) {
@@ -291,9 +292,13 @@ inline fn Stripe.make(edit self, operation: Operation) -> Int? {
   }
 
   if operation is :get(_) { return @directory.get(hash) }
+  is_split_here = not @has_spare_lock()
   previous = @directory.update(hash, value => operation.applied_to(value))
   position = @directory.position_of(hash)
-  if @directory.shard_at(position).size() > @max_shard_size { @split_if_no_lock_is_spare(position) }
+  if @directory.shard_at(position).size() > @max_shard_size and is_split_here {
+    @directory.split_while_crowded(position, @max_shard_size)
+  }
+
   previous
 }
 
@@ -302,14 +307,6 @@ inline fn Stripe.prefetch_for(self, operation: Operation) {
   shard = @directory.shard_for(hash)
   shard.prefetch(hash)
   if operation is not :get(_) { shard.prefetch_for_change(hash) }
-}
-
-fn Stripe.split_if_no_lock_is_spare(edit self, position: Int) {
-  proved require 0 <= position < 1 << @directory.depth
-  claim every key: Int { @value_of(key) == (old self).value_of(key) }
-  claim @directory.size() == old @directory.size()
-
-  if not @has_spare_lock() { @directory.split_while_crowded(position, @max_shard_size) }
 }
 
 fn Stripe.redirect(self, edit routes: Routes) -> Reply {

@@ -122,7 +122,8 @@ internal inline fn Directory.split_off(edit self, leaves: fn(u64) -> Bool) -> Di
   Directory.new(@shards[@index[0]].split_off(leaves))
 }
 
-// Splits the shard at a position, and then its halves, until none has more than `max_size` keys.
+// Splits the shard at a position, and then its halves, until none has more than `max_size` keys or
+// the index is too small to part them.
 internal fn Directory.split_while_crowded(edit self, first: Int, max_size: Int) {
   proved require 0 <= first < @index.size and @is_settled_except(first, max_size)
   claim @is_settled(max_size)
@@ -141,16 +142,33 @@ internal fn Directory.split_while_crowded(edit self, first: Int, max_size: Int) 
 
     if @shard_at(position).size() <= max_size { continue }
     (start, end) = @positions_around(position)
+    was_full = @is_index_full()
     if end - start > 1 {
       middle = (start + end) / 2
       @move_to_new_shard(middle, end)
-      pending.extend([start, middle])
-    } else if 2 * @index.size <= max_positions_per_shard * @shards.size {
+      if was_full and not @is_index_full() {
+        // Any shard may have been waiting for this. It only happens once for each size of index.
+        pending = List.filled_by(@index.size, each => each)
+        prove every number, shard in @shards {
+          0 <= start_of(shard, @depth) < pending.size
+            and @index[pending[start_of(shard, @depth)]] == number
+        } by {
+          range_is_in_index(shard.prefix, shard.depth, @depth)
+        }
+      } else {
+        pending.extend([start, middle])
+      }
+    } else if not was_full {
       @double_index()
       pending.push(position)
       for edit waiting in pending { waiting *= 2 }
     }
   }
+}
+
+// Whether the index has to wait for more shards before it may double.
+fn Directory.is_index_full(self) -> Bool {
+  2 * @index.size > max_positions_per_shard * @shards.size
 }
 
 // The range of positions that lead to the same shard as this one.
@@ -159,7 +177,9 @@ fn Directory.positions_around(self, position: Int) -> (Int, Int) {
   spec shard = @shards[@index[position]]
   claim result.0 == start_of(shard, @depth) and result.1 == end_of(shard, @depth)
   claim 0 <= result.0 <= position < result.1 <= @index.size
+  claim result.1 - result.0 > 1 or shard.depth == @depth
 
+  proof range_is_in_index(shard.prefix, shard.depth, @depth)
   var start = position, end = position + 1
   while start > 0 and @index[start - 1] == @index[position] { start -= 1 }
 
@@ -177,14 +197,14 @@ fn Directory.move_to_new_shard(edit self, middle: Int, end: Int) {
   proved require end == end_of(whole, @depth) and end - start > 1 and middle == (start + end) / 2
   claim every hash: u64 { @value_of(hash) == (old self).value_of(hash) }
   claim @size() == (old self).size() and @shards.size == old @shards.size + 1
-  claim @index.size == old @index.size
+  claim @index.size == old @index.size and @depth == old @depth
   claim every position in 0..@index.size {
     @index[position]
       == if middle <= position < end { old @shards.size } else { (old @index)[position] }
   }
 
   claim every other in 0..old @shards.size {
-    other == number or @shards[other].size() == (old @shards)[other].size()
+    other == number or identical(@shards[other], (old @shards)[other])
   }
 
   proof range_is_halved(whole.prefix, whole.depth, @depth)

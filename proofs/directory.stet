@@ -19,6 +19,16 @@ proof fn prefix_is_half_of_next(depth: Depth) {
   claim every hash: u64 { prefix_of(hash, depth + 1) / 2 == prefix_of(hash, depth) }
 }
 
+proof fn range_is_in_index(prefix: Int, depth: Depth, index_depth: Depth) {
+  spec start = scaled(prefix, depth, index_depth)
+  spec end = scaled(prefix + 1, depth, index_depth)
+
+  require depth <= index_depth, 0 <= prefix < 1 << depth
+
+  claim 0 <= start < end <= 1 << index_depth
+  claim end - start > 1 or depth == index_depth
+}
+
 proof fn range_is_halved(prefix: Int, depth: Depth, index_depth: Depth) {
   spec start = scaled(prefix, depth, index_depth)
   spec end = scaled(prefix + 1, depth, index_depth)

@@ -210,6 +210,20 @@ test "a change that crowds one shard thousands of times over leaves none of it c
   }
 }
 
+// How many times the stripes have been asked to read a key, or to start loading one. A pass over
+// some keys does both for each.
+fn read_count() -> Int { Shards.prefetch.calls.size + Shards.get.calls.size }
+
+test "a new handle doesn't go over its keys again for each split that it missed" {
+  with Shards = new(Options { max_shard_size: 10 }) {
+    keys = List.filled_by(1000, key => key)
+    var writer = Handle.new(), map = Handle.new()
+    for key in keys { writer.put(key, 0) }
+    if each(false, true) { map.update_many(keys, set_all(_, 1)) } else { _ = map.get_many(keys) }
+    expect read_count() <= 5 * keys.size
+  }
+}
+
 test "a change to several keys is seen whole or not at all, even while shards split" {
   with Shards = new(Options { initial_shards: each(1, 4), max_shard_size: 1 }) {
     simulate(only: [], () => cores.each(3, worker => {

@@ -120,7 +120,7 @@ pub fn Handle.update(edit self, key: Int, take change: Change) -> ignorable Int?
 // Returns the values that several keys all had at one moment, in the order of the keys.
 pub fn Handle.get_many(edit self, keys: [Int]) -> List<Int?> uses Shards {
   claim last read_values(asked, _, found) returned true and asked == keys and found == result
-  claim never uses Shards except [read_values]
+  claim never uses Shards except [Shards.get, Shards.prefetch]
 
   var values = List<Int?>()
   values.reserve_exact(keys.size)
@@ -129,6 +129,8 @@ pub fn Handle.get_many(edit self, keys: [Int]) -> List<Int?> uses Shards {
     atomic Shards[..@locks] {
       if read_values(keys, edit @routes, edit values) { break }
     }
+
+    @find_locks(keys)
   }
 
   values
@@ -156,18 +158,22 @@ pub fn Handle.update_many<R: Owned>(edit self, keys: [Int], take change: fn(edit
   var is_split_due = false
   loop {
     @routes.list_locks(keys, edit @locks)
-    outcome = atomic Shards[..@locks] {
-      if not read_values(keys, edit @routes, edit @values) { continue }
-      changed = run_change(edit @values, change)
-      is_split_due = store_values(keys, @values, edit @routes)
-      changed
+    outcome: R? = atomic Shards[..@locks] {
+      if read_values(keys, edit @routes, edit @values) {
+        changed = run_change(edit @values, change)
+        is_split_due = store_values(keys, @values, edit @routes)
+        some(changed)
+      } else {
+        none
+      }
     }
 
     if is_split_due {
       for lock in @locks { split_while_crowded(lock) }
     }
 
-    return outcome
+    if take outcome is some(changed) { return changed }
+    @find_locks(keys)
   }
 }
 
@@ -225,6 +231,16 @@ inline fn Handle.apply(edit self, operation: Operation) -> Int? {
       }
       :moved => {}
     }
+  }
+}
+
+// Brings the routes for some keys up to date, by reading one from each lane. No lock may be held.
+// A refusal only tells of one lock's splits, so a call on many keys would otherwise start again for
+// each lock that has split.
+fn Handle.find_locks(edit self, keys: [Int]) {
+  var is_found = [false; lane_count]
+  for key in keys {
+    if not replace(edit is_found[lane_of(key)], true) { _ = @get(key) }
   }
 }
 

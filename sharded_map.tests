@@ -176,6 +176,16 @@ test "several keys are changed and read together" with Shards = new() {
   expect map.size() == 0
 }
 
+// Adds one to the first key, and returns the value that it had.
+fn bump_first(edit values: [Int?]) -> Int? { replace(edit values[0], plus(values[0], 1)) }
+
+test "a change that returns none is made once, even if it first tries the wrong lock"
+    with Shards = new() {
+  var map = Handle.new()
+  expect map.update_many([1], bump_first) is none
+  expect map.update_many([1], bump_first) == 1
+}
+
 test "a call on no keys does nothing" with Shards = new() {
   var map = Handle.new()
   map.update_many([], set_all(_, 1))

@@ -98,6 +98,7 @@ pub fn Handle.get(edit self, key: Int) -> Int? uses Shards {
 // Stores a value, and returns the one that it replaced.
 pub fn Handle.put(edit self, key: Int, value: Int) -> ignorable Int? uses Shards {
   claim is_made_once(:put(key, value), result)
+  claim never uses Shards except [Shards.apply, split_while_crowded]
 
   @apply(:put(key, value))
 }
@@ -105,6 +106,7 @@ pub fn Handle.put(edit self, key: Int, value: Int) -> ignorable Int? uses Shards
 // Removes a key, and returns the value that it had.
 pub fn Handle.remove(edit self, key: Int) -> ignorable Int? uses Shards {
   claim is_made_once(:remove(key), result)
+  claim never uses Shards except [Shards.apply, split_while_crowded]
 
   @apply(:remove(key))
 }
@@ -113,6 +115,7 @@ pub fn Handle.remove(edit self, key: Int) -> ignorable Int? uses Shards {
 // Pass a named function, with a _ for the value if it has other arguments, as in `plus(_, 5)`.
 pub fn Handle.update(edit self, key: Int, take change: Change) -> ignorable Int? uses Shards {
   claim is_made_once(:update(key, change), result)
+  claim never uses Shards except [Shards.apply, split_while_crowded]
 
   @apply(:update(key, change))
 }
@@ -141,7 +144,9 @@ pub fn Handle.get_many(edit self, keys: [Int]) -> List<Int?> uses Shards {
 pub fn Handle.update_many<R: Owned>(edit self, keys: [Int], take change: fn(edit [Int?]) -> R) -> R
     fails DuplicateKey uses Shards {
   claim fails == not are_distinct(keys)
+  claim if fails DuplicateKey { key } { has_twice(keys, key) }
   claim Shards.apply.calls.size == if succeeds { keys.size } else { 0 }
+  claim never uses Shards except [Shards.get, Shards.prefetch, Shards.apply, split_while_crowded]
 
   // The change gets what was read, and what it leaves is stored.
   claim run_change.calls.size == Int(succeeds) and store_values.calls.size == Int(succeeds)
@@ -313,8 +318,13 @@ spec fn are_distinct(keys: [Int]) -> Bool {
   }
 }
 
+spec fn has_twice(keys: [Int], key: Int) -> Bool {
+  any at in 0..keys.size { keys[at] == key and keys[..at].has(key) }
+}
+
 fn find_duplicate(keys: [Int]) -> Int? {
   claim (result is none) == are_distinct(keys)
+  claim if result is some(key) { has_twice(keys, key) }
 
   // Comparing every pair is faster than building a Set, for the few keys that most changes have.
   if keys.size <= 32 {
@@ -326,7 +336,9 @@ fn find_duplicate(keys: [Int]) -> Int? {
   }
 
   var seen = Set<Int>()
-  for key in keys {
+  for at, key in keys {
+    invariant every other: Int { seen.has(other) == keys[..at].has(other) }
+
     if not seen.add(key) { return key }
   }
 
@@ -346,6 +358,7 @@ fn split_while_crowded(first: Lock) {
 
   claim Shards.adopt.calls.size
     == Shards.split_off.calls.count(call => call.result is some(some(_)))
+  claim never uses Shards except [Shards.lock_for_split, Shards.split_off, Shards.adopt]
 
   var pending: List<Lock> = [first]
   while pending.pop() is some(lock) {

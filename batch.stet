@@ -62,6 +62,9 @@ pub fn Handle.submit(edit self, take operations: List<Operation>) -> ignorable L
 
   claim made_count(Shards.run.calls) >= operations.size
   claim never uses Shards except [Shards.run, split_while_crowded]
+  claim after Shards.run(lock) returned progress {
+    not progress.is_split_due or split_while_crowded(lock) called
+  }
 
   // The answers are what the stripes wrote.
   claim before Shards.run(_, _, _, answers, _) {

@@ -158,6 +158,10 @@ pub fn Handle.update_many<R: Owned>(edit self, keys: [Int], take change: fn(edit
     written == keys and last run_change(left) returned _ and left == stored
   }
 
+  claim after Shards.apply returned :crowded(_) {
+    every lock in @locks { split_while_crowded(lock) called }
+  }
+
   if find_duplicate(keys) is some(key) { fail DuplicateKey { key } }
 
   var is_split_due = false
@@ -360,8 +364,17 @@ fn split_while_crowded(first: Lock) {
     == Shards.split_off.calls.count(call => call.result is some(some(_)))
   claim never uses Shards except [Shards.lock_for_split, Shards.split_off, Shards.adopt]
 
+  // It goes on until the stripe, and each half that it makes, has said that it isn't crowded.
+  claim Shards.lock_for_split(first) returned none
+  claim after Shards.adopt(spare) returned _ { Shards.lock_for_split(spare) returned none }
+
   var pending: List<Lock> = [first]
   while pending.pop() is some(lock) {
+    invariant pending.has(first) or Shards.lock_for_split(first) returned none
+    invariant after Shards.adopt(adopter) returned _ {
+      pending.has(adopter) or Shards.lock_for_split(adopter) returned none
+    }
+
     spare = Shards.lock_for_split(lock) else continue
     atomic Shards[lock, spare] {
       if Shards.split_off(lock, spare) is some(half) { Shards.adopt(spare, half) }

@@ -75,6 +75,7 @@ fn Stripe.new(lock: Lock, routes: Routes, options: Options) -> Stripe {
 internal fn Stripe.get(self, _lock: Int, key: Int, edit routes: Routes) -> Reply {
   claim (result is :moved) == not @holds(key)
   claim result is :moved or result == :done(@value_of(key))
+  claim result is :moved or identical(routes, old routes)
 
   if not @holds(key) { return @redirect(edit routes) }
   :done(@directory.get(hash_of(key, @seed)))
@@ -100,6 +101,7 @@ internal fn Stripe.apply(
   }
 
   claim result is :moved or (result is :crowded(_)) == @is_crowded()
+  claim result is :moved or identical(routes, old routes)
 
   if not @holds(operation.key()) { return @redirect(edit routes) }
   previous = @make(operation)
@@ -197,6 +199,9 @@ internal fn Stripe.run(
 
 // Returns the spare lock that half of this stripe should move to, if it's crowded.
 internal fn Stripe.lock_for_split(self, _lock: Int) -> Lock? {
+  claim (result is not none) == (@end - @lock > 1 and @directory.size() > @max_shard_size)
+  claim result is none or result == @middle()
+
   if @is_crowded() { @middle() } else { none }
 }
 

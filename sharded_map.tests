@@ -307,3 +307,21 @@ test "size and entries see the whole map at one moment" with Shards = new() {
     }
   }))
 }
+
+test "size and entries miss no key that a split is moving" {
+  with Shards = new(Options { initial_shards: 1, max_shard_size: 4 }) {
+    var first = Handle.new()
+    for key in 0..4 { first.put(key, 0) }
+    simulate(only: [], () => cores.each(2, worker => {
+      var map = Handle.new()
+      if worker == 0 {
+        map.put(4, 0)
+      } else {
+        for _ in 0..3 {
+          expect map.size() is 4 | 5
+          expect map.entries().map(entry => entry.key).first_items(4) == [0, 1, 2, 3]
+        }
+      }
+    }))
+  }
+}

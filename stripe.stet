@@ -266,6 +266,8 @@ internal fn Stripe.adopt(edit self, _lock: Int, take half: Stripe) {
 }
 
 internal fn Stripe.shard_sizes(self, _lock: Int) -> List<Int> {
+  claim result.sum() == if @lock < @end { @directory.size() } else { 0 }
+
   if @lock < @end { @directory.shards.map(shard => shard.size()) } else { [] }
 }
 

@@ -41,7 +41,7 @@ demo/main.stet is a larger example. Build it with `stet build demo/main.stet -o 
 
 A `change` is a named function, with `_` for the value if it has other arguments. It runs exactly once, with its keys' locks held. **A panic in it, such as an overflow, ends the process,** so test for that and leave the value as it was.
 
-`sharded_map.new` can take `Options { initial_shards: 64, max_shard_size: 3000, seed: 0 }`. If outsiders choose the keys, pass a random seed, as the demo does. They can then still crowd one lock, but can't make its searches long.
+`sharded_map.new` can take `Options { initial_shards: 64, max_shard_size: 3000, seed: 0 }`. If outsiders choose the keys, pass a random seed, as the demo does. Keys that were chosen to collide are then spread out, though they can still crowd one lock. The hash isn't a cryptographic one.
 
 ## How it works
 Each key falls in one of 128 *lanes*, and each lock guards a range of them. When a shard is crowded, half of its lanes move to a spare lock, with both locks held. Stet has only 128 locks to give, so a shard that's down to one lane splits into halves that share its lock. That still keeps every array small and quick to rebuild.
@@ -78,20 +78,22 @@ A proof can't see through a lock, so the proofs are in two halves: what happens 
 - A key comes back from its hash under any seed, and every lock of the map gets the seed that you passed.
 - In every shard the hashes rise, no vacant slot lies between an entry and its home, the last slot is vacant and the tally is the number of keys. No value is stored in a slot that's too narrow for it, and no array is more than 80% full, give or take a key.
 - Each key is the job of exactly one lock in a new map. A split onto a spare lock keeps that true, and moves each entry with its key. That's proved of the split's two calls made together, and that both locks are held for them is only tested.
+- A lock asks for a split exactly when it has more keys than the limit and a lock to spare. With none to spare, no call leaves one of its shards over the limit, unless the split would take its index past 256 positions for each shard.
 
 **In a handle**
 - `get` returns the answer of a lock that answered for its key. `put`, `remove` and `update` are made by exactly one lock, however many refuse first, and return its answer.
 - `submit` has each operation made exactly once, those on one key in the order given, and returns the answers that the locks wrote.
-- `get_many` returns the values that it read in one pass over its keys. `update_many` calls `change` once, on the values that it read, and stores what that leaves under the same keys. It's refused exactly when it names a key twice, and then writes nothing.
+- `get_many` returns the values that it read in one pass over its keys. `update_many` hands the values that it read to a helper once, and stores what that leaves under the same keys. That the one-line helper just calls `change` is only tested. It's refused exactly when it names a key twice, and then reports such a key and writes nothing.
 - The list of locks for several keys has the lock that the handle expects for each, in rising order, with none twice and no others. Taking them in order is left to Stet's runtime.
-- Whatever a split takes from one lock is handed to the spare one.
+- Those calls write in no other way, except to split. Whatever a split takes from one lock is handed to the spare one.
+- A call that's asked for a split goes on until that lock, and each half that the call makes, has said that it needs none. `update_many` does that for each lock in its list.
 
 ## What's only tested
 - The whole map gives a plain Map's answers, on generated calls and options. For `size`, `shard_sizes` and `entries`, no proof says what they return.
 - No update is lost, changes to several keys are seen whole, and nothing deadlocks, while shards split. Simulated threads run generated calls in many orders, and their answers have to fit some order of the same calls on a plain Map. test/stress.stet checks these rules on eight real threads, with up to three million keys.
-- A call that's refused goes on to find its key's lock, and a batch takes each lock once, in rising order.
-- Crowded shards are split. Some steps of that are proved, but not that every call leaves its shards within the limit.
-- Searches are short, and keys that were chosen to collide under one seed are spread out under another. Slots are no wider than their values need, and a shard of 1,500 to 6,000 keys that has only grown has at most 1.7 slots for each.
+- Unless a split comes meanwhile, a single call finds its key's lock within nine tries, and a call on several keys wastes at most one pass over them. A batch takes each lock once, in rising order.
+- Ordinary keys leave every shard within its limit, if that's more than a few keys.
+- Searches are short, and keys that were chosen to collide under one seed are spread out under another. Slots are no wider than the largest value that their shard has held needs, and a shard of 1,500 to 6,000 keys that has only grown has at most 1.7 slots for each.
 
 The figures for time and peak memory were measured by hand.
 

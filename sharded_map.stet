@@ -47,7 +47,7 @@ pub data Options {
   seed: Int = 0,
 }
 
-// Returns an empty map, to provide `Shards` with.
+// Returns an empty map, to provide `Shards` with. Don't shorten or reorder the list.
 pub fn new(options: Options = Options {}) -> List<Stripe> {
   claim divide_lanes(result)
   claim every stripe in result {

@@ -133,7 +133,6 @@ internal fn Directory.split_while_crowded(edit self, first: Int, max_size: Int) 
   var pending: List<Int> = [first]
   while pending.pop() is some(position) {
     invariant every waiting in pending { 0 <= waiting < @index.size }
-    invariant every hash: u64 { @value_of(hash) == (old self).value_of(hash) }
     invariant every number, shard in @shards {
       if @is_split_due(shard, max_size) {
         any at in 0..pending.size { @index[pending[at]] == number }

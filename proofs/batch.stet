@@ -91,6 +91,7 @@ proof fn rank_is_in_lane(operations: [Operation], at: Int, lane: Int) {
   require 0 <= at < operations.size
   claim (rank(operations, at) < lane_start(operations, lane)) == (lane_at(operations, at) < lane)
 
+  // Its lane has room for it, and for those before it.
   counts_rise(operations, lane_at(operations, at), at + 1, operations.size)
 }
 
@@ -100,6 +101,7 @@ proof fn ranks_are_in_order(operations: [Operation], a: Int, b: Int) {
     rank(operations, a) < rank(operations, b)
   }
 
+  // If their lanes differ, the start of b's lies between them.
   rank_is_in_lane(operations, a, lane_at(operations, b))
 }
 

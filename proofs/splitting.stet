@@ -36,6 +36,7 @@ proof fn ranges_divide_lanes(routes: Routes, stripes: [Stripe]) {
   prove every lane in 0..lane_count {
     any lock in 0..lane + 1 { lane < stripes[lock].end }
   } by {
+    // It's the lock that the routes name.
     prove lane < stripes[routes.lock_of(lane)].end
   }
 }

@@ -1,26 +1,33 @@
 # Notes
 
 ## Open questions
-- **May the package ask to be trusted?** Stet only lets a trusted package hold several locks at once, so a program has to add this one as `trusted`. The alternative was locks built by hand, which would stay held if their task were stopped.
-- **What is a value?** SPEC.md only says that keys are integers. Values are Ints too, because Stet can hold several locks at once only on a port that isn't generic. For the same reason, code reaches one map at a time: that of the nearest `with`.
-- **What kind of function can a caller supply?** A named one, with any of its arguments filled in, and not a closure. Stet doesn't let a package run its user's closure under a lock. Such a function can't fail.
-- **Does every shard have its own lock, however many there are?** Stet gives a list of providers at most 128 different locks, so "its own lock" and "splits any shard" can't both hold in a large map. Splitting wins. A shard gets its own lock while its part of the map has one to spare, and after that its halves share the lock that it had.
-- **Does "splits any shard" allow an exception?** A shard whose keys' hashes are too alike to part within an index of 256 positions for each shard stays over its limit until its lock has enough other shards. That takes keys that were chosen to collide under the map's seed, or a `max_shard_size` of only a few keys. The alternative is a tree in place of the index, which would slow every call.
-- **Should the seed be random by default?** It's 0, so that the package needs no Random port. Someone who knows the seed can choose keys whose cost grows with the square of their number. The seed doesn't affect which lock a key gets, so anyone can crowd one lock.
-- **Should a panic in a supplied function end the process?** It does, even in `tasks.isolated`, because it runs under a lock. The alternative is to run it unlocked and try again if its keys have changed, but then it could run more than once.
+None.
 
 ## Rules that must always hold
 1. I read back what was last stored under a key, whatever the key is and wherever it has moved.
-2. No update of mine is ever lost or made twice, even while its shard is splitting.
-3. A read of several keys sees my change to them whole or not at all.
+2. No update of mine is ever lost or made twice, even while its shard is splitting, merging or being swept.
+3. A read of several keys sees my change to them whole or not at all. A sweep or a walk isn't such a read.
 4. My threads never deadlock on the map, because locks are always taken in one fixed order.
 5. My batch gives the answers that its calls would give one by one, and takes each lock as seldom as it can.
 6. A shard that grows too large is split.
 7. If my keys are refused, the map is as it was.
+8. My sweep or walk visits every key that stays in the map exactly once, and no key twice, even while shards split and merge.
+9. My sweep hands back exactly what it removed.
+10. Giving memory back changes no key's value.
 
 ## Other rules
-- A shard is split before the call that crowded it returns. If another thread makes that split first, it also splits the new half. Shards never merge, and their arrays don't shrink when keys are removed or values get smaller.
+- The package is trusted, since only such a package may hold several locks at once.
+- Values are Ints, and code reaches one map at a time: that of the nearest `with`.
+- A supplied function is a named one, with any of its arguments filled in, and can't fail. A panic in it ends the process, even in `tasks.isolated`.
+- A shard gets its own lock while its part of the map has one of the 128 to spare. After that, its halves share the lock that it had.
+- Colliding keys or a tiny limit may leave a shard over its limit. It stays so while a split would take its lock's index past 256 positions for each shard.
+- The default seed is 0. The seed doesn't affect which lock a key gets.
+- The list that `new` returns has to be provided as it is. If it's shortened or reordered, calls can retry forever. Nothing checks that.
+- A shard is split before the call that crowded it returns. If another thread makes that split first, it also splits the new half.
 - The map has no limit on its number of keys or shards.
 - `get_many` accepts a key twice. A call on no keys, or an empty batch, changes nothing.
 - A handle may be used with any map. One that has learned another map's layout takes a few more tries for each lane, and until then its batches may take a lock more than once.
-- The list that `new` returns has to be provided as it is. If it's shortened or reordered, calls can retry forever.
+- A sweep is one step for each key, and a visit sees the value that its key has at that moment. Replacing a value by an equal one doesn't count as a change.
+- A sweep or a walk holds one lock at a time, for a few shards' work at most. Neither needs more memory than a few shards' worth, beyond what it returns.
+- A walk's piece is empty only once the walk has ended, and every later one is empty too.
+- Only a sweep gives memory back. If nobody else wrote meanwhile, it leaves no two halves under one lock that together hold at most half the limit, and at most three slots for each key plus a few for each shard. Shards with separate locks never merge.

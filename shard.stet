@@ -40,6 +40,12 @@ internal type Shard {
 
 internal type Depth = Int where 0 <= it < 64
 
+// An entry that has been copied out of a shard.
+internal data Item { hash: u64, value: Int }
+
+// Some of a shard's entries in rising order of hash, and the hash to go on from, if there is one.
+internal data Page { items: List<Item>, next: u64? }
+
 // The hashes rise from left to right, so none is stored twice.
 spec fn rises(hashes: [u64]) -> Bool {
   opaque
@@ -166,6 +172,36 @@ internal fn Shard.each(self, visit: fn(u64, Int)) {
   }
 
   if @vacant_hash_value is some(value) { visit(vacant, value) }
+}
+
+// Copies up to `max_count` entries, from a hash on. If they run out, the page ends with the shard.
+internal fn Shard.page_from(self, first: u64, max_count: Int) -> Page {
+  Page { items, next } = take @page_from_slot(@find(first), max_count)
+  Page { items, next: next else @next_range(first) }
+}
+
+// The first hash after this shard's range, given one that's in it.
+internal fn Shard.next_range(self, hash: u64) -> u64? {
+  (hash | (u64.max_value() >> @depth)).checked_add(1)
+}
+
+// Copies up to `max_count` entries, from a slot on. `next` is the first that there was no room for.
+fn Shard.page_from_slot(self, start: Int, max_count: Int) -> Page {
+  var items = List<Item>()
+  items.reserve_exact(min(max_count, @size()))
+  for at in start..@slots.count() {
+    hash = @slots.hash_at(at)
+    if hash == vacant { continue }
+    if items.size == max_count { return Page { items, next: hash } }
+    items.push(Item { hash, value: @slots.value_at(at) })
+  }
+
+  if @vacant_hash_value is some(value) {
+    if items.size == max_count { return Page { items, next: vacant } }
+    items.push(Item { hash: vacant, value })
+  }
+
+  Page { items, next: none }
 }
 
 // Moves the hashes that pass a test to a new shard, and returns it.

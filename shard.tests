@@ -168,3 +168,23 @@ test "slots are only as wide as the largest value needs, through growth and spli
   half = shard.split_off_upper_half()
   expect shard.slots.width == width and half.slots.width == width
 }
+
+test "a page has the next entries from a hash on, and says where to go on from" (
+  entries: Map<u64, Int>,
+  first: u64,
+  max_count: u8,
+) {
+  var shard = Shard.new()
+  for hash, value in entries { _ = shard.put(hash, value) }
+  rest = entries.keys().sorted().filter(hash => hash >= first)
+  page = shard.page_from(first, max_count)
+  expect page.items == rest.first_items(max_count).map(hash => Item { hash, value: entries[hash] })
+  expect page.next == rest.get(max_count)
+}
+
+test "a page that runs out of entries goes on at the next shard's range" {
+  var low = Shard.new()
+  high = low.split_off_upper_half()
+  expect low.page_from(5, 1).next == u64(1) << 63
+  expect high.page_from(u64(1) << 63, 1).next is none
+}

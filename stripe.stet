@@ -277,6 +277,15 @@ internal fn Stripe.copy_entries(self, _lock: Int, edit entries: List<Entry>) {
   }
 }
 
+// Copies up to `max_count` entries out of one shard, from a hash on.
+internal fn Stripe.read_from(self, _lock: Int, first: u64, max_count: PieceSize) -> Reading {
+  Page { items, next } = take @directory.shard_for(first).page_from(first, max_count)
+  Reading {
+    entries: items.map(item => Entry { key: key_of(item.hash, @seed), value: item.value }),
+    stop: Stop { end: @end, next },
+  }
+}
+
 fn Stripe.holds(self, key: Int) -> Bool { @lock <= lane_of(key) < @end }
 
 fn Stripe.has_spare_lock(self) -> Bool { @end - @lock > 1 }

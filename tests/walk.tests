@@ -1,0 +1,117 @@
+import cores
+import sharded_map { Entry, Handle, Options, PieceSize, ShardCount, Shards, Walk }
+
+// The rest of a walk, sorted by key.
+fn finish(edit walk: Walk, piece_size: PieceSize) -> List<Entry> {
+  var seen = List<Entry>()
+  loop {
+    piece = walk.next_piece(piece_size)
+    expect piece.size <= piece_size
+    if piece.is_empty() { return seen.sorted_by(entry => entry.key) }
+    seen.extend(piece)
+  }
+}
+
+// Whether the entries have each key from 0 up to `count`, and no key twice.
+fn has_each_once(seen: [Entry], count: Int) -> Bool {
+  keys = Set.of(seen.map(entry => entry.key))
+  keys.size == seen.size and keys.count(key => 0 <= key < count) == count
+}
+
+test "a walk of an empty map ends at once, and stays ended" with Shards = sharded_map.new() {
+  var map = Handle.new(), walk = map.walk()
+  expect walk.next_piece(10).is_empty()
+  map.put(each(0, 1, -1), 5)
+  expect walk.next_piece(10).is_empty()
+}
+
+test "pieces of one give the smallest key and the largest" with Shards = sharded_map.new() {
+  keys = [Int.min_value(), -1, 0, Int.max_value()]
+  var map = Handle.new(), walk = map.walk()
+  for key in keys { map.put(key, key) }
+  pieces = List.filled_by(5, _ => walk.next_piece(1))
+  expect pieces.map(piece => piece.size) == [1, 1, 1, 1, 0]
+  expect pieces.flatten().map(entry => entry.key).sorted() == keys.list()
+}
+
+type Few = Int where 1 <= it <= 40
+
+test "a walk gives what `entries` does, whatever the size of its pieces" (
+  values: Map<Int, Int>,
+  more: u8,
+  initial_shards: ShardCount,
+  max_shard_size: Few,
+  seed: Int,
+  piece_size: PieceSize,
+) {
+  with Shards = sharded_map.new(Options { initial_shards, max_shard_size, seed }) {
+    var map = Handle.new(), walk = map.walk()
+    for key in 0..3 * Int(more) { map.put(key, -key) }
+    for key, value in values { map.put(key, value) }
+
+    // These have the smallest hash and the largest. hash.tests checks that.
+    for key in [seed, 8_991_613_811_987_094_868 ^ seed] { map.put(key, 1) }
+    expect finish(edit walk, piece_size) == map.entries()
+  }
+}
+
+test "a walk reads nothing ahead, and gives no key again that's put back"
+    with Shards = sharded_map.new(Options { initial_shards: 1 }) {
+  var map = Handle.new(), walk = map.walk()
+  for key in 0..50 { map.put(key, 0) }
+
+  var seen = List<Entry>()
+  for round in 0..50 {
+    seen.extend(walk.next_piece(1))
+    expect seen[round].value == round
+    for entry in seen { map.remove(entry.key) }
+    for key in 0..50 { map.put(key, round + 1) }
+  }
+
+  expect has_each_once(seen, 50) and walk.next_piece(1).is_empty()
+}
+
+test "a walk goes on from its place in each half of a shard that splits" (
+  initial_shards: Few,
+  piece_size: Few,
+  added_each_time: Few,
+  seed: Int,
+) {
+  with Shards = sharded_map.new(Options { initial_shards, max_shard_size: 8, seed }) {
+    var map = Handle.new(), walk = map.walk(), seen = List<Entry>()
+    for key in 0..30 { map.put(key, 0) }
+    for round in 1..=30 {
+      seen.extend(walk.next_piece(piece_size))
+      for n in 0..added_each_time { map.put(100 * round + n, 0) }
+    }
+
+    expect has_each_once(seen + finish(edit walk, piece_size), 30)
+  }
+}
+
+test "walks miss no key that another thread's split is moving" {
+  with Shards = sharded_map.new(Options { initial_shards: 1, max_shard_size: 4 }) {
+    var first = Handle.new()
+    for key in 0..4 { first.put(key, 0) }
+    simulate(only: [], () => cores.each(3, worker => {
+      var map = Handle.new(), walk = map.walk()
+      if worker == 0 {
+        for key in 4..12 { map.put(key, 0) }
+      } else {
+        expect has_each_once(finish(edit walk, worker), 4)
+      }
+    }))
+  }
+}
+
+test "a walk that's carried over to another map still ends" {
+  var map = Handle.new(), walk = map.walk()
+  with Shards = sharded_map.new() {
+    for key in 0..100 { map.put(key, 0) }
+    _ = walk.next_piece(50)
+  }
+
+  with Shards = sharded_map.new(Options { initial_shards: 1 }) {
+    expect walk.next_piece(1).is_empty()
+  }
+}

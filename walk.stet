@@ -1,0 +1,32 @@
+// Walks, which read the map in pieces while the other threads carry on.
+
+part of sharded_map
+
+// A place in the map. It holds no lock and no entries, so between pieces its caller may make any
+// call on the map, or just drop it. Use it with one map only.
+//
+// It gives a key that stays in the map exactly once, and one that's added or removed meanwhile at
+// most once. It may see part of a change to several keys.
+pub type Walk { cursor: Cursor }
+
+pub type PieceSize = Int where it >= 1
+
+// What a walk read from one shard.
+internal data Reading { entries: List<Entry>, stop: Stop }
+
+// Starts a walk over the whole map, in no particular order.
+pub fn Handle.walk(self) -> Walk { Walk { cursor: Cursor.new() } }
+
+// Returns up to `max_size` more entries, each with the value that it had as this call read it. The
+// piece is empty only once the walk has ended, and so is every one after that.
+pub fn Walk.next_piece(edit self, max_size: PieceSize) -> List<Entry> uses Shards {
+  var piece = List<Entry>()
+  while piece.size < max_size and not @cursor.has_ended() {
+    // The piece only grows once the lock is let go, since that may copy all of it.
+    reading = Shards.read_from(@cursor.lock, @cursor.first(), max_size - piece.size)
+    piece.extend(reading.entries)
+    @cursor.advance(reading.stop)
+  }
+
+  piece
+}

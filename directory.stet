@@ -4,7 +4,7 @@
 
 part proofs/directory
 
-import ./shard { Depth, Shard, prefix_of }
+import ./shard { Depth, Item, Shard, prefix_of }
 
 // Keys that were chosen to collide could otherwise double the index until memory ran out. A shard
 // that can't be split within this grows instead.
@@ -104,6 +104,11 @@ internal inline fn Directory.update(edit self, hash: u64, change: fn(Int?) -> In
   number = @index[@position_of(hash)]
   proof position_is_in_range(hash, @shards[number].prefix, @shards[number].depth, @depth)
   @shards[number].update(hash, change)
+}
+
+// Does what `Shard.refill` does, in the hash's shard.
+internal fn Directory.refill(edit self, hash: u64, items: [Item]) {
+  @shards[@index[@position_of(hash)]].refill(items)
 }
 
 // Moves the hashes that pass a test to a new directory, and returns it.

@@ -174,6 +174,9 @@ internal fn Shard.each(self, visit: fn(u64, Int)) {
   if @vacant_hash_value is some(value) { visit(vacant, value) }
 }
 
+// Copies every entry, in rising order of hash.
+internal fn Shard.items(self) -> List<Item> { @page_from_slot(0, @size()).items }
+
 // Copies up to `max_count` entries, from a hash on. If they run out, the page ends with the shard.
 internal fn Shard.page_from(self, first: u64, max_count: Int) -> Page {
   Page { items, next } = take @page_from_slot(@find(first), max_count)
@@ -202,6 +205,30 @@ fn Shard.page_from_slot(self, start: Int, max_count: Int) -> Page {
   }
 
   Page { items, next: none }
+}
+
+// Replaces all of the entries by some in rising order of hash.
+internal fn Shard.refill(edit self, items: [Item]) { self = Shard.of(items, @depth, @prefix) }
+
+// Returns a shard whose slots are only as many and as wide as its entries need.
+fn Shard.of(items: [Item], depth: Depth, prefix: ProofOnly<u64>) -> Shard {
+  var width: Width = 1
+  for item in items { width = max(width, width_of(item.value)) }
+
+  var shard = Shard.with_room_for(max(items.size, 1), items.size, width, depth, prefix), next = 0
+  shard.tally[0] = items.size
+  for item in items {
+    if item.hash == vacant {
+      shard.vacant_hash_value = item.value
+    } else {
+      at = max(next, home_among(item.hash, depth, shard.home_count))
+      shard.slots.set(at, item.hash, item.value)
+      next = at + 1
+      keep_last_vacant(edit shard.slots, next, items.size)
+    }
+  }
+
+  shard
 }
 
 // Moves the hashes that pass a test to a new shard, and returns it.
@@ -386,7 +413,17 @@ fn Shard.with_room(count: Int, width: Width, depth: Depth, prefix: ProofOnly<u64
   claim ends_at(result.slots.hashes, 0) and entry_count(result.slots.hashes) == 0
   claim every hash: u64 { result.value_of(hash) is none }
 
-  room = count + max(count / 8, min(count + 2, 240))
+  Shard.with_room_for(count + max(count / 8, min(count + 2, 240)), count, width, depth, prefix)
+}
+
+// Returns an empty shard that's about to get `count` keys, and won't grow until it has over `room`.
+fn Shard.with_room_for(
+  room: Int,
+  count: Int,
+  width: Width,
+  depth: Depth,
+  prefix: ProofOnly<u64>,
+) -> Shard {
   overflow = overflow_for(count)
   slots = Slots.at_least(homes_for(room) + overflow, width)
   Shard { home_count: slots.count() - overflow, slots, depth, prefix, tally: Box.of([0]) }

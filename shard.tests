@@ -188,3 +188,23 @@ test "a page that runs out of entries goes on at the next shard's range" {
   expect low.page_from(5, 1).next == u64(1) << 63
   expect high.page_from(u64(1) << 63, 1).next is none
 }
+
+// The hashes are spread evenly, or crowded toward either end.
+test "a shard that's refilled has just the new entries" (
+  before: Map<u64, Int>,
+  entries: Map<u64, Int>,
+  crowding: u8,
+  is_high: Bool,
+) {
+  var shard = Shard.new(), model = Map<u64, Int>()
+  for hash, value in before { _ = shard.put(hash, value) }
+  for hash, value in entries {
+    low = hash >> (crowding % 8 * 8)
+    model[if is_high { ~low } else { low }] = value
+  }
+
+  items = model.keys().sorted().map(hash => Item { hash, value: model[hash] })
+  shard.refill(items)
+  expect shard.items() == items and shard.size() == model.size and shard.is_tidy()
+  for hash, value in model { expect shard.get(hash) == value }
+}

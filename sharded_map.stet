@@ -10,13 +10,13 @@
 
 pub module
 
-part batch, stripe, walk, proofs/batch, proofs/reading_back, proofs/splitting
+part batch, stripe, sweep, walk, proofs/batch, proofs/reading_back, proofs/splitting
 
 import ./cursor { Cursor, Stop }
 import ./directory { Directory }
 import ./hash { hash_of, key_comes_back, key_of }
 import ./routes { Lock, Routes, lane_count, lane_of }
-import ./shard { Page, Shard }
+import ./shard { Item, Page, Shard }
 
 // The map itself. Provide it around the call that starts the threads, and use it through a Handle.
 pub locked port Shards = Stripe

@@ -286,6 +286,15 @@ internal fn Stripe.read_from(self, _lock: Int, first: u64, max_count: PieceSize)
   }
 }
 
+// Sweeps one shard from a hash on, and rebuilds it at the size that's left.
+internal fn Stripe.sweep_from(edit self, _lock: Int, first: u64, rule: Rule) -> SweptShard {
+  shard = @directory.shard_for(first)
+  stop = Stop { end: @end, next: shard.next_range(first) }
+  Revision { kept, visited, changed, removed } = take revise(shard.items(), first, @seed, rule)
+  @directory.refill(first, kept)
+  SweptShard { visited, changed, removed, stop }
+}
+
 fn Stripe.holds(self, key: Int) -> Bool { @lock <= lane_of(key) < @end }
 
 fn Stripe.has_spare_lock(self) -> Bool { @end - @lock > 1 }

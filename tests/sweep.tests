@@ -1,0 +1,117 @@
+import cores
+import sharded_map { Entry, Handle, Options, ShardCount, Shards, SweepCounts }
+
+fn keep(_key: Int, value: Int) -> Int? { value }
+
+fn drop(_key: Int, _value: Int) -> Int? { none }
+
+fn add_one(_key: Int, value: Int) -> Int? { value + 1 }
+
+fn plus(value: Int?, amount: Int) -> Int? { (value else 0) + amount }
+
+fn drop_small_and_double_odd(key: Int, value: Int) -> Int? {
+  if value < 10 { none } else if key % 2 != 0 { 2 * value } else { value }
+}
+
+fn pairs(entries: [Entry]) -> List<(Int, Int)> { entries.map(entry => (entry.key, entry.value)) }
+
+test "a sweep keeps, replaces and removes, and says how many" with Shards = sharded_map.new() {
+  var map = Handle.new(), removed = List<Entry>()
+  for (key, value) in [(1, 5), (2, 10), (3, 15), (-4, 20)] { map.put(key, value) }
+  expect map.sweep_into(drop_small_and_double_odd, edit removed)
+    == SweepCounts { visited: 4, changed: 1, removed: 1 }
+  expect pairs(removed) == [(1, 5)]
+  expect pairs(map.entries()) == [(-4, 20), (2, 10), (3, 30)]
+}
+
+test "a sweep of an empty map does nothing" with Shards = sharded_map.new() {
+  expect Handle.new().sweep(add_one) == SweepCounts { visited: 0, changed: 0, removed: 0 }
+}
+
+test "what's handed back goes after what the list had" with Shards = sharded_map.new() {
+  var map = Handle.new(), removed: List<Entry> = [Entry { key: 7, value: 7 }]
+  map.put(1, 2)
+  expect map.sweep_into(drop, edit removed).removed == 1
+  expect pairs(removed) == [(7, 7), (1, 2)]
+}
+
+// Removes a third of the keys, keeps a third, and gives the rest values that may be much wider.
+fn scramble(key: Int, value: Int, bits: Int) -> Int? {
+  match (key ^ bits).floor_mod(3) {
+    0 => none
+    1 => value
+    else => value ^ bits
+  }
+}
+
+type Few = Int where 1 <= it <= 40
+
+test "a sweep does what a loop over a plain Map would" (
+  values: Map<Int, Int>,
+  more: u8,
+  initial_shards: ShardCount,
+  max_shard_size: Few,
+  seed: Int,
+  bits: Int,
+) {
+  var model = copy values
+  for key in 0..3 * Int(more) { model[key] = -key }
+
+  // These have the smallest hash and the largest. hash.tests checks that.
+  for key in [seed, 8_991_613_811_987_094_868 ^ seed] { model[key] = 1 }
+
+  var kept = List<(Int, Int)>(), gone = List<(Int, Int)>(), changed = 0
+  for key, value in model {
+    if scramble(key, value, bits) is some(new_value) {
+      kept.push((key, new_value))
+      if new_value != value { changed += 1 }
+    } else {
+      gone.push((key, value))
+    }
+  }
+
+  with Shards = sharded_map.new(Options { initial_shards, max_shard_size, seed }) {
+    var map = Handle.new(), removed = List<Entry>()
+    for key, value in model { map.put(key, value) }
+    expect Handle.new().sweep_into(scramble(_, _, bits), edit removed)
+      == SweepCounts { visited: model.size, changed, removed: gone.size }
+    expect pairs(removed).sorted() == gone.sorted() and pairs(map.entries()) == kept.sorted()
+    for key, value in model { expect map.get(key) == scramble(key, value, bits) }
+    expect map.sweep(keep) == SweepCounts { visited: kept.size, changed: 0, removed: 0 }
+  }
+}
+
+test "no update is lost to sweeps that take every entry away" {
+  with Shards = sharded_map.new(Options { initial_shards: 1, max_shard_size: 2 }) {
+    taken = simulate(only: [], () => cores.map([0, 1, 2, 3], worker => {
+      var map = Handle.new(), removed = List<Entry>()
+      if worker < 2 {
+        for n in 0..12 { map.update((worker + n) % 6, plus(_, 1)) }
+      } else {
+        for _ in 0..3 { map.sweep_into(drop, edit removed) }
+      }
+
+      removed
+    }))
+
+    expect (taken.flatten() + Handle.new().entries()).sum(entry => entry.value) == 24
+  }
+}
+
+test "two sweeps each visit a key once, while another thread splits its shard" {
+  with Shards = sharded_map.new(Options { initial_shards: 1, max_shard_size: 2 }) {
+    var first = Handle.new()
+    for key in 0..4 { first.put(key, 0) }
+    simulate(only: [], () => cores.each(3, worker => {
+      var map = Handle.new()
+      if worker == 0 {
+        for key in 4..16 { map.put(key, 0) }
+      } else {
+        map.sweep(add_one)
+      }
+    }))
+
+    expect first.get_many([0, 1, 2, 3]) == [2, 2, 2, 2]
+    expect first.size() == 16 and first.entries().all(entry => 0 <= entry.value <= 2)
+  }
+}

@@ -115,6 +115,8 @@ internal fn Shard.new() -> Shard {
 
 internal fn Shard.size(self) -> Int { @tally[0] }
 
+internal fn Shard.array_bytes(self) -> Int { @slots.byte_count() }
+
 internal inline fn Shard.get(self, hash: u64) -> Int? {
   claim result == @value_of(hash)
 

@@ -208,3 +208,17 @@ test "a shard that's refilled has just the new entries" (
   expect shard.items() == items and shard.size() == model.size and shard.is_tidy()
   for hash, value in model { expect shard.get(hash) == value }
 }
+
+// At worst, every key's home is the last one, and they all spill past it.
+test "a refilled shard has at most three slots for each key and 16 more, even if they collide" {
+  value = each(0, Int.max_value())
+  is_colliding = each(false, true)
+  var shard = Shard.new()
+  for size in List.filled_by(300, n => n) + List.filled_by(40, n => 300 + 37 * n) {
+    hashes =
+      List.filled_by(size, n => if is_colliding { vacant - 1 - u64(n) } else { hash_of(n, 0) })
+    shard.refill(hashes.sorted().map(hash => Item { hash, value }))
+    expect 5 * size / 4 <= shard.slots.count() <= 3 * size + 16
+    expect shard.array_bytes() == shard.slots.count() * (8 + shard.slots.width)
+  }
+}

@@ -200,6 +200,17 @@ pub fn Handle.shard_sizes(self) -> List<Int> uses Shards {
   sizes
 }
 
+// Returns how many bytes the shards' arrays take at one moment. It holds every lock while it
+// counts.
+pub fn Handle.array_bytes(self) -> Int uses Shards {
+  var total = 0
+  atomic Shards {
+    for lock in 0..lane_count { total += Shards.array_bytes(lock) }
+  }
+
+  total
+}
+
 // Returns all that the map held at one moment, sorted by key. It holds every lock while it copies.
 pub fn Handle.entries(self) -> List<Entry> uses Shards {
   var entries = List<Entry>()

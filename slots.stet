@@ -66,6 +66,8 @@ internal fn Slots.count(self) -> Int {
   @bytes.size / @stride()
 }
 
+internal fn Slots.byte_count(self) -> Int { @bytes.size }
+
 internal fn Slots.is_last(self, at: Int) -> Bool {
   claim result == (at == @hashes.size - 1)
 

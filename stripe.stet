@@ -271,6 +271,10 @@ internal fn Stripe.shard_sizes(self, _lock: Int) -> List<Int> {
   if @lock < @end { @directory.shards.map(shard => shard.size()) } else { [] }
 }
 
+internal fn Stripe.array_bytes(self, _lock: Int) -> Int {
+  if @lock < @end { @directory.shards.sum(shard => shard.array_bytes()) } else { 0 }
+}
+
 internal fn Stripe.copy_entries(self, _lock: Int, edit entries: List<Entry>) {
   for shard in @directory.shards {
     shard.each((hash, value) => entries.push(Entry { key: key_of(hash, @seed), value }))

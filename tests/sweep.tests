@@ -115,3 +115,45 @@ test "two sweeps each visit a key once, while another thread splits its shard" {
     expect first.size() == 16 and first.entries().all(entry => 0 <= entry.value <= 2)
   }
 }
+
+fn keep_below(key: Int, value: Int, end: Int) -> Int? {
+  if key < end { value } else { none }
+}
+
+// The most that a sweep may leave, if each value takes one byte.
+fn byte_limit(map: Handle) -> Int { 9 * (3 * map.size() + 16 * map.shard_sizes().size) }
+
+test "a sweep gives back the memory of its own removals, and of earlier ones" {
+  kept = each(0, 1, 200, 5000)
+  with Shards = sharded_map.new(Options { initial_shards: each(1, 64) }) {
+    var map = Handle.new()
+    for key in 0..20_000 { map.put(key, 1) }
+    before = map.array_bytes()
+    expect before >= 9 * 20_000
+
+    if each(false, true) {
+      map.sweep(keep_below(_, _, kept))
+    } else {
+      for key in kept..20_000 { map.remove(key) }
+      expect map.array_bytes() == before
+      expect map.sweep(keep) == SweepCounts { visited: kept, changed: 0, removed: 0 }
+    }
+
+    expect 9 * kept <= map.array_bytes() <= byte_limit(map)
+    expect pairs(map.entries()) == List.filled_by(kept, key => (key, 1))
+  }
+}
+
+test "a sweep narrows the slots once their large values have gone" {
+  with Shards = sharded_map.new(Options { initial_shards: 1 }) {
+    var map = Handle.new()
+    for key in 0..500 { map.put(key, 1) }
+    map.sweep(keep)
+    narrow = map.array_bytes()
+    map.put(0, Int.max_value())
+    map.put(0, 1)
+    expect map.array_bytes() == narrow / 9 * 16
+    map.sweep(keep)
+    expect map.array_bytes() == narrow
+  }
+}

@@ -1,6 +1,7 @@
 // The shards behind one lock. There's only one until the lock is down to a single lane, and so has
 // no spare lock to give a new half to. From then on they split here, by extendible hashing. That
-// keeps each shard small, so that no call holds the lock while a huge array is rebuilt.
+// keeps each shard small, so that no call holds the lock while a huge array is rebuilt. A sweep
+// merges halves again once they're small enough.
 
 part proofs/directory
 
@@ -17,8 +18,12 @@ internal type Directory {
   pub readonly shards: List<Shard>,
   // A hash's position is this many of its leading bits.
   pub readonly depth: ProofOnly<Depth> = proof_only(0),
+  // The most shards that there have been at once. Merges can leave an index with fewer than it took
+  // to double it, and refusing them wouldn't make it any smaller.
+  most_shards: ProofOnly<Size> = proof_only(1),
 }
-  claim @index.size == 1 << @depth and @index.size <= max_positions_per_shard * @shards.size
+  claim @index.size == 1 << @depth and @index.size <= max_positions_per_shard * @most_shards
+  claim @shards.size <= @most_shards
   claim every number in @index { number < @shards.size }
   claim every shard in @shards {
     shard.depth <= @depth and shard.prefix < 1 << shard.depth and shard.has_room()
@@ -170,6 +175,51 @@ internal fn Directory.split_while_crowded(edit self, first: Int, max_size: Int) 
   }
 }
 
+// Merges a hash's shard with its other half, if that's one shard too and together they have at most
+// half of `max_size` keys. Returns whether it did.
+internal fn Directory.merge_if_small(edit self, hash: u64, max_size: Int) -> Bool {
+  shard = @shard_for(hash)
+  if shard.depth == 0 { return false }
+  (start, end) = @positions_of(shard.prefix / 2, shard.depth - 1)
+  lower = @shard_at(start)
+  upper = @shard_at(end - 1)
+  if lower.depth != upper.depth or 2 * (lower.size() + upper.size()) > max_size { return false }
+  @merge(@index[start], @index[end - 1])
+  true
+}
+
+// Shrinks the index to what its deepest shard needs.
+internal fn Directory.trim(edit self) {
+  var deepest: Depth = 0
+  for shard in @shards {
+    if @index.size >> shard.depth == 1 { return }
+    deepest = max(deepest, shard.depth)
+  }
+
+  stride = @index.size >> deepest
+  @index = List.filled_by(1 << deepest, at => @index[at * stride])
+  @depth = proof_only(deepest)
+  @shards.shrink_to_fit()
+}
+
+// The range of positions whose hashes begin with some bits.
+fn Directory.positions_of(self, prefix: u64, depth: Depth) -> (Int, Int) {
+  count = @index.size >> depth
+  (Int(prefix) * count, Int(prefix) * count + count)
+}
+
+// Replaces two halves by their whole. The last shard in the list takes the number that's freed.
+fn Directory.merge(edit self, lower: u32, upper: u32) {
+  (start, end) = @positions_of(@shards[upper].prefix, @shards[upper].depth)
+  @shards[lower] = @shards[lower].merged_with(@shards[upper])
+  @index[start..end].fill(lower)
+  @shards.swap_remove(upper)
+  if @shards.get(upper) is some(moved) {
+    (moved_start, moved_end) = @positions_of(moved.prefix, moved.depth)
+    @index[moved_start..moved_end].fill(upper)
+  }
+}
+
 // Whether the index has to wait for more shards before it may double.
 fn Directory.is_index_full(self) -> Bool {
   2 * @index.size > max_positions_per_shard * @shards.size
@@ -215,6 +265,7 @@ fn Directory.move_to_new_shard(edit self, middle: Int, end: Int) {
   half = @shards[@index[middle]].split_off_upper_half()
   @index[middle..end].fill(u32(@shards.size))
   @shards.push(half)
+  @most_shards = proof_only(max(@most_shards, @shards.size))
   prove every hash: u64 { @value_of(hash) == (old self).value_of(hash) } by {
     position_is_in_range(hash, 2 * whole.prefix, whole.depth + 1, @depth)
     position_is_in_range(hash, 2 * whole.prefix + 1, whole.depth + 1, @depth)

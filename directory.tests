@@ -46,3 +46,61 @@ test "a shard that the index had no room to split is split once it has" {
   for n in 16..32 { directory.put(u64(n) << 59, 1, 1) }
   expect directory.shard_for(0).size() == 1
 }
+
+// Makes the merges that a sweep would.
+fn Directory.merge_all(edit self, max_size: Int) {
+  var next: u64? = 0
+  while next is some(first) {
+    next = @shard_for(first).next_range(first)
+    while @merge_if_small(first, max_size) {}
+  }
+
+  @trim()
+}
+
+// The shard sizes that merging should leave, in order of hash, given the shards from before.
+fn sizes_after_merges(shards: [Shard], prefix: u64, depth: Depth, max_size: Int) -> List<Int> {
+  if shards.first_where(shard => shard.depth == depth and shard.prefix == prefix) is some(shard) {
+    return [shard.size()]
+  }
+
+  sizes = sizes_after_merges(shards, 2 * prefix, depth + 1, max_size)
+    + sizes_after_merges(shards, 2 * prefix + 1, depth + 1, max_size)
+  if sizes.size == 2 and sizes.sum() <= max_size / 2 { [sizes.sum()] } else { sizes }
+}
+
+type Limit = Int where 1 <= it <= 20
+
+test "one pass makes just the merges that are due, and changes no value" (
+  seed: u64,
+  max_size: Limit,
+  kept: u8,
+  crowding: Limit,
+) {
+  // Some hashes are crowded toward each end.
+  hashes = List.filled_by(300, key => match key % 10 {
+    0 => (hash_of(key, seed) | 1 << 63) >> crowding
+    1 => ~((hash_of(key, seed) | 1 << 63) >> crowding)
+    else => hash_of(key, seed)
+  })
+
+  var directory = Directory.new(Shard.new()), model = Map<u64, Int>()
+  for key, hash in hashes {
+    directory.put(hash, key, max_size)
+    model[hash] = key
+  }
+
+  for hash in hashes[kept..] {
+    _ = directory.update(hash, _ => none)
+    model.swap_remove(hash)
+  }
+
+  expected = sizes_after_merges(directory.shards, 0, 0, max_size)
+  directory.merge_all(max_size)
+  var in_order = copy directory.index
+  in_order.dedup()
+  expect in_order.map(number => directory.shards[number].size()) == expected
+  expect directory.shards.size == expected.size
+  expect directory.index.size == 1 << (directory.shards.map(shard => shard.depth).max() else 0)
+  for hash in hashes { expect directory.get(hash) == model.get(hash) }
+}

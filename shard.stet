@@ -23,7 +23,7 @@ internal type Shard {
   // How many leading bits all of the shard's hashes have in common. The rest choose the home.
   pub readonly depth: Depth,
   // What those bits are.
-  pub readonly prefix: ProofOnly<u64>,
+  pub readonly prefix: u64,
   // The number of keys. It's kept apart so that changing it doesn't take the other fields out of
   // other cores' caches, and in an array so that it can be prefetched.
   tally: Box<[Int; 1]>,
@@ -110,7 +110,7 @@ internal fn Shard.new() -> Shard {
   claim result.size() == 0 and result.slots.width == 1
   claim every hash: u64 { result.value_of(hash) is none }
 
-  Shard.with_room(0, 1, 0, proof_only(0))
+  Shard.with_room(0, 1, 0, 0)
 }
 
 internal fn Shard.size(self) -> Int { @tally[0] }
@@ -213,7 +213,7 @@ fn Shard.page_from_slot(self, start: Int, max_count: Int) -> Page {
 internal fn Shard.refill(edit self, items: [Item]) { self = Shard.of(items, @depth, @prefix) }
 
 // Returns a shard whose slots are only as many and as wide as its entries need.
-fn Shard.of(items: [Item], depth: Depth, prefix: ProofOnly<u64>) -> Shard {
+fn Shard.of(items: [Item], depth: Depth, prefix: u64) -> Shard {
   var width: Width = 1
   for item in items { width = max(width, width_of(item.value)) }
 
@@ -267,19 +267,19 @@ internal fn Shard.split_off_upper_half(edit self) -> Shard {
 
   proof next_bit_extends_prefix(@depth)
   bit = u64(1) << (63 - @depth)
-  @divide(
-    @depth + 1,
-    proof_only(u64(2 * @prefix)),
-    proof_only(u64(2 * @prefix + 1)),
-    hash => hash & bit != 0,
-  )
+  @divide(@depth + 1, 2 * @prefix, 2 * @prefix + 1, hash => hash & bit != 0)
+}
+
+// Undoes that split.
+internal fn Shard.merged_with(self, upper: Shard) -> Shard {
+  Shard.of(@items() + upper.items(), @depth - 1, @prefix / 2)
 }
 
 inline fn Shard.divide(
   edit self,
   depth: Depth,
-  staying_prefix: ProofOnly<u64>,
-  leaving_prefix: ProofOnly<u64>,
+  staying_prefix: u64,
+  leaving_prefix: u64,
   leaves: fn(u64) -> Bool,
 ) -> Shard {
   proved require every hash: u64 {
@@ -324,7 +324,7 @@ inline fn Shard.select(
   self,
   count: Int,
   depth: Depth,
-  prefix: ProofOnly<u64>,
+  prefix: u64,
   keeps: fn(u64) -> Bool,
 ) -> Shard {
   proved require every hash: u64 {
@@ -408,7 +408,7 @@ inline fn keep_last_vacant(edit slots: Slots, end: Int, count: Int) {
 }
 
 // A small array leaves room for as many keys again, and a large one for an eighth more.
-fn Shard.with_room(count: Int, width: Width, depth: Depth, prefix: ProofOnly<u64>) -> Shard {
+fn Shard.with_room(count: Int, width: Width, depth: Depth, prefix: u64) -> Shard {
   proved require count >= 0
   claim result.depth == depth and result.prefix == prefix and result.slots.width == width
   claim 5 * count / 4 <= result.home_count and result.vacant_hash_value is none
@@ -419,13 +419,7 @@ fn Shard.with_room(count: Int, width: Width, depth: Depth, prefix: ProofOnly<u64
 }
 
 // Returns an empty shard that's about to get `count` keys, and won't grow until it has over `room`.
-fn Shard.with_room_for(
-  room: Int,
-  count: Int,
-  width: Width,
-  depth: Depth,
-  prefix: ProofOnly<u64>,
-) -> Shard {
+fn Shard.with_room_for(room: Int, count: Int, width: Width, depth: Depth, prefix: u64) -> Shard {
   overflow = overflow_for(count)
   slots = Slots.at_least(homes_for(room) + overflow, width)
   Shard { home_count: slots.count() - overflow, slots, depth, prefix, tally: Box.of([0]) }

@@ -92,7 +92,7 @@ test "a steady turnover of keys needs no more slots" {
     _ = shard.remove(hash_of(key - 4, 0))
   }
 
-  expect shard.slots.count() <= Shard.with_room(5, 1, 0, proof_only(0)).slots.count()
+  expect shard.slots.count() <= Shard.with_room(5, 1, 0, 0).slots.count()
 }
 
 test "a split puts each entry in exactly one half" (entries: Map<u64, Int>, pivot: u64?) {

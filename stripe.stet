@@ -299,6 +299,13 @@ internal fn Stripe.sweep_from(edit self, _lock: Int, first: u64, rule: Rule) -> 
   SweptShard { visited, changed, removed, stop }
 }
 
+// Merges a hash's shard with its other half if they're small enough, and returns whether it did.
+internal fn Stripe.merge(edit self, _lock: Int, hash: u64) -> Bool {
+  @directory.merge_if_small(hash, @max_shard_size)
+}
+
+internal fn Stripe.trim(edit self, _lock: Int) { @directory.trim() }
+
 fn Stripe.holds(self, key: Int) -> Bool { @lock <= lane_of(key) < @end }
 
 fn Stripe.has_spare_lock(self) -> Bool { @end - @lock > 1 }

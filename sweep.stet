@@ -39,6 +39,7 @@ pub fn Handle.sweep_into(
 
 fn sweep_shards(rule: Rule, hands_back: Bool, edit removed: List<Entry>) -> SweepCounts {
   var cursor = Cursor.new(), counts = SweepCounts { visited: 0, changed: 0, removed: 0 }
+  var has_merged = false
   while not cursor.has_ended() {
     swept = Shards.sweep_from(cursor.lock, cursor.first(), rule)
     counts.visited += swept.visited
@@ -47,6 +48,12 @@ fn sweep_shards(rule: Rule, hands_back: Bool, edit removed: List<Entry>) -> Swee
 
     // The caller's list only grows once the lock is let go, since that may copy all of it.
     if hands_back { removed.extend(swept.removed) }
+
+    // Each merge takes the lock anew. Whichever of two halves changes last is then tried with the
+    // other, so one pass finds every merge.
+    while Shards.merge(cursor.lock, cursor.first()) { has_merged = true }
+
+    if swept.stop.next is none and replace(edit has_merged, false) { Shards.trim(cursor.lock) }
     cursor.advance(swept.stop)
   }
 

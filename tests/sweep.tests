@@ -157,3 +157,54 @@ test "a sweep narrows the slots once their large values have gone" {
     expect map.array_bytes() == narrow
   }
 }
+
+// The multiples of a large Fibonacci number share a lane, but their hashes aren't alike.
+const lane_step = 1_134_903_170
+
+test "halves merge once they hold half the limit, unless they have separate locks" {
+  (max_shard_size, kept, has_merged) = each((16, 8, true), (16, 9, false), (17, 9, false))
+  with Shards = sharded_map.new(Options { initial_shards: 128, max_shard_size }) {
+    var map = Handle.new()
+    for n in 0..=max_shard_size { map.put(n * lane_step, n) }
+    expect map.shard_sizes().size == 129
+    map.sweep(keep_below(_, _, kept * lane_step))
+    expect map.shard_sizes().size == if has_merged { 128 } else { 129 }
+  }
+}
+
+test "one sweep merges a thousand shards of one lock, and then they split again" {
+  with Shards = sharded_map.new(Options { initial_shards: 128, max_shard_size: 16 }) {
+    var map = Handle.new()
+    for _ in 0..2 {
+      for n in 0..12_000 { map.put(n * lane_step, 1) }
+      expect map.size() == 12_000 and map.shard_sizes().all(size => size <= 16)
+      expect map.shard_sizes().size > 1128
+
+      expect map.sweep(keep_below(_, _, 8 * lane_step))
+        == SweepCounts { visited: 12_000, changed: 0, removed: 11_992 }
+      expect map.shard_sizes().size == 128 and map.array_bytes() <= byte_limit(map)
+      expect pairs(map.entries()) == List.filled_by(8, n => (n * lane_step, 1))
+    }
+  }
+}
+
+fn count_down(_key: Int, value: Int) -> Int? {
+  if value > 1 { value - 1 } else { none }
+}
+
+test "sweeps that merge shards under each other visit each key once, and lose no update" {
+  keys = List.filled_by(24, n => n * lane_step)
+  with Shards = sharded_map.new(Options { initial_shards: 128, max_shard_size: 4 }) {
+    var first = Handle.new()
+    for key in keys[..4] { first.put(key, 100) }
+    for key in keys[4..] { first.put(key, 1) }
+    counts = simulate(only: [], () => cores.map([0, 1, 2], worker => {
+      var map = Handle.new()
+      if worker > 0 { return map.sweep(count_down).removed }
+      for key in keys[..4] { map.update(key, plus(_, 10)) }
+      0
+    }))
+
+    expect counts.sum() == 20 and pairs(first.entries()) == keys[..4].map(key => (key, 108))
+  }
+}

@@ -115,3 +115,43 @@ test "a walk that's carried over to another map still ends" {
     expect walk.next_piece(1).is_empty()
   }
 }
+
+fn keep_below(key: Int, value: Int, end: Int) -> Int? {
+  if key < end { value } else { none }
+}
+
+test "a walk outlasts the map's growing fiftyfold and shrinking back" {
+  with Shards = sharded_map.new(Options { initial_shards: 1, max_shard_size: 16 }) {
+    var map = Handle.new(), walk = map.walk()
+    for key in 0..1000 { map.put(key, 0) }
+    var seen = walk.next_piece(7)
+    for key in 1000..50_000 { map.put(key, 0) }
+    for _ in 2..=20 { seen.extend(walk.next_piece(7)) }
+    map.sweep(keep_below(_, _, 1000))
+    expect has_each_once(seen + finish(edit walk, 7), 1000)
+  }
+}
+
+test "a walk keeps its place while the shard there merges and splits between all of its pieces" (
+  seed: Int,
+  piece_size: Few,
+) {
+  // The multiples of a large Fibonacci number share a lane.
+  keys = List.filled_by(100, n => n * 1_134_903_170)
+  with Shards = sharded_map.new(Options { max_shard_size: 16, seed }) {
+    var map = Handle.new(), walk = map.walk(), seen = List<Int>()
+    for round in 0..=100 {
+      if round % 2 == 0 {
+        for key in keys { map.put(key, 0) }
+      } else {
+        map.sweep(keep_below(_, _, keys[20]))
+      }
+
+      piece = walk.next_piece(piece_size % 4 + 1)
+      if piece.is_empty() { break }
+      seen.extend(piece.map(entry => entry.key))
+    }
+
+    expect Set.of(seen).size == seen.size and keys[..20].all(key => seen.has(key))
+  }
+}

@@ -325,3 +325,22 @@ test "size and entries miss no key that a split is moving" {
     }))
   }
 }
+
+fn keep_value(_key: Int, value: Int) -> Int? { value }
+
+test "a sweep and a walk take a lock for each shard, and go to every other lock in between" {
+  with Shards = new(Options { initial_shards: lane_count, max_shard_size: 8 }) {
+    var map = Handle.new(), walk = map.walk()
+    for key in 0..4000 { map.put(key, 0) }
+    shard_count = map.shard_sizes().size
+    expect walk.next_piece(Int.max_value()).size == 4000
+    map.sweep(keep_value)
+
+    walked = Shards.read_from.calls.map(call => call.args._lock)
+    swept = Shards.sweep_from.calls.map(call => call.args._lock)
+    for locks in [walked, swept] {
+      expect locks.size == shard_count
+      expect locks[..3 * lane_count] == List.filled_by(3 * lane_count, step => step % lane_count)
+    }
+  }
+}

@@ -39,9 +39,9 @@ pub fn Handle.sweep_into(
 
 fn sweep_shards(rule: Rule, hands_back: Bool, edit removed: List<Entry>) -> SweepCounts {
   var cursor = Cursor.new(), counts = SweepCounts { visited: 0, changed: 0, removed: 0 }
-  var has_merged = false
-  while not cursor.has_ended() {
-    swept = Shards.sweep_from(cursor.lock, cursor.first(), rule)
+  var has_merged = [false; lane_count]
+  while cursor.next_start() is some(start) {
+    swept = Shards.sweep_from(start.lock, start.first, rule)
     counts.visited += swept.visited
     counts.changed += swept.changed
     counts.removed += swept.removed.size
@@ -51,10 +51,10 @@ fn sweep_shards(rule: Rule, hands_back: Bool, edit removed: List<Entry>) -> Swee
 
     // Each merge takes the lock anew. Whichever of two halves changes last is then tried with the
     // other, so one pass finds every merge.
-    while Shards.merge(cursor.lock, cursor.first()) { has_merged = true }
+    while Shards.merge(start.lock, start.first) { has_merged[start.lock] = true }
 
-    if swept.stop.next is none and replace(edit has_merged, false) { Shards.trim(cursor.lock) }
-    cursor.advance(swept.stop)
+    if swept.stop.next is none and has_merged[start.lock] { Shards.trim(start.lock) }
+    cursor.advance(start, swept.stop)
   }
 
   counts

@@ -21,11 +21,11 @@ pub fn Handle.walk(self) -> Walk { Walk { cursor: Cursor.new() } }
 // piece is empty only once the walk has ended, and so is every one after that.
 pub fn Walk.next_piece(edit self, max_size: PieceSize) -> List<Entry> uses Shards {
   var piece = List<Entry>()
-  while piece.size < max_size and not @cursor.has_ended() {
+  while piece.size < max_size and @cursor.next_start() is some(start) {
     // The piece only grows once the lock is let go, since that may copy all of it.
-    reading = Shards.read_from(@cursor.lock, @cursor.first(), max_size - piece.size)
+    reading = Shards.read_from(start.lock, start.first, max_size - piece.size)
     piece.extend(reading.entries)
-    @cursor.advance(reading.stop)
+    @cursor.advance(start, reading.stop)
   }
 
   piece

@@ -2,7 +2,7 @@
 import concurrency_check
 import cores
 import random
-import sharded_map { Handle, Operation, Options, Shards }
+import sharded_map { Entry, Handle, Operation, Options, Shards }
 
 // With so few keys, steps often overlap.
 type Key = Int where -2 <= it <= 9
@@ -10,7 +10,18 @@ type Few = Int where 1 <= it <= 4
 type Single = get(Key) | put(Key, u8) | remove(Key) | add(Key, u8)
 type Singles = List<Single> where it.size <= 6
 type Keys = List<Key> where it.size <= 5
-type Step = single(Single) | batch(Singles) | get_many(Keys) | rotate(Keys) | size | entries
+
+// A sweep or a walk is only one step for each key, so those steps each look at one.
+type Step =
+  | single(Single)
+  | batch(Singles)
+  | get_many(Keys)
+  | rotate(Keys)
+  | size
+  | entries
+  | sweep_out(Key)
+  | walk_for(Key)
+
 type Steps = List<Step> where it.size <= 4
 type Answer = values(List<Int?>) | duplicate
 
@@ -21,6 +32,16 @@ fn rotate(edit values: [Int?]) -> List<Int?> {
   before = values.list()
   if not values.is_empty() { values.rotate_left(1) }
   before
+}
+
+fn unless_key(key: Int, value: Int, unwanted: Int) -> Int? {
+  if key == unwanted { none } else { value }
+}
+
+// The value of a key in a list that mustn't have it twice.
+fn value_in(entries: [Entry], key: Int) -> Int? {
+  expect entries.count(entry => entry.key == key) <= 1
+  entries.first_where(entry => entry.key == key)?.value
 }
 
 fn operation_for(single: Single) -> Operation {
@@ -43,6 +64,15 @@ fn on_map(edit map: Handle, step: Step) -> Answer {
     :rotate(keys) => map.update_many(keys.map(Int), rotate) catch _ { return :duplicate }
     :size => [map.size()]
     :entries => map.entries().flat_map(entry => [some(entry.key), some(entry.value)])
+    :sweep_out(key) => {
+      var removed = List<Entry>()
+      map.sweep_into(unless_key(_, _, key), edit removed)
+      [value_in(removed, key)]
+    }
+    :walk_for(key) => {
+      var walk = map.walk()
+      [value_in(List.filled_by(6, _ => walk.next_piece(2)).flatten(), key)]
+    }
   })
 }
 
@@ -79,6 +109,8 @@ fn on_model(edit model: Map<Int, Int>, step: Step) -> Answer {
     }
     :size => [model.size]
     :entries => model.keys().sorted().flat_map(key => [some(key), model.get(key)])
+    :sweep_out(key) => [model.swap_remove(key)]
+    :walk_for(key) => [model.get(key)]
   })
 }
 

@@ -5,7 +5,7 @@
 
 part proofs/directory
 
-import ./shard { Depth, Item, Shard, prefix_of }
+import ./shard { Depth, Item, Shard, prefix_of, value_in }
 
 // Keys that were chosen to collide could otherwise double the index until memory ran out. A shard
 // that can't be split within this grows instead.
@@ -49,6 +49,10 @@ internal spec fn Directory.value_of(self, hash: u64) -> Int? {
 
 // The number of keys in all of the shards.
 internal spec fn Directory.size(self) -> Int { @shards.sum(shard => shard.size()) }
+
+internal spec fn Directory.has_same_entries(self, before: Directory) -> Bool {
+  @size() == before.size() and every hash: u64 { @value_of(hash) == before.value_of(hash) }
+}
 
 // Whether every shard has been split as far as it needs to be, or as far as it can be.
 internal spec fn Directory.is_settled(self, max_size: Int) -> Bool {
@@ -113,6 +117,21 @@ internal inline fn Directory.update(edit self, hash: u64, change: fn(Int?) -> In
 
 // Does what `Shard.refill` does, in the hash's shard.
 internal fn Directory.refill(edit self, hash: u64, items: [Item]) {
+  spec shard = (old self).shard_for(hash)
+  proved require shard.can_hold(items) and items.size <= shard.size()
+  claim every other: u64 {
+    @value_of(other)
+      == if shard.covers(other) { value_in(items, other) } else { (old self).value_of(other) }
+  } by {
+    position_is_in_range(other, shard.prefix, shard.depth, @depth)
+    product_is_prefix(other, @depth)
+  }
+
+  claim @size() == (old self).size() - shard.size() + items.size and @depth == old @depth
+  claim every max_size: Int {
+    if (old self).is_settled(max_size) { @is_settled(max_size) }
+  }
+
   @shards[@index[@position_of(hash)]].refill(items)
 }
 
@@ -178,8 +197,13 @@ internal fn Directory.split_while_crowded(edit self, first: Int, max_size: Int) 
 // Merges a hash's shard with its other half, if that's one shard too and together they have at most
 // half of `max_size` keys. Returns whether it did.
 internal fn Directory.merge_if_small(edit self, hash: u64, max_size: Int) -> Bool {
+  claim @has_same_entries(old self) and @depth == old @depth
+  claim if (old self).is_settled(max_size) { @is_settled(max_size) }
+  claim @shards.size == old @shards.size - Int(result)
+
   shard = @shard_for(hash)
   if shard.depth == 0 { return false }
+  proof halves_make_whole(shard.prefix / 2, shard.depth - 1, @depth)
   (start, end) = @positions_of(shard.prefix / 2, shard.depth - 1)
   lower = @shard_at(start)
   upper = @shard_at(end - 1)
@@ -190,33 +214,90 @@ internal fn Directory.merge_if_small(edit self, hash: u64, max_size: Int) -> Boo
 
 // Shrinks the index to what its deepest shard needs.
 internal fn Directory.trim(edit self) {
+  claim @has_same_entries(old self) and @depth <= old @depth
+  claim every max_size: Int {
+    if (old self).is_settled(max_size) { @is_settled(max_size) }
+  }
+
   var deepest: Depth = 0
-  for shard in @shards {
+  for done, shard in @shards {
+    invariant deepest <= @depth
+    invariant every earlier in @shards[..done] {
+      earlier.depth <= deepest and earlier.depth < @depth
+    }
+
+    proof shift_divides_index(shard.depth, @depth)
     if @index.size >> shard.depth == 1 { return }
     deepest = max(deepest, shard.depth)
   }
 
-  stride = @index.size >> deepest
-  @index = List.filled_by(1 << deepest, at => @index[at * stride])
+  spec before = self
+  index = List.filled_by(1 << deepest, at => @index[@positions_of(u64(at), deepest).0])
+  prove every number, shard in @shards {
+    every at in 0..index.size {
+      (index[at] == number) == (start_of(shard, deepest) <= at < end_of(shard, deepest))
+    }
+  } by {
+    range_is_shrunk(at, shard.prefix, shard.depth, deepest, @depth)
+    range_is_shrunk(at, shard.prefix + 1, shard.depth, deepest, @depth)
+  }
+
+  @index = index
   @depth = proof_only(deepest)
   @shards.shrink_to_fit()
+  prove every hash: u64 { @value_of(hash) == before.value_of(hash) } by {
+    spec shard = before.shard_for(hash)
+    shard_answers_for_range(before, hash)
+    position_is_in_range(hash, shard.prefix, shard.depth, deepest)
+    product_is_prefix(hash, deepest)
+  }
 }
 
 // The range of positions whose hashes begin with some bits.
 fn Directory.positions_of(self, prefix: u64, depth: Depth) -> (Int, Int) {
+  proved require depth <= @depth and prefix < 1 << depth
+  claim result.0 == scaled(prefix, depth, @depth) and result.1 == scaled(prefix + 1, depth, @depth)
+  claim 0 <= result.0 < result.1 <= @index.size
+
+  proof {
+    shift_divides_index(depth, @depth)
+    range_is_in_index(prefix, depth, @depth)
+  }
+
   count = @index.size >> depth
   (Int(prefix) * count, Int(prefix) * count + count)
 }
 
 // Replaces two halves by their whole. The last shard in the list takes the number that's freed.
 fn Directory.merge(edit self, lower: u32, upper: u32) {
+  proved require lower < @shards.size and upper < @shards.size
+  spec low = (old @shards)[lower]
+  spec high = (old @shards)[upper]
+  proved require low.depth == high.depth > 0
+    and low.prefix % 2 == 0
+    and high.prefix == low.prefix + 1
+  claim @has_same_entries(old self)
+  claim @depth == old @depth and @shards.size == old @shards.size - 1
+  claim every max_size: Int {
+    if (old self).is_settled(max_size) and low.size() + high.size() <= max_size {
+      @is_settled(max_size)
+    }
+  }
+
+  spec before = self
+  last = @shards.size - 1
   (start, end) = @positions_of(@shards[upper].prefix, @shards[upper].depth)
+  (last_start, last_end) = @positions_of(@shards[last].prefix, @shards[last].depth)
+  proof halves_make_whole(low.prefix / 2, low.depth - 1, @depth)
   @shards[lower] = @shards[lower].merged_with(@shards[upper])
-  @index[start..end].fill(lower)
   @shards.swap_remove(upper)
-  if @shards.get(upper) is some(moved) {
-    (moved_start, moved_end) = @positions_of(moved.prefix, moved.depth)
-    @index[moved_start..moved_end].fill(upper)
+  @index[last_start..last_end].fill(upper)
+
+  // If the whole was the last shard, it now has the upper half's number, and so its positions too.
+  if lower != last { @index[start..end].fill(lower) }
+  prove every hash: u64 { @value_of(hash) == before.value_of(hash) } by {
+    position_is_in_range(hash, high.prefix, high.depth, @depth)
+    product_is_prefix(hash, @depth)
   }
 }
 

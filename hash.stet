@@ -44,3 +44,11 @@ internal proof fn hash_comes_back(hash: u64, seed: u64) {
   shifts_cancel(once)
   products_cancel(hash)
 }
+
+// Both of those, for every key and every hash.
+internal proof fn keys_match_hashes(seed: u64) {
+  claim every key: Int { key_of(hash_of(key, seed), seed) == key } by { key_comes_back(key, seed) }
+  claim every hash: u64 { hash_of(key_of(hash, seed), seed) == hash } by {
+    hash_comes_back(hash, seed)
+  }
+}

@@ -5,7 +5,7 @@
 // allows. So a search for an absent key is as short as any other, and growing or splitting is one
 // pass from left to right. Nothing wraps around. The last slot is always vacant, and ends a search.
 
-part proofs/shard
+part proofs/items, proofs/shard
 
 import ./slots { Slots, Width, fits, vacant, width_of }
 
@@ -105,6 +105,11 @@ internal spec fn Shard.changes_one_key(self, before: Shard, hash: u64, value: In
     and (@has_room() or not before.has_room())
 }
 
+// Whether some entries are in order, and in this shard's range.
+internal spec fn Shard.can_hold(self, items: [Item]) -> Bool {
+  are_rising(items) and every item in items { @covers(item.hash) }
+}
+
 internal fn Shard.new() -> Shard {
   claim result.depth == 0 and result.prefix == 0 and result.has_room()
   claim result.size() == 0 and result.slots.width == 1
@@ -177,26 +182,94 @@ internal fn Shard.each(self, visit: fn(u64, Int)) {
 }
 
 // Copies every entry, in rising order of hash.
-internal fn Shard.items(self) -> List<Item> { @page_from_slot(0, @size()).items }
+internal fn Shard.items(self) -> List<Item> {
+  claim @can_hold(result) and result.size == @size()
+  claim every hash: u64 { value_in(result, hash) == @value_of(hash) }
+
+  @page_from_slot(0, @size()).items
+}
 
 // Copies up to `max_count` entries, from a hash on. If they run out, the page ends with the shard.
 internal fn Shard.page_from(self, first: u64, max_count: Int) -> Page {
-  Page { items, next } = take @page_from_slot(@find(first), max_count)
+  proved require @covers(first) and max_count >= 0
+  claim are_rising(result.items) and result.items.size <= max_count
+  claim max_count == 0 or is_before(first, result.next)
+  claim every hash: u64 {
+    if first <= hash and is_before(hash, result.next) {
+      @covers(hash) and value_in(result.items, hash) == @value_of(hash)
+    } else {
+      value_in(result.items, hash) is none
+    }
+  }
+
+  start = @find(first)
+  proof search_divides(@slots.hashes, @depth, @prefix, @home_count, first, start)
+  Page { items, next } = take @page_from_slot(start, max_count)
   Page { items, next: next else @next_range(first) }
 }
 
 // The first hash after this shard's range, given one that's in it.
 internal fn Shard.next_range(self, hash: u64) -> u64? {
+  proved require @covers(hash)
+  claim every other: u64 {
+    if other >= hash { @covers(other) == is_before(other, result) }
+  } by {
+    range_ends_at_ones(hash, other, @depth)
+  }
+
   (hash | (u64.max_value() >> @depth)).checked_add(1)
 }
 
 // Copies up to `max_count` entries, from a slot on. `next` is the first that there was no room for.
 fn Shard.page_from_slot(self, start: Int, max_count: Int) -> Page {
+  proved require 0 <= start < @slots.hashes.size and max_count >= 0
+  claim @can_hold(result.items) and result.items.size <= max_count
+  claim every hash: u64 {
+    value_in(result.items, hash)
+      == if is_before(hash, result.next)
+          and (hash == vacant or not @slots.hashes[..start].has(hash)) {
+            @value_of(hash)
+          } else {
+            none
+          }
+  }
+
+  claim if result.next is some(next) {
+    result.items.size == max_count
+      and @covers(next)
+      and (next == vacant or @slots.hashes[start..].has(next))
+  }
+
+  claim if start == 0 and max_count == @size() {
+    result.next is none and result.items.size == @size()
+  }
+
   var items = List<Item>()
   items.reserve_exact(min(max_count, @size()))
   for at in start..@slots.count() {
+    invariant items.size == entry_count(@slots.hashes[start..at]) and items.size <= max_count
+    invariant @can_hold(items)
+    invariant every item in items {
+      item.hash != vacant
+        and every later in at..@slots.hashes.size { item.hash < @slots.hashes[later] }
+    }
+
+    invariant every hash: u64 {
+      value_in(items, hash)
+        == if hash != vacant and @slots.hashes[start..at].has(hash) {
+          @value_of(hash)
+        } else {
+          none
+        }
+    }
+
     hash = @slots.hash_at(at)
     if hash == vacant { continue }
+    proof {
+      slot_follows_rules(@slots.hashes, @depth, @prefix, at)
+      found_in_slot(@slots.hashes, @slots.values, at)
+    }
+
     if items.size == max_count { return Page { items, next: hash } }
     items.push(Item { hash, value: @slots.value_at(at) })
   }
@@ -210,23 +283,59 @@ fn Shard.page_from_slot(self, start: Int, max_count: Int) -> Page {
 }
 
 // Replaces all of the entries by some in rising order of hash.
-internal fn Shard.refill(edit self, items: [Item]) { self = Shard.of(items, @depth, @prefix) }
+internal fn Shard.refill(edit self, items: [Item]) {
+  proved require @can_hold(items)
+  claim every hash: u64 { @value_of(hash) == value_in(items, hash) }
+  claim @size() == items.size and @has_room() and @depth == old @depth and @prefix == old @prefix
+
+  self = Shard.of(items, @depth, @prefix)
+}
 
 // Returns a shard whose slots are only as many and as wide as its entries need.
 fn Shard.of(items: [Item], depth: Depth, prefix: u64) -> Shard {
+  proved require are_rising(items) and every item in items { prefix_of(item.hash, depth) == prefix }
+  claim every hash: u64 { result.value_of(hash) == value_in(items, hash) }
+  claim result.size() == items.size and result.has_room()
+  claim result.depth == depth and result.prefix == prefix
+
   var width: Width = 1
-  for item in items { width = max(width, width_of(item.value)) }
+  for done, item in items {
+    invariant every earlier in items[..done] { width_of(earlier.value) <= width }
+
+    width = max(width, width_of(item.value))
+  }
 
   var shard = Shard.with_room_for(max(items.size, 1), items.size, width, depth, prefix), next = 0
   shard.tally[0] = items.size
-  for item in items {
+  home_count = shard.home_count
+  for done, item in items {
+    invariant ends_at(shard.slots.hashes, next) and next < shard.slots.hashes.size
+    invariant is_laid_out(shard.slots.hashes, depth, prefix, home_count)
+    invariant next == 0
+      or every later in items[done..] { shard.slots.hashes[next - 1] < later.hash }
+    invariant entry_count(shard.slots.hashes) + Int(shard.vacant_hash_value is not none) == done
+    invariant shard.vacant_hash_value == value_in(items[..done], vacant)
+    invariant every hash: u64 {
+      hash == vacant
+        or look_up(shard.slots.hashes, shard.slots.values, hash) == value_in(items[..done], hash)
+    }
+
     if item.hash == vacant {
       shard.vacant_hash_value = item.value
     } else {
-      at = max(next, home_among(item.hash, depth, shard.home_count))
+      at = max(next, home_among(item.hash, depth, home_count))
+      proof {
+        appending_keeps_layout(shard.slots.hashes, depth, prefix, home_count, next, at, item.hash)
+        appending_adds_entry(
+          shard.slots.hashes, shard.slots.values, next, at, item.hash, item.value,
+        )
+      }
+
       shard.slots.set(at, item.hash, item.value)
       next = at + 1
+      spec written = shard.slots.hashes
       keep_last_vacant(edit shard.slots, next, items.size)
+      proof padding_keeps_layout(written, shard.slots.hashes, depth, prefix, home_count)
     }
   }
 
@@ -272,7 +381,31 @@ internal fn Shard.split_off_upper_half(edit self) -> Shard {
 
 // Undoes that split.
 internal fn Shard.merged_with(self, upper: Shard) -> Shard {
-  Shard.of(@items() + upper.items(), @depth - 1, @prefix / 2)
+  proved require @depth > 0 and upper.depth == @depth
+  proved require @prefix % 2 == 0 and upper.prefix == @prefix + 1
+  claim result.depth == @depth - 1 and result.prefix == @prefix / 2
+  claim every hash: u64 {
+    result.value_of(hash) == if upper.covers(hash) { upper.value_of(hash) } else { @value_of(hash) }
+  }
+
+  claim result.size() == @size() + upper.size() and result.has_room()
+
+  low = @items()
+  high = upper.items()
+  proof next_bit_extends_prefix(@depth - 1)
+  prove every below in low {
+    every above in high { below.hash < above.hash }
+  } by {
+    prefixes_rise(above.hash, below.hash, @depth)
+  }
+
+  prove every hash: u64 {
+    value_in(low + high, hash) == (value_in(high, hash) else value_in(low, hash))
+  } by {
+    joined_items(low, high, hash)
+  }
+
+  Shard.of(low + high, @depth - 1, @prefix / 2)
 }
 
 inline fn Shard.divide(
@@ -420,6 +553,12 @@ fn Shard.with_room(count: Int, width: Width, depth: Depth, prefix: u64) -> Shard
 
 // Returns an empty shard that's about to get `count` keys, and won't grow until it has over `room`.
 fn Shard.with_room_for(room: Int, count: Int, width: Width, depth: Depth, prefix: u64) -> Shard {
+  proved require 0 <= count <= room and room > 0
+  claim result.depth == depth and result.prefix == prefix and result.slots.width == width
+  claim 5 * room / 4 <= result.home_count and result.vacant_hash_value is none
+  claim ends_at(result.slots.hashes, 0) and entry_count(result.slots.hashes) == 0
+  claim every hash: u64 { result.value_of(hash) is none }
+
   overflow = overflow_for(count)
   slots = Slots.at_least(homes_for(room) + overflow, width)
   Shard { home_count: slots.count() - overflow, slots, depth, prefix, tally: Box.of([0]) }

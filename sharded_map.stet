@@ -13,10 +13,10 @@ pub module
 part batch, stripe, sweep, walk, proofs/batch, proofs/reading_back, proofs/splitting
 
 import ./cursor { Cursor, Stop }
-import ./directory { Directory }
-import ./hash { hash_of, key_comes_back, key_of }
+import ./directory { Directory, shard_answers_for_range }
+import ./hash { hash_of, key_comes_back, key_of, keys_match_hashes }
 import ./routes { Lock, Routes, lane_count, lane_of }
-import ./shard { Item, Page, Shard }
+import ./shard { Item, Page, Shard, are_rising, is_before, items_are_found, value_in }
 
 // The map itself. Provide it around the call that starts the threads, and use it through a Handle.
 pub locked port Shards = Stripe

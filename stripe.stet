@@ -49,6 +49,21 @@ spec fn Stripe.follows(self, before: Stripe, operation: Operation) -> Bool {
       == Int(@value_of(key) is not none) - Int(before.value_of(key) is not none)
 }
 
+// Whether a step of a sweep or a walk, from one hash to its stop, goes past a key.
+spec fn Stripe.passes(self, key: Int, first: u64, stop: Stop) -> Bool {
+  @holds(key) and first <= hash_of(key, @seed) and is_before(hash_of(key, @seed), stop.next)
+}
+
+spec fn has_key(entries: [Entry], key: Int) -> Bool {
+  any entry in entries { entry.key == key }
+}
+
+spec fn has_distinct_keys(entries: [Entry]) -> Bool {
+  every later in 0..entries.size {
+    every earlier in 0..later { entries[earlier].key != entries[later].key }
+  }
+}
+
 // `done` has the value that the key had before the call. So does `crowded`, which also asks the
 // caller to split the stripe. That takes a second lock, which a method can't do.
 internal type Reply = done(Int?) | crowded(Int?) | moved
@@ -283,28 +298,89 @@ internal fn Stripe.copy_entries(self, _lock: Int, edit entries: List<Entry>) {
 
 // Copies up to `max_count` entries out of one shard, from a hash on.
 internal fn Stripe.read_from(self, _lock: Int, first: u64, max_count: PieceSize) -> Reading {
-  Page { items, next } = take @directory.shard_for(first).page_from(first, max_count)
-  Reading {
-    entries: items.map(item => Entry { key: key_of(item.hash, @seed), value: item.value }),
-    stop: Stop { end: @end, next },
+  claim result.stop.end == @end and is_before(first, result.stop.next)
+  claim result.entries.size <= max_count
+
+  // It gives each key that it passes once, with its value, and no other.
+  claim every entry in result.entries {
+    @passes(entry.key, first, result.stop) and @value_of(entry.key) == entry.value
   }
+
+  claim has_distinct_keys(result.entries)
+  claim every key: Int {
+    if @passes(key, first, result.stop) and @value_of(key) is not none {
+      has_key(result.entries, key)
+    }
+  }
+
+  proof {
+    shard_answers_for_range(@directory, first)
+    keys_match_hashes(@seed)
+  }
+
+  Page { items, next } = take @directory.shard_for(first).page_from(first, max_count)
+  entries = items.map(item => Entry { key: key_of(item.hash, @seed), value: item.value })
+  proof items_are_found(items)
+  Reading { entries, stop: Stop { end: @end, next } }
 }
 
 // Sweeps one shard from a hash on, and rebuilds it at the size that's left.
 internal fn Stripe.sweep_from(edit self, _lock: Int, first: u64, rule: Rule) -> SweptShard {
+  claim result.stop.end == @end and is_before(first, result.stop.next)
+
+  // Each key that it passes gets what one call of the change makes of it, and no other is touched.
+  claim every key: Int {
+    @value_of(key)
+      == if @passes(key, first, result.stop) {
+        rule.leaves(key, (old self).value_of(key))
+      } else {
+        (old self).value_of(key)
+      }
+  }
+
+  // It hands back exactly what it removed.
+  claim every entry in result.removed {
+    (old self).value_of(entry.key) == entry.value and @value_of(entry.key) is none
+  }
+
+  claim has_distinct_keys(result.removed)
+  claim every key: Int {
+    if (old self).value_of(key) is not none and @value_of(key) is none {
+      has_key(result.removed, key)
+    }
+  }
+
+  claim @directory.size() == old @directory.size() - result.removed.size
+
+  proof {
+    shard_answers_for_range(@directory, first)
+    keys_match_hashes(@seed)
+  }
+
   shard = @directory.shard_for(first)
   stop = Stop { end: @end, next: shard.next_range(first) }
-  Revision { kept, visited, changed, removed } = take revise(shard.items(), first, @seed, rule)
+  items = shard.items()
+  Revision { kept, visited, changed, removed } = take revise(items, first, @seed, rule)
+  prove every item in kept { value_in(items, item.hash) is not none }
+  prove every hash: u64 { shard.covers(hash) or value_in(items, hash) is none }
   @directory.refill(first, kept)
   SweptShard { visited, changed, removed, stop }
 }
 
 // Merges a hash's shard with its other half if they're small enough, and returns whether it did.
 internal fn Stripe.merge(edit self, _lock: Int, hash: u64) -> Bool {
+  claim every key: Int { @value_of(key) == (old self).value_of(key) }
+  claim @directory.size() == old @directory.size()
+
   @directory.merge_if_small(hash, @max_shard_size)
 }
 
-internal fn Stripe.trim(edit self, _lock: Int) { @directory.trim() }
+internal fn Stripe.trim(edit self, _lock: Int) {
+  claim every key: Int { @value_of(key) == (old self).value_of(key) }
+  claim @directory.size() == old @directory.size()
+
+  @directory.trim()
+}
 
 fn Stripe.holds(self, key: Int) -> Bool { @lock <= lane_of(key) < @end }
 

@@ -13,6 +13,19 @@ pub data SweepCounts { visited: Int, changed: Int, removed: Int }
 // filled in would be copied for each shard.
 internal data Rule { change: EntryChange }
 
+// What a visit leaves under a key that had `value`. A spec's numbers have no limit, so it has to
+// say that these are Ints.
+spec fn Rule.leaves(self, key: Int, value: Int?) -> Int? {
+  opaque
+  if value is some(present) and is_int(key) and is_int(present) {
+    @change(key, present)
+  } else {
+    none
+  }
+}
+
+spec fn is_int(number: Int) -> Bool { Int.min_value() <= number <= Int.max_value() }
+
 // What a sweep did to one shard.
 internal data SweptShard { visited: Int, changed: Int, removed: List<Entry>, stop: Stop }
 
@@ -69,9 +82,35 @@ data Revision {
 
 // Works out what a sweep leaves of a shard's entries. It has already passed those before `first`.
 fn revise(items: [Item], first: u64, seed: u64, rule: Rule) -> Revision {
+  proved require are_rising(items)
+  claim result.keeps_what_is_left(items, first, seed, rule)
+  claim result.lists_what_is_gone(items, seed)
+  claim result.visited == items.count(item => item.hash >= first)
+  claim result.changed == result.kept.count(item => value_in(items, item.hash) != item.value)
+
   var revision = Revision {}
   revision.kept.reserve_exact(items.size)
-  for item in items {
+  proof {
+    keys_match_hashes(seed)
+    items_are_found(items)
+  }
+
+  for done, item in items {
+    invariant revision.keeps_what_is_left(items[..done], first, seed, rule)
+    invariant revision.lists_what_is_gone(items[..done], seed)
+    invariant revision.visited == items[..done].count(each => each.hash >= first)
+    invariant revision.changed
+      == revision.kept.count(each => value_in(items, each.hash) != each.value)
+    invariant every kept in revision.kept {
+      every later in items[done..] { kept.hash < later.hash }
+    }
+
+    prove value_in(items[..done], item.hash) is none and value_in(revision.kept, item.hash) is none
+    prove every hash: u64 {
+      value_in(items[..done + 1], hash)
+        == if hash == item.hash { some(item.value) } else { value_in(items[..done], hash) }
+    }
+
     if item.hash < first {
       revision.kept.push(item)
       continue
@@ -88,4 +127,35 @@ fn revise(items: [Item], first: u64, seed: u64, rule: Rule) -> Revision {
   }
 
   revision
+}
+
+spec fn Revision.keeps_what_is_left(
+  self,
+  items: [Item],
+  first: u64,
+  seed: u64,
+  rule: Rule,
+) -> Bool {
+  are_rising(@kept) and every hash: u64 {
+    value_in(@kept, hash)
+      == if hash >= first {
+        rule.leaves(key_of(hash, seed), value_in(items, hash))
+      } else {
+        value_in(items, hash)
+      }
+  }
+}
+
+spec fn Revision.lists_what_is_gone(self, items: [Item], seed: u64) -> Bool {
+  (every entry in @removed {
+    value_in(items, hash_of(entry.key, seed)) == entry.value
+      and value_in(@kept, hash_of(entry.key, seed)) is none
+  })
+    and (every hash: u64 {
+      if value_in(items, hash) is not none and value_in(@kept, hash) is none {
+        has_key(@removed, key_of(hash, seed))
+      }
+    })
+    and has_distinct_keys(@removed)
+    and @kept.size + @removed.size == items.size
 }

@@ -64,3 +64,43 @@ proof fn position_is_in_range(hash: u64, prefix: Int, depth: Depth, index_depth:
     prefix_is_half_of_next(index_depth - 1)
   }
 }
+
+// A hash's shard covers it, and answers for all that it covers.
+internal proof fn shard_answers_for_range(directory: Directory, hash: u64) {
+  spec shard = directory.shard_for(hash)
+
+  claim shard.covers(hash)
+  claim every other: u64 {
+    if shard.covers(other) { directory.value_of(other) == shard.value_of(other) }
+  } by {
+    position_is_in_range(other, shard.prefix, shard.depth, directory.depth)
+    product_is_prefix(other, directory.depth)
+  }
+
+  position_is_in_range(hash, shard.prefix, shard.depth, directory.depth)
+}
+
+proof fn shift_divides_index(depth: Depth, index_depth: Depth) {
+  require depth <= index_depth
+  claim (1 << index_depth) >> depth == 1 << (index_depth - depth)
+}
+
+// Two halves' ranges make up their whole's, and neither is empty.
+proof fn halves_make_whole(prefix: Int, depth: Depth, index_depth: Depth) {
+  require depth < index_depth
+  claim scaled(2 * prefix, depth + 1, index_depth) == scaled(prefix, depth, index_depth)
+  claim scaled(2 * prefix + 2, depth + 1, index_depth) == scaled(prefix + 1, depth, index_depth)
+  claim scaled(2 * prefix, depth + 1, index_depth)
+    < scaled(2 * prefix + 1, depth + 1, index_depth)
+    < scaled(2 * prefix + 2, depth + 1, index_depth)
+}
+
+// A position in a smaller index leads where its first position in a larger one does.
+proof fn range_is_shrunk(at: Int, prefix: Int, depth: Depth, small: Depth, large: Depth) {
+  require depth <= small <= large
+  decreases large
+  claim (scaled(prefix, depth, small) <= at)
+    == (scaled(prefix, depth, large) <= scaled(at, small, large))
+
+  if small < large { range_is_shrunk(at, prefix, depth, small, large - 1) }
+}

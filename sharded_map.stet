@@ -10,9 +10,16 @@
 
 pub module
 
-part batch, stripe, sweep, walk, proofs/batch, proofs/reading_back, proofs/splitting
+part batch
+part stripe
+part sweep
+part walk
+part proofs/batch
+part proofs/reading_back
+part proofs/splitting
+part proofs/visiting
 
-import ./cursor { Cursor, Stop }
+import ./cursor { Cursor, Start, Stop }
 import ./directory { Directory, shard_answers_for_range }
 import ./hash { hash_of, key_comes_back, key_of, keys_match_hashes }
 import ./routes { Lock, Routes, lane_count, lane_of }

@@ -51,6 +51,33 @@ pub fn Handle.sweep_into(
 }
 
 fn sweep_shards(rule: Rule, hands_back: Bool, edit removed: List<Entry>) -> SweepCounts {
+  // It reports and hands back all that its steps did, and nothing else.
+  claim result.visited == Shards.sweep_from.calls.sum(call => call.result?.visited else 0)
+  claim result.changed == Shards.sweep_from.calls.sum(call => call.result?.changed else 0)
+  claim result.removed == Shards.sweep_from.calls.sum(call => call.result?.removed.size else 0)
+  claim removed
+    == old removed
+      + if hands_back {
+        Shards.sweep_from.calls.flat_map(call => call.result?.removed else [])
+      } else {
+        []
+      }
+
+  claim never uses Shards except [Shards.sweep_from, Shards.merge, Shards.trim]
+
+  // Each step starts where the cursor says, and moves it to where the step stopped, until it ends.
+  claim before Cursor.advance(moved, start, stop) {
+    moved.next_start() == start
+      and last Shards.sweep_from(lock, first, used) returned swept
+      and lock == start.lock
+      and first == start.first
+      and identical(used, rule)
+      and swept.stop == stop
+  }
+
+  claim Cursor.advance.calls.size == Shards.sweep_from.calls.size
+  claim last Cursor.next_start returned none
+
   var cursor = Cursor.new(), counts = SweepCounts { visited: 0, changed: 0, removed: 0 }
   var has_merged = [false; lane_count]
   while cursor.next_start() is some(start) {

@@ -20,6 +20,30 @@ pub fn Handle.walk(self) -> Walk { Walk { cursor: Cursor.new() } }
 // Returns up to `max_size` more entries, each with the value that it had as this call read it. The
 // piece is empty only once the walk has ended, and so is every one after that.
 pub fn Walk.next_piece(edit self, max_size: PieceSize) -> List<Entry> uses Shards {
+  // A piece is all that was read. It's only short once the walk has ended, and then it reads no
+  // more.
+  claim result == Shards.read_from.calls.flat_map(call => call.result?.entries else [])
+  claim result.size >= max_size or @cursor.has_ended()
+  claim if (old @cursor).has_ended() { result.is_empty() and @cursor.has_ended() }
+  claim if every Shards.read_from(_, _, max_count) returned reading {
+    reading.entries.size <= max_count
+  } {
+    result.size <= max_size
+  }
+
+  claim never uses Shards except [Shards.read_from]
+
+  // Each step starts where the cursor says, and moves it to where the step stopped.
+  claim before Cursor.advance(cursor, start, stop) {
+    cursor.next_start() == start
+      and last Shards.read_from(lock, first, _) returned reading
+      and lock == start.lock
+      and first == start.first
+      and reading.stop == stop
+  }
+
+  claim Cursor.advance.calls.size == Shards.read_from.calls.size
+
   var piece = List<Entry>()
   while piece.size < max_size and @cursor.next_start() is some(start) {
     // The piece only grows once the lock is let go, since that may copy all of it.

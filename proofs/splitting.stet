@@ -17,6 +17,11 @@ internal fn split_with_all_locked(edit stripes: [Stripe], lock: Lock, spare: Loc
     }
   }
 
+  // A sweep or a walk that's under way can go on.
+  claim every cursor: Cursor {
+    if suits(cursor, old stripes) { suits(cursor, stripes) }
+  }
+
   if stripes[lock].split_off(lock, spare) is some(half) { stripes[spare].adopt(spare, half) }
 }
 

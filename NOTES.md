@@ -20,7 +20,7 @@ None.
 - Values are Ints, and code reaches one map at a time: that of the nearest `with`.
 - A supplied function is a named one, with any of its arguments filled in, and can't fail. A panic in it ends the process, even in `tasks.isolated`.
 - A shard gets its own lock while its part of the map has one of the 128 to spare. After that, its halves share the lock that it had.
-- Colliding keys or a tiny limit may leave a shard over its limit. It stays so while a split would take its lock's index past 256 positions for each shard.
+- Colliding keys or a tiny limit may leave a shard over its limit. It stays so while a split would take its lock's index past 256 positions for each of the most shards that the lock has had at once.
 - The default seed is 0. The seed doesn't affect which lock a key gets.
 - The list that `new` returns has to be provided as it is. If it's shortened or reordered, calls can retry forever. Nothing checks that.
 - A shard is split before the call that crowded it returns. If another thread makes that split first, it also splits the new half.

@@ -18,9 +18,9 @@ internal type Directory {
   pub readonly shards: List<Shard>,
   // A hash's position is this many of its leading bits.
   pub readonly depth: ProofOnly<Depth> = proof_only(0),
-  // The most shards that there have been at once. Merges can leave an index with fewer than it took
-  // to double it, and refusing them wouldn't make it any smaller.
-  most_shards: ProofOnly<Size> = proof_only(1),
+  // The most shards that there have been at once. The index's limit goes by this, so that merges
+  // neither have to wait for the index to shrink, nor stop other shards from splitting.
+  most_shards: Size = 1,
 }
   claim @index.size == 1 << @depth and @index.size <= max_positions_per_shard * @most_shards
   claim @shards.size <= @most_shards
@@ -69,7 +69,7 @@ internal spec fn Directory.is_settled_except(self, position: Int, max_size: Int)
 // A crowded shard is only excused if it's down to one position, and the index may not double.
 spec fn Directory.is_split_due(self, shard: Shard, max_size: Int) -> Bool {
   shard.size() > max_size
-    and (shard.depth < @depth or 2 * @index.size <= max_positions_per_shard * @shards.size)
+    and (shard.depth < @depth or 2 * @index.size <= max_positions_per_shard * @most_shards)
 }
 
 internal fn Directory.new(take shard: Shard) -> Directory {
@@ -303,7 +303,7 @@ fn Directory.merge(edit self, lower: u32, upper: u32) {
 
 // Whether the index has to wait for more shards before it may double.
 fn Directory.is_index_full(self) -> Bool {
-  2 * @index.size > max_positions_per_shard * @shards.size
+  2 * @index.size > max_positions_per_shard * @most_shards
 }
 
 // The range of positions that lead to the same shard as this one.
@@ -346,7 +346,7 @@ fn Directory.move_to_new_shard(edit self, middle: Int, end: Int) {
   half = @shards[@index[middle]].split_off_upper_half()
   @index[middle..end].fill(u32(@shards.size))
   @shards.push(half)
-  @most_shards = proof_only(max(@most_shards, @shards.size))
+  @most_shards = max(@most_shards, @shards.size)
   prove every hash: u64 { @value_of(hash) == (old self).value_of(hash) } by {
     position_is_in_range(hash, 2 * whole.prefix, whole.depth + 1, @depth)
     position_is_in_range(hash, 2 * whole.prefix + 1, whole.depth + 1, @depth)
@@ -355,7 +355,7 @@ fn Directory.move_to_new_shard(edit self, middle: Int, end: Int) {
 
 // Gives each shard twice as many positions.
 fn Directory.double_index(edit self) {
-  proved require 2 * @index.size <= max_positions_per_shard * @shards.size
+  proved require 2 * @index.size <= max_positions_per_shard * @most_shards
   claim every hash: u64 { @value_of(hash) == (old self).value_of(hash) }
   claim identical(@shards, old @shards) and @index.size == 2 * old @index.size
   claim every position in 0..old @index.size { @index[2 * position] == (old @index)[position] }

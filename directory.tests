@@ -104,3 +104,18 @@ test "one pass makes just the merges that are due, and changes no value" (
   expect directory.index.size == 1 << (directory.shards.map(shard => shard.depth).max() else 0)
   for hash in hashes { expect directory.get(hash) == model.get(hash) }
 }
+
+test "a shard is still split when a sweep has merged nearly all of the others" {
+  // These are spread as evenly as can be, and fill 4,096 shards.
+  hashes = List.filled_by(8192, n => u64(n) << 51)
+  var directory = Directory.new(Shard.new())
+  for hash in hashes { directory.put(hash, 1, 2) }
+  for hash in hashes[..8190] {
+    _ = directory.update(hash, _ => none)
+    while directory.merge_if_small(hash, 2) {}
+  }
+
+  expect directory.shards.size == 13
+  directory.put(hashes[8191] + 1, 1, 2)
+  expect directory.shards.all(shard => shard.size() <= 2)
+}

@@ -1,7 +1,7 @@
 # Notes
 
 ## Open questions
-None.
+- **Does a lock's index count toward "a few shards' work"?** A sweep handles entries one shard or one merge at a time, but it updates and shrinks the index in one go, as the put that doubled it did. That's negligible under the default limit, and README.md has the figures for small limits with millions of keys under one lock. The alternative is an index that can be half updated, which every call would have to test for.
 
 ## Rules that must always hold
 1. I read back what was last stored under a key, whatever the key is and wherever it has moved.
@@ -28,6 +28,7 @@ None.
 - `get_many` accepts a key twice. A call on no keys, or an empty batch, changes nothing.
 - A handle may be used with any map. One that has learned another map's layout takes a few more tries for each lane, and until then its batches may take a lock more than once.
 - A sweep is one step for each key, and a visit sees the value that its key has at that moment. Replacing a value by an equal one doesn't count as a change.
-- A sweep or a walk holds one lock at a time, for a few shards' work at most. Neither needs more memory than a few shards' worth, beyond what it returns.
+- A sweep or a walk holds one lock at a time, for a few shards' work at most. Neither needs more memory than a few shards' worth, beyond what it returns. The exception to both is a sweep's work on the index, above.
 - A walk's piece is empty only once the walk has ended, and every later one is empty too.
-- Only a sweep gives memory back. If nobody else wrote meanwhile, it leaves no two halves under one lock that together hold at most half the limit, and at most three slots for each key plus a few for each shard. Shards with separate locks never merge.
+- Only a sweep gives memory back. If nobody else wrote meanwhile, it leaves no two halves under one lock that together hold at most half the limit, and at most three slots for each key plus 16 for each shard, even if keys collide. Shards with separate locks never merge.
+- A walk is for one map. If it's carried over to another, it still ends, but may miss keys.

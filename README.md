@@ -37,11 +37,49 @@ demo/main.stet is a larger example. Build it with `stet build demo/main.stet -o 
 | `get_many(keys)` | Returns the values that the keys all had at one moment. |
 | `update_many(keys, change)` | Lets `change` edit the keys' values in one step, and returns its result. It fails with `DuplicateKey` if a key is named twice. |
 | `submit(operations)` | Makes a batch of `:get`, `:put`, `:remove` and `:update`, and returns what each would have. It takes each lock once, and again only after a split. One key's operations keep their order, but the batch isn't one step. |
-| `size()`, `shard_sizes()`, `entries()` | Look at the whole map at one moment, and hold up every other thread meanwhile. The entries are sorted by key. |
+| `sweep(change)` | Stores what `change` makes of each entry's key and value, where none removes the key, and gives memory back. It returns how many entries it `visited`, `changed` to a different value and `removed`. |
+| `sweep_into(change, edit removed)` | Does the same, and adds the entries that it removed to a list, with the values that they had. |
+| `walk()` | Returns a Walk. Its `next_piece(max_size)` returns up to that many more entries, and none only once the walk has ended. |
+| `size()`, `shard_sizes()`, `array_bytes()`, `entries()` | Look at the whole map at one moment, and hold up every other thread meanwhile. `array_bytes` is what the shards' arrays take. The entries are sorted by key. |
 
-A `change` is a named function, with `_` for the value if it has other arguments. It runs exactly once, with its keys' locks held. **A panic in it, such as an overflow, ends the process,** so test for that and leave the value as it was.
+A `change` is a named function, with `_` for the value if it has other arguments. It runs exactly once, or in a sweep once for each visit, with its keys' locks held. **A panic in it, such as an overflow, ends the process,** so test for that and leave the value as it was.
 
 `sharded_map.new` can take `Options { initial_shards: 64, max_shard_size: 3000, seed: 0 }`. If outsiders choose the keys, pass a random seed, as the demo does. Keys that were chosen to collide are then spread out, though they can still crowd one lock. The hash isn't a cryptographic one.
+
+## Sweeps and walks
+These go over the whole map while the other threads carry on. This expires sessions, in a map from each one's id to the time when it ends, and then exports the rest.
+
+```stet
+import acme/sharded_map { Handle, Shards }
+
+fn unless_expired(_id: Int, ends_at: Int, now: Int) -> Int? {
+  if ends_at <= now { none } else { ends_at }
+}
+
+fn main() {
+  with Shards = sharded_map.new() {
+    var sessions = Handle.new()
+    for id in 0..1000 { sessions.put(id, 1 + id % 100) }
+
+    counts = sessions.sweep(unless_expired(_, _, 99))
+    Console.print("{counts.removed} of {counts.visited} expired")  // 990 of 1000 expired
+
+    var walk = sessions.walk()
+    loop {
+      piece = walk.next_piece(4)
+      if piece.is_empty() { break }
+      for entry in piece { Console.print("{entry.key} ends at {entry.value}") }
+    }
+  }
+}
+```
+
+demo/expiry.stet does that while another thread renews sessions. Run it with `stet run demo/expiry.stet`.
+
+- A key that's present from start to end is visited exactly once. One that's added or removed meanwhile is visited at most once, even if it's put back. The keys come in no particular order.
+- A visit sees the value that its key has at that moment, and a sweep changes each key in one step, as `update` does.
+- **Neither is a snapshot. They may see part of a change to several keys,** so a total over accounts can be wrong while money moves between them. For that, use `get_many` or `entries`.
+- Any number may run at once. A walk holds no lock between pieces, so you may make any call on the map there, or drop the walk. It takes 2 KB, however large the map is.
 
 ## How it works
 Each key falls in one of 128 *lanes*, and each lock guards a range of them. When a shard is crowded, half of its lanes move to a spare lock, with both locks held. Stet has only 128 locks to give, so a shard that's down to one lane splits into halves that share its lock. That still keeps every array small and quick to rebuild.
@@ -49,6 +87,8 @@ Each key falls in one of 128 *lanes*, and each lock guards a range of them. When
 There's no shared directory to lock. A handle remembers which lock guards each lane, and a lock that's asked about a key that has moved says where to try next. A call on several keys asks for all of its locks at once, and if a key has moved, lets go of them all before it tries again.
 
 A shard stores each key as a hash that can be turned back into it, and keeps its entries in order of hash. So a search for an absent key ends early, and growing or splitting a shard reads and writes its slots in order.
+
+A sweep or a walk only remembers the next hash in each lane, so splits and merges can't lose its place. It takes a lock for one shard or one merge, and then goes on to the next lock. A sweep rebuilds each shard that it visits, and merges it with its other half if they're small enough.
 
 ## Speed
 These are millions of keys a second, for four threads on four cores of a shared Xeon, with keys picked at random. To time your own machine, run `stet build bench/main.stet -o tmp/bench && tmp/bench 1000000 4`.
@@ -66,8 +106,18 @@ In a large map, a single call spends most of its time waiting for its lock's cac
 
 bench/load.stet times a mixed load. Four threads add 4 million keys in about 0.4 s, and then work through 80 million more, by every kind of call on keys, in 5.5 to 6 s.
 
+Sweeping 4 million keys takes about 60 ms, and so does walking them in pieces of 1,000. Another thread's longest wait meanwhile is about 0.1 ms, or 0.7 ms if all of the keys share one lock. After merges, a sweep also updates and shrinks the lock's index in one go, which takes longer the more shards there are. That only shows with a small limit and millions of keys under one lock: 4 million with a limit of 16 held it for up to 5 ms, and 2 million with a limit of 2 for 120 ms.
+
 ## Memory
-A slot is 9 to 16 bytes: eight for its key, and as many as the largest value that its shard has held needs. With the default options, a large map that has only grown has about 1.3 to 1.7 slots for each key. The mixed load peaks at 72 MB with values of around a million, and at 110 MB with values that take all eight bytes.
+A slot is 9 to 16 bytes: eight for its key, and as many as the largest value that its shard has held since its last sweep needs. With the default options, a large map that has only grown has about 1.3 to 1.7 slots for each key. The mixed load peaks at 72 MB with values of around a million, and at 110 MB with values that take all eight bytes.
+
+Removing a key frees nothing, but any sweep does, even one that keeps everything. After a sweep during which nobody else wrote:
+- Two halves of a shard that share a lock have been merged if together they hold at most half the limit, and so on upward. Shards with separate locks stay separate.
+- The arrays have at most three slots for each key, plus 16 for each shard.
+
+Both hold for colliding keys too. Those can keep a lock's index from shrinking, which `array_bytes` doesn't count. It takes at most 1 KB for each of the most shards that the lock has had.
+
+Expiring 99% of 4 million keys takes the arrays from 50 MB in 2,048 shards to 0.5 MB in 128, and the peak stays at 56 MB. With limits from 16 to 500, a sweep that keeps most keys raised the peak by up to 30%, though the arrays shrank. The allocator seems to be slow to reuse the memory of small arrays for ones of another size.
 
 ## What's proved
 A proof can't see through a lock, so the proofs are in two halves: what happens under one lock, and what a handle asks of the locks. That the halves add up to one map while threads run is only tested. All are about calls that return. The claims are beside the code, and most of their lemmas are in proofs/.
@@ -78,7 +128,11 @@ A proof can't see through a lock, so the proofs are in two halves: what happens 
 - A key comes back from its hash under any seed, and every lock of the map gets the seed that you passed.
 - In every shard the hashes rise, no vacant slot lies between an entry and its home, the last slot is vacant and the tally is the number of keys. No value is stored in a slot that's too narrow for it, and no array is more than 80% full, give or take a key.
 - Each key is the job of exactly one lock in a new map. A split onto a spare lock keeps that true, and moves each entry with its key. That's proved of the split's two calls made together, and that both locks are held for them is only tested.
-- A lock asks for a split exactly when it has more keys than the limit and a lock to spare. With none to spare, no call leaves one of its shards over the limit, unless the split would take its index past 256 positions for each shard.
+- A lock asks for a split exactly when it has more keys than the limit and a lock to spare. With none to spare, no call leaves one of its shards over the limit, unless the split would take its index past 256 positions for each of the most shards that it has had.
+- A walk's step gives each key that it passes once, with its value, and no other. It gives no more than it was asked for.
+- A sweep's step stores what `change` makes of each key that it passes, and touches no other. It returns exactly the entries that it removed, each once, with the values that they had.
+- Rebuilding a shard, merging two and shrinking the index change no key's value.
+- A step passes no key that its sweep or walk has passed before, and neither ends until it has passed every key. Splits and merges between steps keep that true. That's proved of one step or one split at a time, with the whole map in view.
 
 **In a handle**
 - `get` returns the answer of a lock that answered for its key. `put`, `remove` and `update` are made by exactly one lock, however many refuse first, and return its answer.
@@ -87,10 +141,14 @@ A proof can't see through a lock, so the proofs are in two halves: what happens 
 - The list of locks for several keys has the lock that the handle expects for each, in rising order, with none twice and no others. Taking them in order is left to Stet's runtime.
 - Those calls write in no other way, except to split. Whatever a split takes from one lock is handed to the spare one.
 - A call that's asked for a split goes on until that lock, and each half that the call makes, has said that it needs none. `update_many` does that for each lock in its list.
+- Each step of a sweep or a walk starts at its saved place, and saves where it stopped. A piece is all that its steps read, and is only short once the walk has ended. After that, every piece is empty.
+- A sweep goes on to the end, adds up what its steps report, and on request hands back just what they removed. That the short `sweep` and `sweep_into` pass their arguments on is only tested.
 
 ## What's only tested
-- The whole map gives a plain Map's answers, on generated calls and options. For `size`, `shard_sizes` and `entries`, no proof says what they return.
+- The whole map gives a plain Map's answers, on generated calls and options. For `size`, `shard_sizes`, `array_bytes` and `entries`, no proof says what they return. The counts of a sweep's visits and changes are only proved for a shard's entries once they're copied out.
 - No update is lost, changes to several keys are seen whole, and nothing deadlocks, while shards split. Simulated threads run generated calls in many orders, and their answers have to fit some order of the same calls on a plain Map. test/stress.stet checks these rules on eight real threads, with up to three million keys.
+- Sweeps and walks visit each key once and lose no update while other threads write, split and merge, and they end. That's checked on simulated threads, and by test/sweep.stet on up to six real ones.
+- A sweep makes every merge that's due and no other, and leaves at most three slots for each key plus 16 for each shard. It and a walk take a lock anew for each shard.
 - Unless a split comes meanwhile, a single call finds its key's lock within nine tries, and a call on several keys wastes at most one pass over them. A batch takes each lock once, in rising order.
 - Ordinary keys leave every shard within its limit, if that's more than a few keys.
 - Searches are short, and keys that were chosen to collide under one seed are spread out under another. Slots are no wider than the largest value that their shard has held needs, and a shard of 1,500 to 6,000 keys that has only grown has at most 1.7 slots for each.

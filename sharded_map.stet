@@ -49,7 +49,8 @@ pub type ShardSize = Int where it >= 1
 pub data Options {
   // How many shards the map starts with, each with its own lock.
   initial_shards: ShardCount = 64,
-  // A shard with more keys than this is split. The default keeps an array under 80 KB.
+  // A shard with more keys than this is split. The default keeps an array under 80 KB. A sweep
+  // merges two halves that share a lock if together they have at most half as many.
   max_shard_size: ShardSize = 3000,
   // If outsiders choose the keys, pass a random seed, so that they can't make them collide.
   seed: Int = 0,

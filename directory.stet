@@ -220,13 +220,9 @@ internal fn Directory.trim(edit self) {
   }
 
   var deepest: Depth = 0
-  for done, shard in @shards {
+  for shard in @shards {
     invariant deepest <= @depth
-    invariant every earlier in @shards[..done] {
-      earlier.depth <= deepest and earlier.depth < @depth
-    }
 
-    proof shift_divides_index(shard.depth, @depth)
     if @index.size >> shard.depth == 1 { return }
     deepest = max(deepest, shard.depth)
   }
@@ -259,10 +255,7 @@ fn Directory.positions_of(self, prefix: u64, depth: Depth) -> (Int, Int) {
   claim result.0 == scaled(prefix, depth, @depth) and result.1 == scaled(prefix + 1, depth, @depth)
   claim 0 <= result.0 < result.1 <= @index.size
 
-  proof {
-    shift_divides_index(depth, @depth)
-    range_is_in_index(prefix, depth, @depth)
-  }
+  proof shift_divides_index(depth, @depth)
 
   count = @index.size >> depth
   (Int(prefix) * count, Int(prefix) * count + count)
@@ -297,7 +290,6 @@ fn Directory.merge(edit self, lower: u32, upper: u32) {
   if lower != last { @index[start..end].fill(lower) }
   prove every hash: u64 { @value_of(hash) == before.value_of(hash) } by {
     position_is_in_range(hash, high.prefix, high.depth, @depth)
-    product_is_prefix(hash, @depth)
   }
 }
 

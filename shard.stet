@@ -309,6 +309,7 @@ fn Shard.of(items: [Item], depth: Depth, prefix: u64) -> Shard {
   shard.tally[0] = items.size
   home_count = shard.home_count
   for done, item in items {
+    // The entries so far are laid out before `next`, and can all be looked up.
     invariant ends_at(shard.slots.hashes, next) and next < shard.slots.hashes.size
     invariant is_laid_out(shard.slots.hashes, depth, prefix, home_count)
     invariant next == 0

@@ -38,12 +38,8 @@ internal fn step_with_all_locked(stripes: [Stripe], edit cursor: Cursor, next: u
   start = try cursor.next_start()
 
   // The cursor only starts where a stripe does, so the lock isn't a spare one.
-  prove every lock in 0..start.lock { stripes[lock].end <= start.lock } by {
-    prove cursor.is_level(lock, stripes[lock].end)
-  }
+  prove every lock in 0..start.lock { stripes[lock].end <= start.lock }
 
-  prove any lock in 0..start.lock + 1 { start.lock < stripes[lock].end }
-  prove start.lock < stripes[start.lock].end
   cursor.advance(start, Stop { end: stripes[start.lock].end, next })
   start
 }

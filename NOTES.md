@@ -1,12 +1,12 @@
 # Notes
 
 ## Open questions
-- **Does a lock's index count toward "a few shards' work"?** A sweep handles entries one shard or one merge at a time, but it updates and shrinks the index in one go, as the put that doubled it did. That's negligible under the default limit, and README.md has the figures for small limits with millions of keys under one lock. The alternative is an index that can be half updated, which every call would have to test for.
+- **May a batch with many moves hold up the other threads for as long as it runs?** Rule 5 has a batch take each lock as seldom as it can, and a move needs two locks at once. So locks that its moves connect are held together, until all of their operations are made. A few hundred moves between random keys connect nearly every lock. The alternative is to let go every so often, which takes each lock more than once. I kept rule 5, since a caller can send smaller batches.
 
 ## Rules that must always hold
 1. I read back what was last stored under a key, whatever the key is and wherever it has moved.
 2. No update of mine is ever lost or made twice, even while its shard is splitting, merging or being swept.
-3. A read of several keys sees my change to them whole or not at all. A sweep or a walk isn't such a read.
+3. A read of several keys sees my change to them, such as a move, whole or not at all. A sweep or a walk isn't such a read.
 4. My threads never deadlock on the map, because locks are always taken in one fixed order.
 5. My batch gives the answers that its calls would give one by one, and takes each lock as seldom as it can.
 6. A shard that grows too large is split.
@@ -14,6 +14,8 @@
 8. My sweep or walk visits every key that stays in the map exactly once, and no key twice, even while shards split and merge.
 9. My sweep hands back exactly what it removed.
 10. Giving memory back changes no key's value.
+11. My move carries the value over unchanged, and touches no third key.
+12. My move from an absent key, or from a key to itself, leaves the map as it was.
 
 ## Other rules
 - The package is trusted, since only such a package may hold several locks at once.
@@ -26,9 +28,10 @@
 - A shard is split before the call that crowded it returns. If another thread makes that split first, it also splits the new half.
 - The map has no limit on its number of keys or shards.
 - `get_many` accepts a key twice. A call on no keys, or an empty batch, changes nothing.
+- A move is one step, in a batch too. There it counts as an operation on both of its keys, so it keeps its order with the others on either. `Operation.key()` gives its source.
 - A handle may be used with any map. One that has learned another map's layout takes a few more tries for each lane, and until then its batches may take a lock more than once.
 - A sweep is one step for each key, and a visit sees the value that its key has at that moment. Replacing a value by an equal one doesn't count as a change.
-- A sweep or a walk holds one lock at a time, for a few shards' work at most. Neither needs more memory than a few shards' worth, beyond what it returns. The exception to both is a sweep's work on the index, above.
+- A sweep or a walk holds one lock at a time, for a few shards' work at most. Neither needs more memory than a few shards' worth, beyond what it returns. The exception to both is that a sweep may update and shrink a lock's index in one go. README.md has the figures.
 - A walk's piece is empty only once the walk has ended, and every later one is empty too.
 - Only a sweep gives memory back. If nobody else wrote meanwhile, it leaves no two halves under one lock that together hold at most half the limit, and at most three slots for each key plus 16 for each shard, even if keys collide. Shards with separate locks never merge.
 - A walk is for one map. If it's carried over to another, it still ends, but may miss keys.

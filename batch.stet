@@ -4,21 +4,29 @@
 part of sharded_map
 
 // Each of these does what the Handle's method of the same name does.
-pub type Operation = get(Int) | put(Int, Int) | remove(Int) | update(Int, Change)
+pub type Operation = get(Int) | put(Int, Int) | remove(Int) | update(Int, Change) | move(Int, Int)
 
+// The key whose value is the operation's answer. For a move, that's the source.
 pub fn Operation.key(self) -> Int {
   match self {
-    :get(key) | :put(key, _) | :remove(key) | :update(key, _) => key
+    :get(key) | :put(key, _) | :remove(key) | :update(key, _) | :move(key, _) => key
   }
 }
 
-// What an operation leaves under its key, if that had `value`.
+// A move's target, or any other operation's only key.
+fn Operation.target(self) -> Int {
+  if self is :move(_, target) { target } else { @key() }
+}
+
+// What an operation leaves under its key, if that had `value`. For a move, that's only the first
+// half, and `make_held` does the rest.
 inline fn Operation.applied_to(self, value: Int?) -> Int? {
   match self {
     :get(_) => value
     :put(_, new_value) => new_value
     :remove(_) => none
     :update(_, change) => change(value)
+    :move(source, target) => if source == target { value } else { none }
   }
 }
 
@@ -26,6 +34,7 @@ inline fn Operation.applied_to(self, value: Int?) -> Int? {
 spec fn value_left_by(operation: Operation, value: Int?) -> Int? {
   if operation is :put(_, new_value) { return new_value }
   if operation is :update(_, change) { return change(value) }
+  if operation is :move(source, target) and source != target { return none }
   if operation is :remove(_) { none } else { value }
 }
 
@@ -45,10 +54,20 @@ spec fn Stripe.value_before(
 
 // Makes each operation, and returns for each one the value that its key had just before it.
 //
-// Operations on one key are made in the order given. The batch isn't one step, so another thread
-// may see some of it before the rest. It takes each lock once, and again only after a split.
+// Operations on one key are made in the order given, and a move counts for both of its keys. Each
+// is one step, but the batch isn't, so another thread may see some of it before the rest. It takes
+// each lock once, and again only after a split.
 pub fn Handle.submit(edit self, take operations: List<Operation>) -> ignorable List<Int?>
     uses Shards {
+  if operations.any(operation => operation is :move(_, _)) {
+    @submit_with_moves(operations)
+  } else {
+    @submit_by_lane(operations)
+  }
+}
+
+// Makes a batch that has no move, with one lock held at a time.
+fn Handle.submit_by_lane(edit self, take operations: List<Operation>) -> List<Int?> {
   spec sorted = sort_by_lane(old operations).order
 
   // Each call offers a stripe the operations that come next, starting with the first that none has

@@ -11,6 +11,7 @@
 pub module
 
 part batch
+part move
 part stripe
 part sweep
 part walk
@@ -318,21 +319,28 @@ fn store_values(keys: [Int], values: [Int?], edit routes: Routes) -> Bool {
   var is_split_due = false
   for at, key in keys {
     operation: Operation = if values[at] is some(value) { :put(key, value) } else { :remove(key) }
-    match Shards.apply(routes.lock_for(key), operation, edit routes) {
-      :done(_) => {}
-      :crowded(_) => is_split_due = true
-      :moved => panic("a key can't move while its lock is held")
-    }
+    (_, is_crowded) = apply_held(operation, edit routes)
+    if is_crowded { is_split_due = true }
   }
 
   is_split_due
+}
+
+// Hands an operation to its key's stripe, in a block that has checked the route and holds the lock.
+// Returns the value that the key had, and whether a split is due.
+inline fn apply_held(operation: Operation, edit routes: Routes) -> (Int?, Bool) {
+  match Shards.apply(routes.lock_for(operation.key()), operation, edit routes) {
+    :done(previous) => (previous, false)
+    :crowded(previous) => (previous, true)
+    :moved => panic("a key can't move while its lock is held")
+  }
 }
 
 spec fn stores(operation: Operation, key: Int, value: Int?) -> Bool {
   match operation {
     :put(written, stored) => written == key and value == stored
     :remove(written) => written == key and value is none
-    :get(_) | :update(_, _) => false
+    :get(_) | :update(_, _) | :move(_, _) => false
   }
 }
 

@@ -7,7 +7,7 @@ import sharded_map { Entry, Handle, Operation, Options, Shards }
 // With so few keys, steps often overlap.
 type Key = Int where -2 <= it <= 9
 type Few = Int where 1 <= it <= 4
-type Single = get(Key) | put(Key, u8) | remove(Key) | add(Key, u8)
+type Single = get(Key) | put(Key, u8) | remove(Key) | add(Key, u8) | move(Key, Key)
 type Singles = List<Single> where it.size <= 6
 type Keys = List<Key> where it.size <= 5
 
@@ -50,6 +50,7 @@ fn operation_for(single: Single) -> Operation {
     :put(key, value) => :put(key, value)
     :remove(key) => :remove(key)
     :add(key, amount) => :update(key, add(_, amount))
+    :move(source, target) => :move(source, target)
   }
 }
 
@@ -59,6 +60,7 @@ fn on_map(edit map: Handle, step: Step) -> Answer {
     :single(:put(key, value)) => [map.put(key, value)]
     :single(:remove(key)) => [map.remove(key)]
     :single(:add(key, amount)) => [map.update(key, add(_, amount))]
+    :single(:move(source, target)) => [map.move(source, target)]
     :batch(singles) => map.submit(singles.map(operation_for))
     :get_many(keys) => map.get_many(keys.map(Int))
     :rotate(keys) => map.update_many(keys.map(Int), rotate) catch _ { return :duplicate }
@@ -77,16 +79,21 @@ fn on_map(edit map: Handle, step: Step) -> Answer {
 }
 
 fn single_on_model(edit model: Map<Int, Int>, single: Single) -> Int? {
-  (:get(key) | :put(key, _) | :remove(key) | :add(key, _)) = single
+  (:get(key) | :put(key, _) | :remove(key) | :add(key, _) | :move(key, _)) = single
   before: Int? = model.get(key)
   match single {
     :get(_) => {}
     :put(_, value) => model[key] = value
     :remove(_) => model.swap_remove(key)
     :add(_, amount) => model.get_or_insert(key, 0) += amount
+    :move(_, target) => move_on_model(edit model, key, target)
   }
 
   before
+}
+
+fn move_on_model(edit model: Map<Int, Int>, source: Int, target: Int) {
+  if model.swap_remove(source) is some(value) { model[target] = value }
 }
 
 fn on_model(edit model: Map<Int, Int>, step: Step) -> Answer {
@@ -168,7 +175,8 @@ test "threads get the answers of some order of their calls" (
 const last_key = 8_991_613_811_987_094_868
 
 // Has enough keys for arrays to grow and split, values of every size, and batches that span many
-// locks. The first two keys have the smallest hash and the largest.
+// locks. The first two keys have the smallest hash and the largest. Every other round has moves,
+// from a few to a third of its operations.
 test "the map agrees with a plain one over a long run" (
   seed: Int,
   initial_shards: sharded_map.ShardCount,
@@ -179,10 +187,15 @@ test "the map agrees with a plain one over a long run" (
     + List.filled_by(600, n => if n % 2 == 0 { n } else { Int.wrap(rng.next()) })
   with Shards = sharded_map.new(Options { initial_shards, max_shard_size: Int(limit) + 1, seed }) {
     var map = Handle.new()
-    for round in 0..12 {
+    for round in 0..24 {
+      move_odds = 3 << rng.below(6)
       operations = List<Operation>.filled_by(rng.below(400), _ => {
         key = keys[rng.below(keys.size)]
-        value = Int.wrap(rng.next()) >> rng.between(max(60 - 6 * round, 0), 63)
+        value = Int.wrap(rng.next()) >> rng.between(max(60 - 3 * round, 0), 63)
+        if round % 2 == 1 and rng.below(move_odds) == 0 {
+          return :move(key, keys[rng.below(keys.size)])
+        }
+
         match rng.below(6) {
           0 => :get(key)
           1 => :remove(key)
@@ -215,6 +228,7 @@ fn operation_on_map(edit map: Handle, operation: Operation) -> Int? {
     :put(key, value) => map.put(key, value)
     :remove(key) => map.remove(key)
     :update(key, change) => map.update(key, change)
+    :move(source, target) => map.move(source, target)
   }
 }
 
@@ -225,6 +239,7 @@ fn operation_on_model(edit model: Map<Int, Int>, operation: Operation) -> Int? {
     :put(key, value) => model[key] = value
     :remove(key) => model.swap_remove(key)
     :update(key, change) => model[key] = change(before) else panic("flip always has a value")
+    :move(source, target) => move_on_model(edit model, source, target)
   }
 
   before

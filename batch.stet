@@ -59,16 +59,33 @@ spec fn Stripe.value_before(
 // each lock once, and again only after a split.
 pub fn Handle.submit(edit self, take operations: List<Operation>) -> ignorable List<Int?>
     uses Shards {
-  if operations.any(operation => operation is :move(_, _)) {
-    @submit_with_moves(operations)
-  } else {
-    @submit_by_lane(operations)
+  Survey { lanes, has_move } = take survey(operations)
+  if has_move { @submit_with_moves(operations) } else { @submit_by_lane(operations, lanes) }
+}
+
+type ShortLane = u8 where it < lane_count
+
+// The lane of each operation's key, and whether any operation is a move.
+data Survey { lanes: List<ShortLane>, has_move: Bool }
+
+// It finds both in one pass, since another would slow down every batch.
+fn survey(operations: [Operation]) -> Survey {
+  var lanes = List<ShortLane>.filled(operations.size, 0), has_move = false
+  for at, operation in operations {
+    lanes[at] = ShortLane(lane_of(operation.key()))
+    if operation is :move(_, _) { has_move = true }
   }
+
+  Survey { lanes, has_move }
 }
 
 // Makes a batch that has no move, with one lock held at a time.
-fn Handle.submit_by_lane(edit self, take operations: List<Operation>) -> List<Int?> {
-  spec sorted = sort_by_lane(old operations).order
+fn Handle.submit_by_lane(
+  edit self,
+  take operations: List<Operation>,
+  lanes: [ShortLane],
+) -> List<Int?> {
+  spec sorted = sort_by_lane(lanes).order
 
   // Each call offers a stripe the operations that come next, starting with the first that none has
   // made, and the calls go on until all are made.
@@ -95,7 +112,7 @@ fn Handle.submit_by_lane(edit self, take operations: List<Operation>) -> List<In
   claim result.size == operations.size
   claim operations.is_empty() or (last Shards.run(_, _, _, left, _) returned _ and left == result)
 
-  batch = sort_by_lane(operations)
+  batch = sort_by_lane(lanes)
   var answers = List<Int?>.filled(operations.size, none), done = 0
   while done < operations.size {
     invariant done == made_count(Shards.run.calls) and answers.size == operations.size
@@ -126,73 +143,74 @@ data SortedBatch {
 
 // Whether an order has each operation's position exactly once, sorted by lane and then by position.
 // So the operations on one key are in the order that they were given in.
-spec fn is_lane_order(order: [Int], operations: [Operation]) -> Bool {
-  order.size == operations.size
-    and (every at in order { 0 <= at < operations.size })
-    and (every at in 0..operations.size { order.has(at) })
+spec fn is_lane_order(order: [Int], lanes: [ShortLane]) -> Bool {
+  order.size == lanes.size
+    and (every at in order { 0 <= at < lanes.size })
+    and (every at in 0..lanes.size { order.has(at) })
     and every later in 0..order.size {
       every earlier in 0..later {
-        (lane_at(operations, order[earlier]), order[earlier])
-          < (lane_at(operations, order[later]), order[later])
+        (lane_at(lanes, order[earlier]), order[earlier])
+          < (lane_at(lanes, order[later]), order[later])
       }
     }
 }
 
-spec fn lane_at(operations: [Operation], at: Int) -> Int {
+spec fn lane_at(lanes: [ShortLane], at: Int) -> Int {
   opaque
 
   claim 0 <= result < lane_count
 
-  if operations.get(at) is some(operation) { lane_of(operation.key()) } else { 0 }
+  if lanes.get(at) is some(lane) { Int(lane) } else { 0 }
 }
 
-// A counting sort. It's stable, which is what keeps the operations on one key in order.
-fn sort_by_lane(operations: [Operation]) -> SortedBatch {
-  claim is_lane_order(result.order, operations)
+// A counting sort of a batch's positions. It's stable, which is what keeps the operations on one
+// key in order.
+fn sort_by_lane(lanes: [ShortLane]) -> SortedBatch {
+  claim is_lane_order(result.order, lanes)
   claim every lane in 0..lane_count + 1 {
-    0 <= result.starts[lane] <= operations.size and every step, at in result.order {
-      (step < result.starts[lane]) == (lane_at(operations, at) < lane)
+    0 <= result.starts[lane] <= lanes.size and every step, at in result.order {
+      (step < result.starts[lane]) == (lane_at(lanes, at) < lane)
     }
   }
 
-  spec size = operations.size
+  spec size = lanes.size
   var starts = [0; lane_count + 1]
-  for done, operation in operations {
-    invariant every lane in 0..lane_count + 1 { starts[lane] == count_in(operations, lane, done) }
+  for done, own_lane in lanes {
+    invariant every lane in 0..lane_count + 1 { starts[lane] == count_in(lanes, lane, done) }
 
-    starts[lane_of(operation.key())] += 1
+    starts[own_lane] += 1
   }
 
   for lane in 0..lane_count {
-    invariant every summed in 0..lane + 1 { starts[summed] == lane_start(operations, summed + 1) }
+    invariant every summed in 0..lane + 1 { starts[summed] == lane_start(lanes, summed + 1) }
     invariant every later in lane + 1..lane_count + 1 {
-      starts[later] == count_in(operations, later, size)
+      starts[later] == count_in(lanes, later, size)
     }
 
     starts[lane + 1] += starts[lane]
   }
 
-  var order = List.filled(operations.size, 0)
-  for at, operation in reverse operations {
+  var order = List.filled(lanes.size, 0)
+  for at, own_lane in reverse lanes {
     invariant every lane in 0..lane_count + 1 {
-      starts[lane] == lane_start(operations, lane) + count_in(operations, lane, at)
+      starts[lane] == lane_start(lanes, lane) + count_in(lanes, lane, at)
     }
 
     // Each operation that's been placed is where it belongs.
-    invariant every placed in at..size { order.get(rank(operations, placed)) == placed }
+    invariant every placed in at..size { order.get(rank(lanes, placed)) == placed }
 
-    prove lane_of(operation.key()) == lane_at(operations, at)
-    edit start = starts[lane_of(operation.key())]
+    prove own_lane == lane_at(lanes, at)
+    edit start = starts[own_lane]
     start -= 1
-    prove start == rank(operations, at)
-    prove every placed in at + 1..size { rank(operations, placed) != start } by {
-      ranks_are_in_order(operations, at, placed)
-      ranks_are_in_order(operations, placed, at)
+    prove start == rank(lanes, at)
+    prove every placed in at + 1..size { rank(lanes, placed) != start } by {
+      ranks_are_in_order(lanes, at, placed)
+      ranks_are_in_order(lanes, placed, at)
     }
 
     order[start] = at
   }
 
-  proof ranks_give_lane_order(operations, order)
+  proof ranks_give_lane_order(lanes, order)
   SortedBatch { order, starts }
 }

@@ -60,7 +60,7 @@ spec fn Stripe.value_before(
 pub fn Handle.submit(edit self, take operations: List<Operation>) -> ignorable List<Int?>
     uses Shards {
   Survey { lanes, has_move } = take survey(operations)
-  if has_move { @submit_with_moves(operations) } else { @submit_by_lane(operations, lanes) }
+  if has_move { @submit_with_moves(operations, lanes) } else { @submit_by_lane(operations, lanes) }
 }
 
 type ShortLane = u8 where it < lane_count

@@ -11,24 +11,49 @@ pub fn Handle.move(edit self, source: Int, target: Int) -> ignorable Int? uses S
   answers[0]
 }
 
-// Makes a batch that has a move, with all of its locks held at once.
-fn Handle.submit_with_moves(edit self, operations: [Operation]) -> List<Int?> {
-  var answers = List<Int?>.filled(operations.size, none)
-  order = List.filled_by(operations.size, at => at)
-  @run_together(operations, order, one_key_per_lane(operations, order), edit answers)
+// Makes a batch that has a move. Locks that its moves connect form a group, and are held together
+// while their operations are made in the caller's order. No key is used in two groups, so the order
+// of the groups makes no difference.
+fn Handle.submit_with_moves(edit self, operations: [Operation], lanes: [ShortLane]) -> List<Int?> {
+  groups = group_lanes(operations, @routes)
+  batch = sort_by_lane(lanes.map(lane => groups[lane]))
+  var answers = List<Int?>.filled(operations.size, none), keys = List<Int>()
+  for group in 0..lane_count {
+    order = batch.order[batch.starts[group]..batch.starts[group + 1]]
+    if order.is_empty() { continue }
+    list_key_per_lane(operations, order, edit keys)
+    @run_together(operations, order, keys, edit answers)
+  }
+
   answers
 }
 
-// Returns one key from each lane that the operations at some positions use.
-fn one_key_per_lane(operations: [Operation], order: [Int]) -> List<Int> {
-  var keys = List<Int>(), is_found = [false; lane_count]
+// Gives each lane a group, named by the lowest lock that moves connect its own lock to. Routes that
+// have missed a split only make a group larger than it need be.
+fn group_lanes(operations: [Operation], routes: Routes) -> [ShortLane; lane_count] {
+  var groups = [ShortLane(0); lane_count]
+  for lane in 0..lane_count { groups[lane] = ShortLane(routes.lock_of(lane)) }
+  for operation in operations {
+    :move(source, target) = operation else continue
+    (first, second) = (groups[lane_of(source)], groups[lane_of(target)])
+    if first == second { continue }
+    for edit group in groups {
+      if group == max(first, second) { group = min(first, second) }
+    }
+  }
+
+  groups
+}
+
+// Fills `keys` with one from each lane that the operations at some positions use.
+fn list_key_per_lane(operations: [Operation], order: [Int], edit keys: List<Int>) {
+  var is_found = [false; lane_count]
+  keys.clear()
   for at in order {
     for key in [operations[at].key(), operations[at].target()] {
       if not replace(edit is_found[lane_of(key)], true) { keys.push(key) }
     }
   }
-
-  keys
 }
 
 // Makes the operations whose positions are in `order`, and puts each answer at the same position.
@@ -72,6 +97,7 @@ fn run_held(
   edit answers: [Int?],
   edit routes: Routes,
 ) -> Progress {
+  for step in 1..min(lookahead, order.size) { prefetch_keys(operations[order[step]], routes) }
   for count, at in order {
     if order.get(count + lookahead) is some(later) { prefetch_keys(operations[later], routes) }
 

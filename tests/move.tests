@@ -1,3 +1,4 @@
+import cores
 import sharded_map { Handle, Operation, Options, Shards }
 
 fn fill(pairs: [(Int, Int)]) -> Handle {
@@ -104,5 +105,36 @@ test "moves split the shards that they crowd" {
 
     expect map.shard_sizes().all(size => size <= 8)
     expect contents(map) == List.filled_by(200, key => (targets[key], key))
+  }
+}
+
+test "a move is seen whole or not at all, even while shards split" {
+  is_batch = each(false, true)
+  with Shards = sharded_map.new(Options { initial_shards: each(1, 4), max_shard_size: 1 }) {
+    _ = fill([(0, 7)])
+    simulate(only: [], () => cores.each(3, worker => {
+      var map = Handle.new()
+      for n in 0..3 {
+        match worker {
+          0 => expect move(edit map, n, n + 1, is_batch) == 7
+          1 => expect map.get_many([0, 1, 2, 3]).filter_map(value => value) == [7]
+          else => map.put(10 + n, 0)
+        }
+      }
+    }))
+  }
+}
+
+test "of the threads that move one key, exactly one gets its value" {
+  with Shards = sharded_map.new(Options { initial_shards: each(1, 4), max_shard_size: 1 }) {
+    _ = fill([(0, 7), (9, 9)])
+    answers = simulate(only: [], () => cores.map([1, 2, 3], target => {
+      var map = Handle.new()
+      move(edit map, 0, target, target == 2)
+    }))
+
+    winner = answers.find(7) else panic("nobody got it")
+    expect answers.count(answer => answer is none) == 2
+    expect contents(Handle.new()) == [(winner + 1, 7), (9, 9)]
   }
 }

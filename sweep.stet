@@ -64,14 +64,14 @@ fn sweep_shards(rule: Rule, hands_back: Bool, edit removed: List<Entry>) -> Swee
       }
 
   claim never uses Shards except [Shards.sweep_from, Shards.merge, Shards.trim]
+  claim before Shards.sweep_from(_, _, used) { identical(used, rule) }
 
   // Each step starts where the cursor says, and moves it to where the step stopped, until it ends.
   claim before Cursor.advance(moved, start, stop) {
     moved.next_start() == start
-      and last Shards.sweep_from(lock, first, used) returned swept
+      and last Shards.sweep_from(lock, first, _) returned swept
       and lock == start.lock
       and first == start.first
-      and identical(used, rule)
       and swept.stop == stop
   }
 

@@ -59,6 +59,15 @@ spec fn Stripe.value_before(
 // each lock once, and again only after a split.
 pub fn Handle.submit(edit self, take operations: List<Operation>) -> ignorable List<Int?>
     uses Shards {
+  claim Handle.submit_with_moves.calls.size + Handle.submit_by_lane.calls.size == 1
+  claim (last Handle.submit_with_moves(_, given) returned answers
+      and identical(given, old operations)
+      and answers == result)
+    or (last Handle.submit_by_lane(_, given) returned answers
+      and identical(given, old operations)
+      and answers == result)
+  claim never uses Shards except [Handle.submit_with_moves, Handle.submit_by_lane]
+
   Survey { lanes, has_move } = take survey(operations)
   if has_move { @submit_with_moves(operations, lanes) } else { @submit_by_lane(operations, lanes) }
 }
@@ -68,8 +77,16 @@ type ShortLane = u8 where it < lane_count
 // The lane of each operation's key, and whether any operation is a move.
 data Survey { lanes: List<ShortLane>, has_move: Bool }
 
+spec fn are_lanes_of(lanes: [ShortLane], operations: [Operation]) -> Bool {
+  lanes.size == operations.size
+    and every at, operation in operations { lanes[at] == lane_of(operation.key()) }
+}
+
 // It finds both in one pass, since another would slow down every batch.
 fn survey(operations: [Operation]) -> Survey {
+  claim are_lanes_of(result.lanes, operations)
+  claim result.has_move == operations.any(operation => operation is :move(_, _))
+
   var lanes = List<ShortLane>.filled(operations.size, 0), has_move = false
   for at, operation in operations {
     lanes[at] = ShortLane(lane_of(operation.key()))
@@ -85,6 +102,9 @@ fn Handle.submit_by_lane(
   take operations: List<Operation>,
   lanes: [ShortLane],
 ) -> List<Int?> {
+  // One stripe would only make half of a move, and its value would be lost.
+  proved require not operations.any(operation => operation is :move(_, _))
+  proved require are_lanes_of(lanes, operations)
   spec sorted = sort_by_lane(lanes).order
 
   // Each call offers a stripe the operations that come next, starting with the first that none has

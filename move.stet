@@ -6,31 +6,97 @@ part of sharded_map
 // Moves the source's value to the target in one step, replacing any value there, and returns it.
 // Nothing changes if the source is absent, or is the target.
 pub fn Handle.move(edit self, source: Int, target: Int) -> ignorable Int? uses Shards {
+  claim before make_held(operation) { identical(operation, :move(source, target)) }
+  claim make_held.calls.size == 1 and make_held.calls[0].result is some(made) and made.0 == result
+  claim never uses Shards except [Handle.run_together]
+
   var answers: [Int?; 1] = [none]
   @run_together([:move(source, target)], [0], [source, target], edit answers)
   answers[0]
 }
 
 // Makes a batch that has a move. Locks that its moves connect form a group, and are held together
-// while their operations are made in the caller's order. No key is used in two groups, so the order
-// of the groups makes no difference.
+// while their operations are made.
 fn Handle.submit_with_moves(edit self, operations: [Operation], lanes: [ShortLane]) -> List<Int?> {
-  groups = group_lanes(operations, @routes)
-  batch = sort_by_lane(lanes.map(lane => groups[lane]))
-  var answers = List<Int?>.filled(operations.size, none), keys = List<Int>()
-  for group in 0..lane_count {
-    order = batch.order[batch.starts[group]..batch.starts[group + 1]]
-    if order.is_empty() { continue }
+  proved require are_lanes_of(lanes, operations)
+  spec sorted = sort_by_group(operations, lanes, old @routes).order
+  claim before make_held(next) { is_at_step(next, make_held.calls.size, operations, sorted) }
+  claim result.size == operations.size and are_answered(make_held.calls, sorted, result)
+  claim never uses Shards except [Handle.run_together]
+
+  batch = sort_by_group(operations, lanes, @routes)
+  var answers = List<Int?>.filled(operations.size, none), keys = List<Int>(), done = 0
+  for end in batch.starts {
+    invariant 0 <= done <= operations.size and answers.size == operations.size
+    invariant are_answered(make_held.calls, sorted[..done], answers)
+
+    if end == done { continue }
+    order = batch.order[done..end]
     list_key_per_lane(operations, order, edit keys)
     @run_together(operations, order, keys, edit answers)
+    done = end
   }
 
   answers
 }
 
+// Sorts a batch by group, and keeps the caller's order within each. No key is used in two groups,
+// so the order of the groups makes no difference.
+fn sort_by_group(operations: [Operation], lanes: [ShortLane], routes: Routes) -> SortedBatch {
+  proved require are_lanes_of(lanes, operations)
+  claim result.order.size == operations.size and result.starts[lane_count] == operations.size
+  claim are_distinct(result.order) and every at in result.order { 0 <= at < operations.size }
+  claim every at in 0..operations.size { result.order.has(at) }
+
+  // No operation overtakes another that uses one of its keys.
+  claim every later in 0..result.order.size {
+    every earlier in 0..later {
+      result.order[earlier] < result.order[later]
+        or not share_key(operations[result.order[earlier]], operations[result.order[later]])
+    }
+  }
+
+  groups = group_lanes(operations, routes)
+  sort_by_lane(lanes.map(lane => groups[lane]))
+}
+
+spec fn uses_key(operation: Operation, key: Int) -> Bool {
+  match operation {
+    :get(own) | :put(own, _) | :remove(own) | :update(own, _) => key == own
+    :move(source, target) => key == source or key == target
+  }
+}
+
+spec fn share_key(first: Operation, second: Operation) -> Bool {
+  any key: Int { uses_key(first, key) and uses_key(second, key) }
+}
+
+// Whether an operation is the one at a step of an order.
+spec fn is_at_step(operation: Operation, step: Int, operations: [Operation], order: [Int]) -> Bool {
+  order.get(step) is some(at) and operations.get(at) is some(due) and identical(operation, due)
+}
+
+// Whether there's one call for each position in an order, and its answer is at that position.
+spec fn are_answered(calls: [CallOf<make_held>], order: [Int], answers: [Int?]) -> Bool {
+  calls.size == order.size and every step, at in order {
+    0 <= at < answers.size and calls[step].result is some(made) and made.0 == answers[at]
+  }
+}
+
 // Gives each lane a group, named by the lowest lock that moves connect its own lock to. Routes that
 // have missed a split only make a group larger than it need be.
 fn group_lanes(operations: [Operation], routes: Routes) -> [ShortLane; lane_count] {
+  claim every operation in operations {
+    if operation is :move(source, target) { result[lane_of(source)] == result[lane_of(target)] }
+  }
+
+  // No lock is in two groups, which would take it twice.
+  claim every lane in 0..lane_count {
+    every other in 0..lane_count {
+      if routes.lock_of(lane) == routes.lock_of(other) { result[lane] == result[other] }
+    }
+  }
+
   var groups = [ShortLane(0); lane_count]
   for lane in 0..lane_count { groups[lane] = ShortLane(routes.lock_of(lane)) }
   for operation in operations {
@@ -47,11 +113,31 @@ fn group_lanes(operations: [Operation], routes: Routes) -> [ShortLane; lane_coun
 
 // Fills `keys` with one from each lane that the operations at some positions use.
 fn list_key_per_lane(operations: [Operation], order: [Int], edit keys: List<Int>) {
+  claim cover_lanes(keys, operations, order)
+
   var is_found = [false; lane_count]
   keys.clear()
-  for at in order {
-    for key in [operations[at].key(), operations[at].target()] {
-      if not replace(edit is_found[lane_of(key)], true) { keys.push(key) }
+  for done, at in order {
+    invariant cover_lanes(keys, operations, order[..done])
+    invariant every lane in 0..lane_count {
+      if is_found[lane] {
+        any found in keys { lane_of(found) == lane }
+      }
+    }
+
+    (key, target) = (operations[at].key(), operations[at].target())
+    if not replace(edit is_found[lane_of(key)], true) { keys.push(key) }
+    if not replace(edit is_found[lane_of(target)], true) { keys.push(target) }
+  }
+}
+
+// Whether each key that the operations at some positions use shares a lane with one of `keys`.
+spec fn cover_lanes(keys: [Int], operations: [Operation], order: [Int]) -> Bool {
+  every at in order {
+    operations.get(at) is some(operation) and every used: Int {
+      if uses_key(operation, used) {
+        any key in keys { lane_of(key) == lane_of(used) }
+      }
     }
   }
 }
@@ -66,13 +152,32 @@ fn Handle.run_together(
   keys: [Int],
   edit answers: [Int?],
 ) {
+  proved require are_distinct(order) and cover_lanes(keys, operations, order)
+  claim before make_held(next) { is_at_step(next, make_held.calls.size, operations, order) }
+  claim are_answered(make_held.calls, order, answers)
+  claim keeps_other_answers(answers, old answers, order)
+  claim never uses Shards except [make_held, Shards.get, Shards.prefetch, split_while_crowded]
+  claim before run_held {
+    last read_values(asked, _, _) returned true and asked == keys
+  }
+
+  claim after make_held returned made { not made.1 or split_each called }
+  claim before split_each(locks) {
+    last Routes.list_locks(_, asked, listed) returned _ and asked == keys and listed == locks
+  }
+
   var done = 0
   while done < order.size {
+    invariant 0 <= done <= order.size
+    invariant are_answered(make_held.calls, order[..done], answers)
+    invariant keeps_other_answers(answers, old answers, order[..done])
+
+    rest = order[done..]
     @routes.list_locks(keys, edit @locks)
     outcome: Progress? = atomic Shards[..@locks] {
       // Reading the keys checks their routes, so no move finds a lock missing when it's half made.
       if read_values(keys, edit @routes, edit @values) {
-        some(run_held(operations, order[done..], edit answers, edit @routes))
+        some(run_held(operations, rest, edit answers, edit @routes))
       } else {
         none
       }
@@ -80,13 +185,17 @@ fn Handle.run_together(
 
     if outcome is some(progress) {
       done += progress.count
-      if progress.is_split_due {
-        for lock in @locks { split_while_crowded(lock) }
-      }
+      if progress.is_split_due { split_each(@locks) }
     } else {
       @find_locks(keys)
     }
   }
+}
+
+fn split_each(locks: [Int]) {
+  claim every lock in locks { split_while_crowded(lock) called }
+
+  for lock in locks { split_while_crowded(lock) }
 }
 
 // Makes operations in turn, inside a block that holds the locks of all of their keys. It stops
@@ -97,8 +206,20 @@ fn run_held(
   edit answers: [Int?],
   edit routes: Routes,
 ) -> Progress {
+  proved require are_distinct(order)
+  claim before make_held(next) { is_at_step(next, make_held.calls.size, operations, order) }
+  claim 0 <= result.count <= order.size
+  claim are_answered(make_held.calls, order[..result.count], answers)
+  claim keeps_other_answers(answers, old answers, order[..result.count])
+  claim result.is_split_due == any make_held returned made { made.1 }
+  claim result.is_split_due or result.count == order.size
+
   for step in 1..min(lookahead, order.size) { prefetch_keys(operations[order[step]], routes) }
   for count, at in order {
+    invariant are_answered(make_held.calls, order[..count], answers)
+    invariant keeps_other_answers(answers, old answers, order[..count])
+    invariant every make_held returned made { not made.1 }
+
     if order.get(count + lookahead) is some(later) { prefetch_keys(operations[later], routes) }
 
     (answer, is_split_due) = make_held(operations[at], edit routes)
@@ -109,6 +230,11 @@ fn run_held(
   Progress { count: order.size, is_split_due: false }
 }
 
+spec fn keeps_other_answers(answers: [Int?], before: [Int?], order: [Int]) -> Bool {
+  answers.size == before.size
+    and every at in 0..answers.size { order.has(at) or answers[at] == before[at] }
+}
+
 inline fn prefetch_keys(operation: Operation, routes: Routes) {
   Shards.prefetch(routes.lock_for(operation.key()), operation.key())
   if operation is :move(_, target) { Shards.prefetch(routes.lock_for(target), target) }
@@ -116,6 +242,24 @@ inline fn prefetch_keys(operation: Operation, routes: Routes) {
 
 // Makes one whole operation. Returns its answer, and whether a split is due.
 inline fn make_held(operation: Operation, edit routes: Routes) -> (Int?, Bool) {
+  spec answer_given = result.0
+
+  // The operation goes to its key's stripe first, and that gives the answer.
+  claim Shards.apply.calls.first() is some(call)
+    and identical(call.args.operation, operation)
+    and (call.result == some(:done(answer_given)) or call.result == some(:crowded(answer_given)))
+
+  // A value that leaves its source is put under the target as it was, and nothing else is written.
+  claim if operation is :move(source, target) and source != target and answer_given is some(value) {
+    Shards.apply.calls.size == 2 and stores(Shards.apply.calls[1].args.operation, target, value)
+  } else {
+    Shards.apply.calls.size == 1
+  }
+
+  claim every call in Shards.apply.calls { call.result is not some(:moved) }
+  claim result.1 == any Shards.apply returned reply { reply is :crowded(_) }
+  claim never uses Shards except [Shards.apply]
+
   (answer, is_split_due) = apply_held(operation, edit routes)
   if operation is :move(source, target) and source != target and answer is some(value) {
     (_, is_target_crowded) = apply_held(:put(target, value), edit routes)

@@ -115,6 +115,12 @@ internal fn Stripe.apply(
     :moved => identical(self, old self)
   }
 
+  // A move from an absent key, or from a key to itself, changes no value.
+  claim if operation is :move(source, target)
+      and (source == target or (old self).value_of(source) is none) {
+    every key: Int { @value_of(key) == (old self).value_of(key) }
+  }
+
   claim result is :moved or (result is :crowded(_)) == @is_crowded()
   claim result is :moved or identical(routes, old routes)
 

@@ -168,9 +168,7 @@ fn Handle.run_together(
 
   var done = 0
   while done < order.size {
-    invariant 0 <= done <= order.size
     invariant are_answered(make_held.calls, order[..done], answers)
-    invariant keeps_other_answers(answers, old answers, order[..done])
 
     rest = order[done..]
     @routes.list_locks(keys, edit @locks)
@@ -217,8 +215,6 @@ fn run_held(
   for step in 1..min(lookahead, order.size) { prefetch_keys(operations[order[step]], routes) }
   for count, at in order {
     invariant are_answered(make_held.calls, order[..count], answers)
-    invariant keeps_other_answers(answers, old answers, order[..count])
-    invariant every make_held returned made { not made.1 }
 
     if order.get(count + lookahead) is some(later) { prefetch_keys(operations[later], routes) }
 

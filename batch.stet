@@ -184,8 +184,8 @@ spec fn lane_at(lanes: [ShortLane], at: Int) -> Int {
 }
 
 // A counting sort of a batch's positions. It's stable, which is what keeps the operations on one
-// key in order.
-fn sort_by_lane(lanes: [ShortLane]) -> SortedBatch {
+// key in order. It's inlined because returning `starts` would slow a small batch by a tenth.
+inline fn sort_by_lane(lanes: [ShortLane]) -> SortedBatch {
   claim is_lane_order(result.order, lanes)
   claim every lane in 0..lane_count + 1 {
     0 <= result.starts[lane] <= lanes.size and every step, at in result.order {

@@ -80,6 +80,38 @@ fn time_sharded(every_key: [List<Int>], picks: [List<Int>]) {
   }
 }
 
+// Moves a key's value to another key, or back, at random.
+fn move_ends(key: Int, edit rng: random.Rng) -> (Int, Int) {
+  other = key *% 31
+  if rng.below(2) == 0 { (key, other) } else { (other, key) }
+}
+
+fn time_moves(every_key: [List<Int>], picks: [List<Int>]) {
+  with Shards = sharded_map.new() {
+    for keys in every_key { update_each(keys) }
+    time("sharded: move", picks, keys => {
+      var map = Handle.new(), rng = random.new(keys[0])
+      for key in keys {
+        (source, target) = move_ends(key, edit rng)
+        map.move(source, target)
+      }
+    })
+
+    for move_count in [1, 30, 100, batch_size] {
+      time("batches: {move_count} moves", picks, keys => {
+        var map = Handle.new(), rng = random.new(keys[0])
+        for chunk in keys.chunks(batch_size) {
+          map.submit(List<Operation>.filled_by(chunk.size, at => {
+            if at >= move_count { return :update(chunk[at], plus(_, 1)) }
+            (source, target) = move_ends(chunk[at], edit rng)
+            :move(source, target)
+          }))
+        }
+      })
+    }
+  }
+}
+
 data BadArgument {}
 
 BadArgument is Shown {
@@ -107,4 +139,5 @@ fn main() {
   Console.print("{key_count.with_commas()} keys, {thread_count.with_noun("thread", "threads")}")
   time_one_lock(every_key, picks)
   time_sharded(every_key, picks)
+  time_moves(every_key, picks)
 }

@@ -1,7 +1,7 @@
 # Notes
 
 ## Open questions
-- **May a batch with many moves hold up the other threads for as long as it runs?** Rule 5 has a batch take each lock as seldom as it can, and a move needs two locks at once. So locks that its moves connect are held together, until all of their operations are made. A few hundred moves between random keys connect nearly every lock. The alternative is to let go every so often, which takes each lock more than once. I kept rule 5, since a caller can send smaller batches.
+- **May a batch with many moves hold up the other threads for as long as it runs?** Rule 5 has a batch take each lock as seldom as it can, and a move needs two locks at once. So locks that its moves connect are held together, until all of their operations are made. About a hundred moves between random keys connect most of the locks, and competing threads then do better with single moves (README.md has the figures). The alternative is to make such a batch in pieces, which takes each lock more than once. I kept rule 5, since a caller can send smaller batches.
 
 ## Rules that must always hold
 1. I read back what was last stored under a key, whatever the key is and wherever it has moved.
@@ -29,6 +29,7 @@
 - The map has no limit on its number of keys or shards.
 - `get_many` accepts a key twice. A call on no keys, or an empty batch, changes nothing.
 - A move is one step, in a batch too. There it counts as an operation on both of its keys, so it keeps its order with the others on either. `Operation.key()` gives its source.
+- A batch with a move lets go of its locks and takes them again if its handle has yet to learn where its keys are, as a call on several keys does. A new handle's first such batch holds all of its keys' locks at once.
 - A handle may be used with any map. One that has learned another map's layout takes a few more tries for each lane, and until then its batches may take a lock more than once.
 - A sweep is one step for each key, and a visit sees the value that its key has at that moment. Replacing a value by an equal one doesn't count as a change.
 - A sweep or a walk holds one lock at a time, for a few shards' work at most. Neither needs more memory than a few shards' worth, beyond what it returns. The exception to both is that a sweep may update and shrink a lock's index in one go. README.md has the figures.

@@ -34,9 +34,10 @@ demo/main.stet is a larger example. Build it with `stet build demo/main.stet -o 
 | `get(key)` | Returns the key's value, or none. |
 | `put(key, value)`, `remove(key)` | Stores or removes a value, and returns the old one. |
 | `update(key, change)` | Stores what `change` makes of the key's value, and returns the old one. None stands for an absent key, so it can add and remove keys too. |
+| `move(source, target)` | Stores the source's value under the target, replacing any there, and removes the source, all in one step. It returns that value, or none. Nothing changes if the source is absent or is the target. |
 | `get_many(keys)` | Returns the values that the keys all had at one moment. |
 | `update_many(keys, change)` | Lets `change` edit the keys' values in one step, and returns its result. It fails with `DuplicateKey` if a key is named twice. |
-| `submit(operations)` | Makes a batch of `:get`, `:put`, `:remove` and `:update`, and returns what each would have. It takes each lock once, and again only after a split. One key's operations keep their order, but the batch isn't one step. |
+| `submit(operations)` | Makes a batch of `:get`, `:put`, `:remove`, `:update` and `:move`, and returns what each would have. It takes each lock once, and again only after a split, or to learn where its keys are. One key's operations keep their order, and a move counts for both of its keys. Each is one step, but the batch isn't. |
 | `sweep(change)` | Stores what `change` makes of each entry's key and value, where none removes the key, and gives memory back. It returns how many entries it `visited`, `changed` to a different value and `removed`. |
 | `sweep_into(change, edit removed)` | Does the same, and adds the entries that it removed to a list, with the values that they had. |
 | `walk()` | Returns a Walk. Its `next_piece(max_size)` returns up to that many more entries, and none only once the walk has ended. |
@@ -78,13 +79,15 @@ demo/expiry.stet does that while another thread renews sessions. Run it with `st
 
 - A key that's present from start to end is visited exactly once. One that's added or removed meanwhile is visited at most once, even if it's put back. The keys come in no particular order.
 - A visit sees the value that its key has at that moment, and a sweep changes each key in one step, as `update` does.
-- **Neither is a snapshot. They may see part of a change to several keys,** so a total over accounts can be wrong while money moves between them. For that, use `get_many` or `entries`.
+- **Neither is a snapshot. They may see part of a change to several keys,** so a total over accounts can be wrong while money moves between them. For that, use `get_many` or `entries`. Likewise a value that's moved meanwhile may be visited under both of its keys, or under neither.
 - Any number may run at once. A walk holds no lock between pieces, so you may make any call on the map there, or drop the walk. It takes 2 KB, however large the map is.
 
 ## How it works
 Each key falls in one of 128 *lanes*, and each lock guards a range of them. When a shard is crowded, half of its lanes move to a spare lock, with both locks held. Stet has only 128 locks to give, so a shard that's down to one lane splits into halves that share its lock. That still keeps every array small and quick to rebuild.
 
 There's no shared directory to lock. A handle remembers which lock guards each lane, and a lock that's asked about a key that has moved says where to try next. A call on several keys asks for all of its locks at once, and if a key has moved, lets go of them all before it tries again.
+
+A move holds both of its keys' locks. In a batch, locks that moves connect form a group, which is taken at once and held while its operations are made in the caller's order. A handle that hasn't yet heard of a split counts both halves as one, so a new handle's first batch is all one group.
 
 A shard stores each key as a hash that can be turned back into it, and keeps its entries in order of hash. So a search for an absent key ends early, and growing or splitting a shard reads and writes its slots in order.
 
@@ -103,6 +106,8 @@ These are millions of keys a second, for four threads on four cores of a shared 
 | 20,000,000 | update | 2 | 9 | 29 |
 
 In a large map, a single call spends most of its time waiting for its lock's cache line and then for its slot's. A batch or a call on several keys overlaps the waits for its slots, so use those where you can. On one thread, an ordinary Map is faster.
+
+A batch with moves is slower, and **one with many holds up the other threads while it runs,** since about a hundred moves between random keys connect most of the locks. In the same test with 1,000,000 keys, batches of 1,024 updates go at half their speed if 1 to 30 are moves. With 100 they're down to 2.6 million operations a second, and with only moves to 1.8, where single moves reach 5.5. So where threads compete, keep to a few dozen moves in a batch. One batch of 100,000 moves takes about 35 ms, and one of 10 million about 7 s.
 
 bench/load.stet times a mixed load. Four threads add 4 million keys in about 0.4 s, and then work through 80 million more, by every kind of call on keys, in 5.5 to 6 s.
 
@@ -125,6 +130,7 @@ A proof can't see through a lock, so the proofs are in two halves: what happens 
 **Under one lock**
 - A read returns what was last stored under its key. A put, removal or update returns the old value, stores what it should and changes no other key, even if it widens, grows or splits the shard. A lock that doesn't answer for the key refuses, and changes nothing.
 - The same goes for each operation of a batch. A lock makes them in the order that it's given them, and only stops early at a key that isn't its own, or for a split.
+- A move's first half returns the source's value and removes it, and changes no other key. If the source is absent or is the target, it changes no value at all.
 - A key comes back from its hash under any seed, and every lock of the map gets the seed that you passed.
 - In every shard the hashes rise, no vacant slot lies between an entry and its home, the last slot is vacant and the tally is the number of keys. No value is stored in a slot that's too narrow for it, and no array is more than 80% full, give or take a key.
 - Each key is the job of exactly one lock in a new map. A split onto a spare lock keeps that true, and moves each entry with its key. That's proved of the split's two calls made together, and that both locks are held for them is only tested.
@@ -136,20 +142,23 @@ A proof can't see through a lock, so the proofs are in two halves: what happens 
 
 **In a handle**
 - `get` returns the answer of a lock that answered for its key. `put`, `remove` and `update` are made by exactly one lock, however many refuse first, and return its answer.
-- `submit` has each operation made exactly once, those on one key in the order given, and returns the answers that the locks wrote.
+- `move` has its first half made exactly once, and returns that answer. If a value left the source, it then puts just that value under the target. It writes nothing else. That both locks are held throughout is only tested.
+- `submit` has each operation made exactly once, those on one key in the order given, and returns the answers that the locks gave. A move counts for both of its keys, and is made as `move` makes it.
+- In a batch, a move's two keys are in one group, and no lock that the handle knows is in two.
 - `get_many` returns the values that it read in one pass over its keys. `update_many` hands the values that it read to a helper once, and stores what that leaves under the same keys. That the one-line helper just calls `change` is only tested. It's refused exactly when it names a key twice, and then reports such a key and writes nothing.
 - The list of locks for several keys has the lock that the handle expects for each, in rising order, with none twice and no others. Taking them in order is left to Stet's runtime.
 - Those calls write in no other way, except to split. Whatever a split takes from one lock is handed to the spare one.
-- A call that's asked for a split goes on until that lock, and each half that the call makes, has said that it needs none. `update_many` does that for each lock in its list.
+- A call that's asked for a split goes on until that lock, and each half that the call makes, has said that it needs none. `update_many`, `move` and a batch with moves do that for each lock in their list.
 - Each step of a sweep or a walk starts at its saved place, and saves where it stopped. A piece is all that its steps read, and is only short once the walk has ended. After that, every piece is empty.
 - A sweep goes on to the end, adds up what its steps report, and on request hands back just what they removed. That the short `sweep` and `sweep_into` pass their arguments on is only tested.
 
 ## What's only tested
 - The whole map gives a plain Map's answers, on generated calls and options. For `size`, `shard_sizes`, `array_bytes` and `entries`, no proof says what they return. The counts of a sweep's visits and changes are only proved for a shard's entries once they're copied out.
 - No update is lost, changes to several keys are seen whole, and nothing deadlocks, while shards split. Simulated threads run generated calls in many orders, and their answers have to fit some order of the same calls on a plain Map. test/stress.stet checks these rules on eight real threads, with up to three million keys.
+- A move is seen whole, and of several threads that move one key, just one gets its value. That's checked on simulated threads. test/move.stet races moves on six real ones, and sends one batch of six million operations.
 - Sweeps and walks visit each key once and lose no update while other threads write, split and merge, and they end. That's checked on simulated threads, and by test/sweep.stet on up to six real ones.
 - A sweep makes every merge that's due and no other, and leaves at most three slots for each key plus 16 for each shard. It and a walk take a lock anew for each shard.
-- Unless a split comes meanwhile, a single call finds its key's lock within nine tries, and a call on several keys wastes at most one pass over them. A batch takes each lock once, in rising order.
+- Unless a split comes meanwhile, a single call finds its key's lock within nine tries, and a call on several keys wastes at most one pass over them. A batch takes each lock once, in rising order. One with moves does so a group at a time, once its handle knows the locks, and only groups locks that its moves connect.
 - Ordinary keys leave every shard within its limit, if that's more than a few keys.
 - Searches are short, and keys that were chosen to collide under one seed are spread out under another. Slots are no wider than the largest value that their shard has held needs, and a shard of 1,500 to 6,000 keys that has only grown has at most 1.7 slots for each.
 

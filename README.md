@@ -125,15 +125,15 @@ Both hold for colliding keys too. Those can keep a lock's index from shrinking, 
 Expiring 99% of 4 million keys takes the arrays from 50 MB in 2,048 shards to 0.5 MB in 128, and the peak stays at 56 MB. With limits from 16 to 500, a sweep that keeps most keys raised the peak by up to 30%, though the arrays shrank. The allocator seems to be slow to reuse the memory of small arrays for ones of another size.
 
 ## What's proved
-A proof can't see through a lock, so the proofs are in two halves: what happens under one lock, and what a handle asks of the locks. That the halves add up to one map while threads run is only tested. All are about calls that return. The claims are beside the code, and most of their lemmas are in proofs/.
+A proof can't see through a lock, so the proofs are in two parts: what happens under one lock, and what a handle asks of the locks. **That these add up to one map while threads run is only tested,** and so is that a move, a split or a call on several keys holds all of its locks throughout. The proofs are about calls that return, and none says how long a call takes. The claims are beside the code, and most of their lemmas are in proofs/.
 
 **Under one lock**
 - A read returns what was last stored under its key. A put, removal or update returns the old value, stores what it should and changes no other key, even if it widens, grows or splits the shard. A lock that doesn't answer for the key refuses, and changes nothing.
 - The same goes for each operation of a batch. A lock makes them in the order that it's given them, and only stops early at a key that isn't its own, or for a split.
-- A move's first half returns the source's value and removes it, and changes no other key. If the source is absent or is the target, it changes no value at all.
+- In a move, the source's lock returns the source's value and removes it, and changes no other key. If the source is absent or is the target, it changes no value at all.
 - A key comes back from its hash under any seed, and every lock of the map gets the seed that you passed.
-- In every shard the hashes rise, no vacant slot lies between an entry and its home, the last slot is vacant and the tally is the number of keys. No value is stored in a slot that's too narrow for it, and no array is more than 80% full, give or take a key.
-- Each key is the job of exactly one lock in a new map. A split onto a spare lock keeps that true, and moves each entry with its key. That's proved of the split's two calls made together, and that both locks are held for them is only tested.
+- Every shard keeps its entries in order of hash, where a search will find them, and counts them correctly. No value is stored in a slot that's too narrow for it, and no array is more than 80% full, give or take a key.
+- Each key is the job of exactly one lock in a new map. A split onto a spare lock keeps that true, and moves each entry with its key.
 - A lock asks for a split exactly when it has more keys than the limit and a lock to spare. With none to spare, no call leaves one of its shards over the limit, unless the split would take its index past 256 positions for each of the most shards that it has had.
 - A walk's step gives each key that it passes once, with its value, and no other. It gives no more than it was asked for.
 - A sweep's step stores what `change` makes of each key that it passes, and touches no other. It returns exactly the entries that it removed, each once, with the values that they had.
@@ -142,10 +142,11 @@ A proof can't see through a lock, so the proofs are in two halves: what happens 
 
 **In a handle**
 - `get` returns the answer of a lock that answered for its key. `put`, `remove` and `update` are made by exactly one lock, however many refuse first, and return its answer.
-- `move` has its first half made exactly once, and returns that answer. If a value left the source, it then puts just that value under the target. It writes nothing else. That both locks are held throughout is only tested.
+- `move` has the source's lock do its part exactly once, and returns that lock's answer. If a value left the source, it then puts just that value under the target. It writes nothing else.
 - `submit` has each operation made exactly once, those on one key in the order given, and returns the answers that the locks gave. A move counts for both of its keys, and is made as `move` makes it.
-- In a batch, a move's two keys are in one group, and no lock that the handle knows is in two.
-- `get_many` returns the values that it read in one pass over its keys. `update_many` hands the values that it read to a helper once, and stores what that leaves under the same keys. That the one-line helper just calls `change` is only tested. It's refused exactly when it names a key twice, and then reports such a key and writes nothing.
+- When a batch sorts its locks into groups to hold together, a move's two locks are in one group, and no lock that the handle knows is in two.
+- `get_many` returns the values that it read in one pass over its keys.
+- `update_many` has the values that it read changed once, and stores the new ones under the same keys. The one line that calls your `change` is only tested. The call is refused exactly when it names a key twice, and then reports such a key and writes nothing.
 - The list of locks for several keys has the lock that the handle expects for each, in rising order, with none twice and no others. Taking them in order is left to Stet's runtime.
 - Those calls write in no other way, except to split. Whatever a split takes from one lock is handed to the spare one.
 - A call that's asked for a split goes on until that lock, and each half that the call makes, has said that it needs none. `update_many`, `move` and a batch with moves do that for each lock in their list.
@@ -164,4 +165,4 @@ A proof can't see through a lock, so the proofs are in two halves: what happens 
 
 The figures for time and peak memory were measured by hand.
 
-Array indexes, and that a call on several keys holds the lock of each, are checked at run time wherever the compiler couldn't prove them.
+Array indexes, and that a call on several keys holds the lock of each, are checked at run time wherever the compiler couldn't prove them. That no lock refuses a write partway through `update_many`, a move or a batch with moves isn't proved either. It's checked on every call, and a refusal would end the process.

@@ -1,0 +1,85 @@
+// Times jobs that should take about as long as each other. They're all in one script, so that they
+// don't run side by side.
+import cores
+import random
+import sharded_map { Handle, Shards }
+
+data Broken { rule: Text }
+
+Broken is Shown {
+  fn text(self) -> Text { "this didn't hold: {@rule}" }
+}
+
+fn ensure(holds: Bool, rule: Str) {
+  if not holds { fail Broken { rule } }
+}
+
+fn time(job: fn() fails Broken) -> Duration {
+  start = Clock.monotonic()
+  job()
+  Clock.monotonic() - start
+}
+
+// The aim is at most twice the usual time. The machine may be busy with other work, so this allows
+// twice that again, and three tries. The mistakes that it looks for cost far more.
+fn compare(name: Str, usual: fn() -> Duration fails Broken, other: fn() -> Duration fails Broken) {
+  for _ in 0..3 {
+    (expected, taken) = (usual(), other())
+    Log.line("{name}: {taken.ms()} ms against {expected.ms()}")
+    if taken <= expected * 4 + 50ms { return }
+  }
+
+  fail Broken { rule: "{name} takes about as long as usual" }
+}
+
+// Stores each key under itself.
+fn fill(key_count: Int) {
+  var map = Handle.new()
+  for key in 0..key_count { map.put(key, key) }
+}
+
+fn total() -> Int { Handle.new().entries().sum(entry => entry.value) }
+
+// Calls on several keys
+
+fn add_one(edit values: [Int?]) {
+  for edit value in values { value = (value else 0) + 1 }
+}
+
+fn time_reads(thread_count: Int) -> Duration {
+  with Shards = sharded_map.new() {
+    fill(1_000_000)
+    time(() => cores.each(thread_count, thread => {
+      var map = Handle.new(), rng = random.new(thread)
+      for _ in 0..200_000 / thread_count {
+        keys = List.filled_by(60, _ => rng.below(1_000_000))
+        ensure(map.get_many(keys) == keys.map(key => some(key)), "each key holds itself")
+      }
+    }))
+  }
+}
+
+fn time_changes(thread_count: Int) -> Duration {
+  with Shards = sharded_map.new() {
+    fill(100_000)
+    taken = time(() => cores.each(thread_count, thread => {
+      var map = Handle.new(), rng = random.new(thread)
+      for _ in 0..200_000 / thread_count {
+        first = rng.below(100_000 - 24)
+        map.update_many(List.filled_by(25, n => first + n), add_one) catch _ {
+          panic("they differ")
+        }
+      }
+    }))
+
+    ensure(total() == 5_004_950_000, "no change is lost")
+    taken
+  }
+}
+
+fn check_threads() {
+  compare("reading on 64 threads", () => time_reads(1), () => time_reads(64))
+  compare("changing on 200 threads", () => time_changes(1), () => time_changes(200))
+}
+
+fn main() { check_threads() }

@@ -8,7 +8,11 @@ part of sharded_map
 pub fn Handle.move(edit self, source: Int, target: Int) -> ignorable Int? uses Shards {
   claim before make_held(operation) { identical(operation, :move(source, target)) }
   claim make_held.calls.size == 1 and make_held.calls[0].result is some(made) and made.0 == result
-  claim never uses Shards except [Handle.run_together]
+  claim never uses Shards except [Handle.run_together, Shards.check_in, Shards.turn_count]
+
+  if @lookout.sees_crowd(2) {
+    stand_back([@routes.lock_for(source), @routes.lock_for(target)])
+  }
 
   var answers: [Int?; 1] = [none]
   @run_together([:move(source, target)], [0], [source, target], edit answers)

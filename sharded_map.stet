@@ -14,6 +14,7 @@ part batch
 part move
 part stripe
 part sweep
+part waiting
 part walk
 part proofs/batch
 part proofs/reading_back
@@ -91,6 +92,7 @@ pub type Handle {
   // Calls on several keys reuse these, so that they needn't allocate.
   locks: List<Int> = [],
   values: List<Int?> = [],
+  lookout: Lookout = Lookout {},
 }
 
 pub fn Handle.new() -> Handle { Handle { routes: Routes.new() } }
@@ -133,13 +135,14 @@ pub fn Handle.update(edit self, key: Int, take change: Change) -> ignorable Int?
 // Returns the values that several keys all had at one moment, in the order of the keys.
 pub fn Handle.get_many(edit self, keys: [Int]) -> List<Int?> uses Shards {
   claim last read_values(asked, _, found) returned true and asked == keys and found == result
-  claim never uses Shards except [Shards.get, Shards.prefetch]
+  claim never uses Shards except [Shards.get, Shards.prefetch, Handle.line_up, count_turn]
 
   var values = List<Int?>()
   values.reserve_exact(keys.size)
   loop {
-    @routes.list_locks(keys, edit @locks)
+    counting = @line_up(keys)
     atomic Shards[..@locks] {
+      count_turn(@locks[..counting])
       if read_values(keys, edit @routes, edit values) { break }
     }
 
@@ -156,7 +159,14 @@ pub fn Handle.update_many<R: Owned>(edit self, keys: [Int], take change: fn(edit
   claim fails == not are_distinct(keys)
   claim if fails DuplicateKey { key } { has_twice(keys, key) }
   claim Shards.apply.calls.size == if succeeds { keys.size } else { 0 }
-  claim never uses Shards except [Shards.get, Shards.prefetch, Shards.apply, split_while_crowded]
+  claim never uses Shards except [
+    Shards.get,
+    Shards.prefetch,
+    Shards.apply,
+    Handle.line_up,
+    count_turn,
+    split_while_crowded,
+  ]
 
   // The change gets what was read, and what it leaves is stored.
   claim run_change.calls.size == Int(succeeds) and store_values.calls.size == Int(succeeds)
@@ -176,8 +186,9 @@ pub fn Handle.update_many<R: Owned>(edit self, keys: [Int], take change: fn(edit
 
   var is_split_due = false
   loop {
-    @routes.list_locks(keys, edit @locks)
+    counting = @line_up(keys)
     outcome: R? = atomic Shards[..@locks] {
+      count_turn(@locks[..counting])
       if read_values(keys, edit @routes, edit @values) {
         changed = run_change(edit @values, change)
         is_split_due = store_values(keys, @values, edit @routes)

@@ -19,6 +19,9 @@ pub port type Stripe {
   max_shard_size: ShardSize,
   // These may be out of date about other stripes' lanes, but then they name a lock that knows more.
   routes: Routes,
+  // Calls on several keys tell from these how busy the others are. Both wrap around.
+  check_ins: u32 = 0,
+  turns: u32 = 0,
 }
   claim @lock <= @end <= lane_count and (@end - @lock <= 1 or @directory.depth == 0)
   // No key is left behind in a stripe that doesn't answer for it.
@@ -100,6 +103,21 @@ internal fn Stripe.get(self, _lock: Int, key: Int, edit routes: Routes) -> Reply
 internal fn Stripe.prefetch(self, _lock: Int, key: Int) {
   hash = hash_of(key, @seed)
   @directory.shard_for(hash).prefetch(hash)
+}
+
+internal fn Stripe.check_in(edit self, _lock: Int) -> u32 {
+  claim identical(self, Stripe { ..old self, check_ins: result })
+
+  @check_ins = @check_ins +% 1
+  @check_ins
+}
+
+internal fn Stripe.turn_count(self, _lock: Int) -> Int { @turns }
+
+internal fn Stripe.count_turn(edit self, _lock: Int) {
+  claim identical(self, Stripe { ..old self, turns: @turns })
+
+  @turns = @turns +% 1
 }
 
 internal fn Stripe.apply(

@@ -96,10 +96,21 @@ fn time_mix(thread_count: Int, call_size: Int, percent_changed: Int) -> Duration
   }
 }
 
+fn time_moves(thread_count: Int) -> Duration {
+  with Shards = sharded_map.new() {
+    fill(100_000)
+    time(() => cores.each(thread_count, thread => {
+      var map = Handle.new(), rng = random.new(thread)
+      for _ in 0..1_000_000 / thread_count { map.move(rng.below(100_000), rng.below(100_000)) }
+    }))
+  }
+}
+
 fn check_threads() {
   compare("reading on 64 threads", () => time_reads(1), () => time_reads(64))
   compare("changing on 200 threads", () => time_changes(1), () => time_changes(200))
-  for call_size in [2, 5, 8, 12, 60] {
+  compare("moving on 200 threads", () => time_moves(1), () => time_moves(200))
+  for call_size in [2, 3, 5, 8, 12, 60] {
     for percent_changed in [0, 10, 100] {
       for thread_count in [4, 200] {
         compare(

@@ -92,8 +92,14 @@ pub type Handle {
   // Calls on several keys reuse these, so that they needn't allocate.
   locks: List<Int> = [],
   values: List<Int?> = [],
+  versions: List<Int> = [],
   lookout: Lookout = Lookout {},
+  locked_reads_due: Size = 0,
 }
+
+// Once a read of several keys has met a write, this many more go straight to holding their locks
+// together. Where writes are common, trying without that every time would only cost more.
+const locked_reads_after_miss = 15
 
 pub fn Handle.new() -> Handle { Handle { routes: Routes.new() } }
 
@@ -134,21 +140,42 @@ pub fn Handle.update(edit self, key: Int, take change: Change) -> ignorable Int?
 
 // Returns the values that several keys all had at one moment, in the order of the keys.
 pub fn Handle.get_many(edit self, keys: [Int]) -> List<Int?> uses Shards {
-  claim last read_values(asked, _, found) returned true and asked == keys and found == result
-  claim never uses Shards except [Shards.get, Shards.prefetch, Handle.line_up, count_turn]
+  claim (last read_unchanged(asked, _, _, found) returned true
+      and asked == keys
+      and found == result)
+    or (last read_values(asked, _, found) returned true and asked == keys and found == result)
+  claim never uses Shards except [
+    read_unchanged,
+    Shards.get,
+    Shards.prefetch,
+    Shards.watch,
+    Handle.line_up,
+    count_turn,
+  ]
 
   var values = List<Int?>()
   values.reserve_exact(keys.size)
+  is_hopeful = @locked_reads_due == 0
   loop {
+    if is_hopeful and read_unchanged(keys, @routes, edit @versions, edit values) { return values }
+
     counting = @line_up(keys)
     atomic Shards[..@locks] {
       count_turn(@locks[..counting])
-      if read_values(keys, edit @routes, edit values) { break }
+      if read_values(keys, edit @routes, edit values) {
+        // Until these are written again, reads needn't hold them together.
+        if is_hopeful {
+          for lock in @locks { Shards.watch(lock) }
+        }
+
+        break
+      }
     }
 
     @find_locks(keys)
   }
 
+  @locked_reads_due = if is_hopeful { locked_reads_after_miss } else { @locked_reads_due - 1 }
   values
 }
 
@@ -283,6 +310,49 @@ fn Handle.find_locks(edit self, keys: [Int]) {
   for key in keys {
     if not replace(edit is_found[lane_of(key)], true) { _ = @get(key) }
   }
+}
+
+// Reads each key's value with one lock at a time, which other readers can share. It finds a version
+// for every key before it reads any, so these are the values that they all had between the passes.
+// Returns false if some key has no version that lasts that long.
+fn read_unchanged(
+  keys: [Int],
+  routes: Routes,
+  edit versions: List<Int>,
+  edit values: List<Int?>,
+) -> Bool {
+  claim before Shards.get_at_version(lock, key, version) {
+    Shards.version_for.calls.size == keys.size
+      and Shards.version_for.calls.get(Shards.get_at_version.calls.size) is some(call)
+      and call.args.lock == lock
+      and call.args.key == key
+      and call.result == some(some(version))
+  }
+
+  claim if result {
+    values.size == keys.size
+      and Shards.get_at_version.calls.size == keys.size
+      and every at, call in Shards.get_at_version.calls {
+        call.args.key == keys[at] and call.result == some(:current(values[at]))
+      }
+  }
+
+  claim never uses Shards except [Shards.version_for, Shards.get_at_version]
+
+  versions.clear()
+  for key in keys {
+    version = Shards.version_for(routes.lock_for(key), key) else return false
+    versions.push(version)
+  }
+
+  values.clear()
+  for at, key in keys {
+    :current(value) =
+      Shards.get_at_version(routes.lock_for(key), key, versions[at]) else return false
+    values.push(value)
+  }
+
+  true
 }
 
 // Reads each key's value, inside a block that holds the locks which `routes` name for them. Returns

@@ -22,6 +22,10 @@ pub port type Stripe {
   // Calls on several keys tell from these how busy the others are. Both wrap around.
   check_ins: u32 = 0,
   turns: u32 = 0,
+  // While the stripe is watched, its version stands for its values. A write ends that, and only the
+  // first one has to store anything, so writes don't take this out of other cores' caches.
+  is_watched: Bool = false,
+  version: Int = 0,
 }
   claim @lock <= @end <= lane_count and (@end - @lock <= 1 or @directory.depth == 0)
   // No key is left behind in a stripe that doesn't answer for it.
@@ -35,6 +39,14 @@ pub port type Stripe {
       and @end == old @end
       and @seed == old @seed
       and @max_shard_size == old @max_shard_size
+  }
+  // A version is never used again, and no key's value changes while one is current.
+  claim every method except [adopt] {
+    @version > old @version
+      or (@version == old @version
+        and if @is_watched {
+          old @is_watched and every key: Int { @value_of(key) == (old self).value_of(key) }
+        })
   }
 
 // What the stripe has under a key.
@@ -71,6 +83,8 @@ spec fn has_distinct_keys(entries: [Entry]) -> Bool {
 // caller to split the stripe. That takes a second lock, which a method can't do.
 internal type Reply = done(Int?) | crowded(Int?) | moved
 
+internal type VersionReply = current(Int?) | ended
+
 // How many of a batch's operations a stripe made.
 internal data Progress { count: Int, is_split_due: Bool }
 
@@ -103,6 +117,31 @@ internal fn Stripe.get(self, _lock: Int, key: Int, edit routes: Routes) -> Reply
 internal fn Stripe.prefetch(self, _lock: Int, key: Int) {
   hash = hash_of(key, @seed)
   @directory.shard_for(hash).prefetch(hash)
+}
+
+// Starts a new version, unless one is current.
+internal fn Stripe.watch(edit self, _lock: Int) {
+  claim identical(self, Stripe { ..old self, is_watched: true, version: @version })
+
+  if not @is_watched { (@is_watched, @version) = (true, @version + 1) }
+}
+
+// Returns the current version, if there is one and the key is here. It also starts to load the key.
+internal fn Stripe.version_for(self, lock: Int, key: Int) -> Int? {
+  claim result == if @is_watched and @holds(key) { some(@version) } else { none }
+
+  if not @is_watched or not @holds(key) { return none }
+  @prefetch(lock, key)
+  @version
+}
+
+// Reads a key, unless the version that was found for it has ended.
+internal fn Stripe.get_at_version(self, _lock: Int, key: Int, version: Int) -> VersionReply {
+  claim (result is :ended) == not (@is_watched and @version == version and @holds(key))
+  claim result is :ended or result == :current(@value_of(key))
+
+  if not @is_watched or @version != version or not @holds(key) { return :ended }
+  :current(@directory.get(hash_of(key, @seed)))
 }
 
 internal fn Stripe.check_in(edit self, _lock: Int) -> u32 {
@@ -279,6 +318,7 @@ internal fn Stripe.split_off(edit self, _lock: Int, spare: Lock) -> Stripe? {
   }
 
   if not @is_crowded() or @middle() != spare { return none }
+  @end_version()
   @routes.assign(spare, @end)
   var leaving = @directory.split_off(hash => lane_of(key_of(hash, @seed)) >= spare)
   prove every key: Int { key_of(hash_of(key, @seed), @seed) == key } by {
@@ -381,6 +421,7 @@ internal fn Stripe.sweep_from(edit self, _lock: Int, first: u64, rule: Rule) -> 
     keys_match_hashes(@seed)
   }
 
+  @end_version()
   shard = @directory.shard_for(first)
   stop = Stop { end: @end, next: shard.next_range(first) }
   items = shard.items()
@@ -415,6 +456,10 @@ fn Stripe.is_crowded(self) -> Bool {
   @has_spare_lock() and @directory.shard_at(0).size() > @max_shard_size
 }
 
+inline fn Stripe.end_version(edit self) {
+  if @is_watched { @is_watched = false }
+}
+
 fn Stripe.middle(self) -> Lock { (@lock + @end) / 2 }
 
 // Makes an operation on a key that this stripe holds, and returns the value that the key had.
@@ -428,6 +473,7 @@ inline fn Stripe.make(edit self, operation: Operation) -> Int? {
   }
 
   if operation is :get(_) { return @directory.get(hash) }
+  @end_version()
   is_split_here = not @has_spare_lock()
   previous = @directory.update(hash, value => operation.applied_to(value))
   position = @directory.position_of(hash)

@@ -2,7 +2,7 @@
 // don't run side by side.
 import cores
 import random
-import sharded_map { Handle, Shards }
+import sharded_map { Entry, Handle, Options, Shards }
 
 data Broken { rule: Text }
 
@@ -123,4 +123,84 @@ fn check_threads() {
   }
 }
 
-fn main() { check_threads() }
+// Putting back
+
+fn drop(_key: Int, _value: Int) -> Int? { none }
+
+fn set_to_one(edit values: [Int?]) { values.fill(1) }
+
+fn in_order(key_count: Int) -> List<Entry> {
+  List.filled_by(key_count, key => Entry { key, value: key })
+}
+
+fn export_of(key_count: Int, options: Options) -> List<Entry> {
+  with Shards = sharded_map.new(options) {
+    fill(key_count)
+    var walk = Handle.new().walk(), entries = List<Entry>()
+    loop {
+      piece = walk.next_piece(1000)
+      if piece.is_empty() { return entries }
+      entries.extend(piece)
+    }
+  }
+}
+
+fn put_each(entries: [Entry]) {
+  var map = Handle.new()
+  for entry in entries { map.put(entry.key, entry.value) }
+}
+
+fn time_restore(entries: [Entry], options: Options) -> Duration {
+  with Shards = sharded_map.new(options) {
+    taken = time(() => put_each(entries))
+    ensure(Handle.new().entries() == in_order(entries.size), "each key holds itself")
+    taken
+  }
+}
+
+fn time_sweep_and_restore(key_count: Int, options: Options) -> Duration {
+  with Shards = sharded_map.new(options) {
+    fill(key_count)
+    var removed = List<Entry>()
+    Handle.new().sweep_into(drop, edit removed)
+    taken = time(() => put_each(removed))
+    ensure(Handle.new().entries() == in_order(key_count), "each key is back")
+    taken
+  }
+}
+
+fn time_one_change(entries: [Entry]) -> Duration {
+  with Shards = sharded_map.new() {
+    var map = Handle.new()
+    keys = entries.map(entry => entry.key)
+    taken = time(() => map.update_many(keys, set_to_one) catch _ { panic("they differ") })
+    ensure(map.size() == keys.size and map.entries().all(entry => entry.value == 1), "each holds 1")
+    taken
+  }
+}
+
+fn check_restoring() {
+  large_shards = Options { max_shard_size: 100_000 }
+  sorted = in_order(4_000_000)
+  usual = time_restore(sorted, large_shards)
+  compare(
+    "restoring an export",
+    () => usual,
+    () => time_restore(export_of(4_000_000, large_shards), large_shards),
+  )
+  compare(
+    "putting back what a sweep removed",
+    () => usual,
+    () => time_sweep_and_restore(4_000_000, large_shards),
+  )
+  compare(
+    "restoring by one change",
+    () => time_one_change(sorted),
+    () => time_one_change(export_of(4_000_000, Options {})),
+  )
+}
+
+fn main() {
+  check_restoring()
+  check_threads()
+}

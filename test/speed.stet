@@ -2,7 +2,7 @@
 // don't run side by side.
 import cores
 import random
-import sharded_map { Entry, Handle, Options, Shards }
+import sharded_map { Entry, Handle, Operation, Options, Shards }
 
 data Broken { rule: Text }
 
@@ -200,7 +200,73 @@ fn check_restoring() {
   )
 }
 
+// The ways in which a caller might put back what the map gave.
+type Way = as_given | reversed | in_batches | by_threads | into_the_rest
+
+fn drop_odd(key: Int, value: Int) -> Int? {
+  if key % 2 == 1 { none } else { value }
+}
+
+fn time_way(way: Way, entries: [Entry], options: Options) -> Duration {
+  with Shards = sharded_map.new(options) {
+    var map = Handle.new()
+    if way is :into_the_rest {
+      fill(entries.size)
+      map.sweep(drop_odd)
+    }
+
+    taken = time(() => match way {
+      :as_given | :into_the_rest => put_each(entries)
+      :reversed => put_each(entries.reversed())
+      :in_batches => for chunk in entries.chunks(1024) {
+        map.submit(chunk.map(entry => Operation.put(entry.key, entry.value)))
+      }
+      :by_threads => cores.each(4, thread => {
+        put_each(entries[thread * entries.size / 4..(thread + 1) * entries.size / 4])
+      })
+    })
+
+    ensure(map.entries() == in_order(entries.size), "each key holds itself")
+    taken
+  }
+}
+
+// How long it takes to read the keys that are left once a walk's first half has been swept away.
+fn time_reading_the_rest(entries: [Entry], options: Options) -> Duration {
+  with Shards = sharded_map.new(options) {
+    fill(entries.size)
+    var map = Handle.new()
+    for entry in entries[..entries.size / 2] { map.remove(entry.key) }
+    map.sweep(keep)
+    time(() => for key in 0..entries.size { _ = map.get(key) })
+  }
+}
+
+fn keep(_key: Int, value: Int) -> Int? { value }
+
+fn check_any_order() {
+  sorted = in_order(500_000)
+  for (initial_shards, max_shard_size) in [(64, 16), (64, 300), (64, 3000), (1, 1_000_000)] {
+    options = Options { initial_shards, max_shard_size }
+    walked = export_of(sorted.size, options)
+    for way in Way.all {
+      compare(
+        "putting back {way.name} with a limit of {max_shard_size}",
+        () => time_way(way, sorted, options),
+        () => time_way(way, walked, options),
+      )
+    }
+
+    compare(
+      "reading what a walk left with a limit of {max_shard_size}",
+      () => time_reading_the_rest(sorted, options),
+      () => time_reading_the_rest(walked, options),
+    )
+  }
+}
+
 fn main() {
+  check_any_order()
   check_restoring()
   check_threads()
 }

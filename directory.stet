@@ -5,6 +5,7 @@
 
 part proofs/directory
 
+import ./hash { hash_of, key_of, keys_match_hashes }
 import ./shard { Depth, Item, Shard, prefix_of, value_in }
 
 // Keys that were chosen to collide could otherwise double the index until memory ran out. A shard
@@ -149,6 +150,31 @@ internal inline fn Directory.split_off(edit self, leaves: fn(u64) -> Bool) -> Di
   claim @size() + result.size() == (old self).size() and @depth == 0 and result.depth == 0
 
   Directory.new(@shards[@index[0]].split_off(leaves))
+}
+
+// Returns the same entries under another seed's hashes, in arrays that are no larger than they
+// need. With no `max_size`, they're all in one shard.
+internal fn Directory.rehashed(self, from: u64, to: u64, max_size: Int?) -> Directory {
+  claim every key: Int {
+    result.value_of(hash_of(key, to)) == @value_of(hash_of(key, from))
+  }
+
+  claim result.size() == @size()
+  claim if max_size is some(limit) { result.is_settled(limit) } else { result.depth == 0 }
+
+  var directory = Directory.new(Shard.new())
+  for shard in @shards {
+    for item in shard.items() {
+      hash = hash_of(key_of(item.hash, from), to)
+      _ = directory.update(hash, _ => item.value)
+      if max_size is some(limit) and directory.shard_for(hash).size() > limit {
+        directory.split_while_crowded(directory.position_of(hash), limit)
+      }
+    }
+  }
+
+  for edit shard in directory.shards { shard.refill(shard.items()) }
+  directory
 }
 
 // Splits the shard at a position, and then its halves, until none has more than `max_size` keys or

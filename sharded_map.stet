@@ -12,6 +12,7 @@ pub module
 
 part batch
 part move
+part reseeding
 part stripe
 part sweep
 part waiting
@@ -21,7 +22,7 @@ part proofs/reading_back
 part proofs/splitting
 part proofs/visiting
 
-import ./cursor { Cursor, Start, Stop }
+import ./cursor { Cursor, Place, Start, Stop, is_behind }
 import ./directory { Directory, shard_answers_for_range }
 import ./hash { hash_of, key_comes_back, key_of, keys_match_hashes }
 import ./routes { Lock, Routes, lane_count, lane_of }

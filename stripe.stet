@@ -15,6 +15,7 @@ pub port type Stripe {
   end: Int,
   // It has just one shard for as long as the stripe has several lanes.
   directory: Directory,
+  // It starts as the map's, and changes if the keys bunch up.
   seed: u64,
   max_shard_size: ShardSize,
   // These may be out of date about other stripes' lanes, but then they name a lock that knows more.
@@ -35,10 +36,7 @@ pub port type Stripe {
   // With no lock to spare, no call leaves a shard crowded that could be split.
   claim @end - @lock > 1 or @directory.is_settled(@max_shard_size)
   claim every method except [split_off, adopt] {
-    @lock == old @lock
-      and @end == old @end
-      and @seed == old @seed
-      and @max_shard_size == old @max_shard_size
+    @lock == old @lock and @end == old @end and @max_shard_size == old @max_shard_size
   }
   // A version is never used again, and no key's value changes while one is current.
   claim every method except [adopt] {
@@ -64,9 +62,9 @@ spec fn Stripe.follows(self, before: Stripe, operation: Operation) -> Bool {
       == Int(@value_of(key) is not none) - Int(before.value_of(key) is not none)
 }
 
-// Whether a step of a sweep or a walk, from one hash to its stop, goes past a key.
-spec fn Stripe.passes(self, key: Int, first: u64, stop: Stop) -> Bool {
-  @holds(key) and first <= hash_of(key, @seed) and is_before(hash_of(key, @seed), stop.next)
+// Whether a step of a sweep or a walk, from one place to its stop, goes past a key.
+spec fn Stripe.passes(self, key: Int, place: Place, stop: Stop) -> Bool {
+  @holds(key) and not place.has_passed(key) and is_behind(key, stop.next)
 }
 
 spec fn has_key(entries: [Entry], key: Int) -> Bool {
@@ -360,42 +358,50 @@ internal fn Stripe.copy_entries(self, _lock: Int, edit entries: List<Entry>) {
   }
 }
 
-// Copies up to `max_count` entries out of one shard, from a hash on.
-internal fn Stripe.read_from(self, _lock: Int, first: u64, max_count: PieceSize) -> Reading {
-  claim result.stop.end == @end and is_before(first, result.stop.next)
+// Copies up to `max_count` entries out of one shard, from a place on.
+internal fn Stripe.read_from(self, _lock: Int, place: Place, max_count: PieceSize) -> Reading {
+  claim result.stop.end == @end and result.stop.is_beyond(place, @seed)
   claim result.entries.size <= max_count
 
   // It gives each key that it passes once, with its value, and no other.
   claim every entry in result.entries {
-    @passes(entry.key, first, result.stop) and @value_of(entry.key) == entry.value
+    @passes(entry.key, place, result.stop) and @value_of(entry.key) == entry.value
   }
 
   claim has_distinct_keys(result.entries)
   claim every key: Int {
-    if @passes(key, first, result.stop) and @value_of(key) is not none {
+    if @passes(key, place, result.stop) and @value_of(key) is not none {
       has_key(result.entries, key)
     }
   }
 
+  here = place.under(@seed)
+  first = here.first
   proof {
     shard_answers_for_range(@directory, first)
     keys_match_hashes(@seed)
   }
 
   Page { items, next } = take @directory.shard_for(first).page_from(first, max_count)
-  entries = items.map(item => Entry { key: key_of(item.hash, @seed), value: item.value })
   proof items_are_found(items)
-  Reading { entries, stop: Stop { end: @end, next } }
+  ahead = if here.earlier.is_empty() {
+    items
+  } else {
+    items.filter(item => here.is_ahead(item.hash))
+  }
+
+  entries = ahead.map(item => Entry { key: key_of(item.hash, @seed), value: item.value })
+  Reading { entries, stop: Stop { end: @end, next: here.moved_to(next) } }
 }
 
-// Sweeps one shard from a hash on, and rebuilds it at the size that's left.
-internal fn Stripe.sweep_from(edit self, _lock: Int, first: u64, rule: Rule) -> SweptShard {
-  claim result.stop.end == @end and is_before(first, result.stop.next)
+// Sweeps one shard from a place on, and rebuilds it at the size that's left.
+internal fn Stripe.sweep_from(edit self, _lock: Int, place: Place, rule: Rule) -> SweptShard {
+  claim result.stop.end == @end and result.stop.is_beyond(place, @seed)
 
   // Each key that it passes gets what one call of the change makes of it, and no other is touched.
   claim every key: Int {
     @value_of(key)
-      == if @passes(key, first, result.stop) {
+      == if @passes(key, place, result.stop) {
         rule.leaves(key, (old self).value_of(key))
       } else {
         (old self).value_of(key)
@@ -416,6 +422,8 @@ internal fn Stripe.sweep_from(edit self, _lock: Int, first: u64, rule: Rule) -> 
 
   claim @directory.size() == old @directory.size() - result.removed.size
 
+  here = place.under(@seed)
+  first = here.first
   proof {
     shard_answers_for_range(@directory, first)
     keys_match_hashes(@seed)
@@ -423,13 +431,13 @@ internal fn Stripe.sweep_from(edit self, _lock: Int, first: u64, rule: Rule) -> 
 
   @end_version()
   shard = @directory.shard_for(first)
-  stop = Stop { end: @end, next: shard.next_range(first) }
+  stop = Stop { end: @end, next: here.moved_to(shard.next_range(first)) }
   items = shard.items()
-  Revision { kept, visited, changed, removed } = take revise(items, first, @seed, rule)
+  Revision { kept, visited, changed, removed } = take revise(items, here, rule)
   prove every item in kept { value_in(items, item.hash) is not none }
   prove every hash: u64 { shard.covers(hash) or value_in(items, hash) is none }
   @directory.refill(first, kept)
-  SweptShard { visited, changed, removed, stop }
+  SweptShard { visited, changed, removed, first, stop }
 }
 
 // Merges a hash's shard with its other half if they're small enough, and returns whether it did.

@@ -26,8 +26,14 @@ spec fn Rule.leaves(self, key: Int, value: Int?) -> Int? {
 
 spec fn is_int(number: Int) -> Bool { Int.min_value() <= number <= Int.max_value() }
 
-// What a sweep did to one shard.
-internal data SweptShard { visited: Int, changed: Int, removed: List<Entry>, stop: Stop }
+// What a sweep did to one shard, which it began at the hash `first`.
+internal data SweptShard {
+  visited: Int,
+  changed: Int,
+  removed: List<Entry>,
+  first: u64,
+  stop: Stop,
+}
 
 // Replaces each entry's value by what `change` makes of it, and gives back the memory that the map
 // no longer needs. Pass a named function, with a _ for the key and for the value if it has other
@@ -69,9 +75,9 @@ fn sweep_shards(rule: Rule, hands_back: Bool, edit removed: List<Entry>) -> Swee
   // Each step starts where the cursor says, and moves it to where the step stopped, until it ends.
   claim before Cursor.advance(moved, start, stop) {
     moved.next_start() == start
-      and last Shards.sweep_from(lock, first, _) returned swept
+      and last Shards.sweep_from(lock, place, _) returned swept
       and lock == start.lock
-      and first == start.first
+      and place == start.place
       and swept.stop == stop
   }
 
@@ -81,7 +87,7 @@ fn sweep_shards(rule: Rule, hands_back: Bool, edit removed: List<Entry>) -> Swee
   var cursor = Cursor.new(), counts = SweepCounts { visited: 0, changed: 0, removed: 0 }
   var has_merged = [false; lane_count]
   while cursor.next_start() is some(start) {
-    swept = Shards.sweep_from(start.lock, start.first, rule)
+    swept = Shards.sweep_from(start.lock, start.place, rule)
     counts.visited += swept.visited
     counts.changed += swept.changed
     counts.removed += swept.removed.size
@@ -91,7 +97,7 @@ fn sweep_shards(rule: Rule, hands_back: Bool, edit removed: List<Entry>) -> Swee
 
     // Each merge takes the lock anew. Whichever of two halves changes last is then tried with the
     // other, so one pass finds every merge.
-    while Shards.merge(start.lock, start.first) { has_merged[start.lock] = true }
+    while Shards.merge(start.lock, swept.first) { has_merged[start.lock] = true }
 
     if swept.stop.next is none and has_merged[start.lock] { Shards.trim(start.lock) }
     cursor.advance(start, swept.stop)
@@ -107,25 +113,26 @@ data Revision {
   removed: List<Entry> = [],
 }
 
-// Works out what a sweep leaves of a shard's entries. It has already passed those before `first`.
-fn revise(items: [Item], first: u64, seed: u64, rule: Rule) -> Revision {
+// Works out what a sweep leaves of a shard's entries. It has already passed some of them.
+fn revise(items: [Item], place: Place, rule: Rule) -> Revision {
   proved require are_rising(items)
-  claim result.keeps_what_is_left(items, first, seed, rule)
-  claim result.lists_what_is_gone(items, seed)
-  claim result.visited == items.count(item => item.hash >= first)
+  claim result.keeps_what_is_left(items, place, rule)
+  claim result.lists_what_is_gone(items, place.seed)
+  claim result.visited == items.count(item => not place.has_passed(key_of(item.hash, place.seed)))
   claim result.changed == result.kept.count(item => value_in(items, item.hash) != item.value)
 
   var revision = Revision {}
   revision.kept.reserve_exact(items.size)
   proof {
-    keys_match_hashes(seed)
+    keys_match_hashes(place.seed)
     items_are_found(items)
   }
 
   for done, item in items {
-    invariant revision.keeps_what_is_left(items[..done], first, seed, rule)
-    invariant revision.lists_what_is_gone(items[..done], seed)
-    invariant revision.visited == items[..done].count(each => each.hash >= first)
+    invariant revision.keeps_what_is_left(items[..done], place, rule)
+    invariant revision.lists_what_is_gone(items[..done], place.seed)
+    invariant revision.visited
+      == items[..done].count(each => not place.has_passed(key_of(each.hash, place.seed)))
     invariant revision.changed
       == revision.kept.count(each => value_in(items, each.hash) != each.value)
     invariant every kept in revision.kept {
@@ -138,12 +145,12 @@ fn revise(items: [Item], first: u64, seed: u64, rule: Rule) -> Revision {
         == if hash == item.hash { some(item.value) } else { value_in(items[..done], hash) }
     }
 
-    if item.hash < first {
+    if not place.is_ahead(item.hash) {
       revision.kept.push(item)
       continue
     }
 
-    key = key_of(item.hash, seed)
+    key = key_of(item.hash, place.seed)
     revision.visited += 1
     if rule.change(key, item.value) is some(value) {
       revision.changed += Int(value != item.value)
@@ -156,17 +163,11 @@ fn revise(items: [Item], first: u64, seed: u64, rule: Rule) -> Revision {
   revision
 }
 
-spec fn Revision.keeps_what_is_left(
-  self,
-  items: [Item],
-  first: u64,
-  seed: u64,
-  rule: Rule,
-) -> Bool {
+spec fn Revision.keeps_what_is_left(self, items: [Item], place: Place, rule: Rule) -> Bool {
   are_rising(@kept) and every hash: u64 {
     value_in(@kept, hash)
-      == if hash >= first {
-        rule.leaves(key_of(hash, seed), value_in(items, hash))
+      == if not place.has_passed(key_of(hash, place.seed)) {
+        rule.leaves(key_of(hash, place.seed), value_in(items, hash))
       } else {
         value_in(items, hash)
       }

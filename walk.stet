@@ -36,9 +36,9 @@ pub fn Walk.next_piece(edit self, max_size: PieceSize) -> List<Entry> uses Shard
   // Each step starts where the cursor says, and moves it to where the step stopped.
   claim before Cursor.advance(cursor, start, stop) {
     cursor.next_start() == start
-      and last Shards.read_from(lock, first, _) returned reading
+      and last Shards.read_from(lock, place, _) returned reading
       and lock == start.lock
-      and first == start.first
+      and place == start.place
       and reading.stop == stop
   }
 
@@ -47,7 +47,7 @@ pub fn Walk.next_piece(edit self, max_size: PieceSize) -> List<Entry> uses Shard
   var piece = List<Entry>()
   while piece.size < max_size and @cursor.next_start() is some(start) {
     // The piece only grows once the lock is let go, since that may copy all of it.
-    reading = Shards.read_from(start.lock, start.first, max_size - piece.size)
+    reading = Shards.read_from(start.lock, start.place, max_size - piece.size)
     piece.extend(reading.entries)
     @cursor.advance(start, reading.stop)
   }

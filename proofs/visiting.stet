@@ -7,33 +7,25 @@ spec fn suits(cursor: Cursor, stripes: [Stripe]) -> Bool {
   every stripe in stripes { cursor.is_level(stripe.lock, stripe.end) }
 }
 
-spec fn has_passed(cursor: Cursor, key: Int, seed: u64) -> Bool {
-  cursor.has_passed(lane_of(key), hash_of(key, seed))
-}
-
 // Moves a cursor as one step of a sweep or a walk does, wherever that stops. It's only here for its
 // claims, which are about the whole map. A new cursor suits any map, a split keeps it suited, and
 // no other call changes a stripe's lanes.
-internal fn step_with_all_locked(stripes: [Stripe], edit cursor: Cursor, next: u64?) -> Start? {
+internal fn step_with_all_locked(stripes: [Stripe], edit cursor: Cursor, next: Place?) -> Start? {
   proved require divide_lanes(stripes) and suits(cursor, stripes)
   claim suits(cursor, stripes)
 
   // Each key that the step passes is passed for the first time, and the cursor skips no other.
-  claim if result is some(start) and is_before(start.first, next) {
-    every key: Int {
-      Int(has_passed(cursor, key, stripes[start.lock].seed))
-          - Int(has_passed(old cursor, key, stripes[start.lock].seed))
-        == Int(stripes[start.lock].passes(key, start.first, Stop {
-          end: stripes[start.lock].end,
-          next,
-        }))
+  claim if result is some(start) {
+    stripe = stripes[start.lock]
+    stop = Stop { end: stripe.end, next }
+    not stop.is_beyond(start.place, stripe.seed) or every key: Int {
+      Int(cursor.has_passed(key)) - Int((old cursor).has_passed(key))
+        == Int(stripe.passes(key, start.place, stop))
     }
   }
 
   // It only ends once it has passed every key.
-  claim result is not none or every key: Int {
-    every seed: u64 { has_passed(cursor, key, seed) }
-  }
+  claim result is not none or every key: Int { cursor.has_passed(key) }
 
   start = try cursor.next_start()
 

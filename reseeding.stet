@@ -6,6 +6,48 @@
 
 part of sharded_map
 
+// With hashes that are spread evenly, a key costs well under this many slots on average.
+const usual_slots = 32
+
+// Only one key in this many is measured. Rebuilding costs about as much for each key as passing
+// this many slots, so a rebuild is due once the samples have wasted one slot for each key. Then
+// neither bunched keys nor rebuilds can cost much more than the other would have.
+const sample_step = 32
+
+// Measures what it took to add a key that was absent, if it was added and is one of the samples.
+inline fn Stripe.note_added(edit self, hash: u64) {
+  if hash % sample_step == 0 and @directory.get(hash) is not none {
+    @note_waste(hash, @directory.shard_for(hash).run_from(hash) - usual_slots)
+  }
+}
+
+// Measures what it takes to find the keys of a shard that a sweep has rebuilt. It may have been
+// left with just those that a walk hadn't reached.
+internal fn Stripe.check_spread(edit self, _lock: Int, hash: u64) {
+  claim every key: Int { @value_of(key) == (old self).value_of(key) }
+  claim @directory.size() == old @directory.size()
+
+  @note_waste(hash, @directory.shard_for(hash).excess_distance(sample_step, usual_slots))
+}
+
+// Counts some slots that were passed in a hash's shard. Keys that cost less than usual make up for
+// others, so ordinary use never adds up to a rebuild.
+fn Stripe.note_waste(edit self, hash: u64, slot_count: Int) {
+  claim every key: Int { @value_of(key) == (old self).value_of(key) }
+  claim @directory.size() == old @directory.size()
+  claim identical(self, Stripe { ..old self, directory: @directory, seed: @seed, waste: @waste })
+
+  if slot_count <= 0 and @waste == 0 { return }
+  @waste = max(@waste + slot_count, 0)
+
+  // Counting the other shards' keys would take too long, so they're taken to be full.
+  key_count = @directory.shard_for(hash).size() + (@directory.shards.size - 1) * @max_shard_size
+  if @waste > key_count {
+    @reseed()
+    @waste = 0
+  }
+}
+
 // Hashes all of the keys again under the next seed, into shards that are as a sweep leaves them.
 fn Stripe.reseed(edit self) {
   claim every key: Int { @value_of(key) == (old self).value_of(key) }

@@ -1,3 +1,5 @@
+import cores
+
 fn plus_one(_key: Int, value: Int) -> Int? { value + 1 }
 
 // A stripe with 300 keys that each hold themselves. It has all of the lanes, or just the first.
@@ -57,4 +59,75 @@ test "a walk and a sweep pass each key once, however often the seed changes betw
 
   expect seen.sorted() == keys
   for key in keys { expect stripe.get(0, key, edit routes) == :done(key + 1) }
+}
+
+// Keys in the order that a walk of a map with the seed 0 would give them.
+fn in_walk_order(count: Int) -> List<Int> {
+  List.filled_by(count, key => key).sorted_by(key => hash_of(key, 0))
+}
+
+fn one_shard() -> Stripe {
+  Stripe.new(0, Routes.new(), Options { max_shard_size: 1_000_000 })
+}
+
+test "keys that come in order of hash get one new seed, and never make a long run" {
+  keys = if each(false, true) { in_walk_order(20_000) } else { in_walk_order(20_000).reversed() }
+  var stripe = one_shard(), routes = Routes.new(), seeds = Set<u64>()
+  for key in keys {
+    _ = stripe.apply(0, :put(key, 1), edit routes)
+    expect stripe.directory.shard_at(0).run_from(hash_of(key, stripe.seed)) < 1000
+    seeds.add(stripe.seed)
+  }
+
+  expect seeds.size == 2
+}
+
+test "ordinary keys never get a new seed, even if they keep turning over in a full array" {
+  size = each(100, 1000, 3000)
+  var stripe = one_shard(), routes = Routes.new()
+  for key in 0..size { _ = stripe.apply(0, :put(key, 1), edit routes) }
+  _ = stripe.sweep_from(0, Place {}, Rule { change: plus_one })
+  stripe.check_spread(0, 0)
+  for key in 0..100_000 {
+    _ = stripe.apply(0, :remove(key), edit routes)
+    _ = stripe.apply(0, :put(key + size, 1), edit routes)
+  }
+
+  expect stripe.seed == 0
+}
+
+test "a sweep spreads out the keys that a walk hadn't reached" {
+  with Shards = new(Options { initial_shards: 1 }) {
+    var map = Handle.new()
+    for key in 0..3000 { map.put(key, 0) }
+    for key in in_walk_order(3000)[..2000] { map.remove(key) }
+    expect map.sweep(plus_one) == SweepCounts { visited: 1000, changed: 1000, removed: 0 }
+
+    var walk = map.walk()
+    expect walk.next_piece(1000).map(entry => entry.key) != in_walk_order(3000)[2000..]
+    expect map.array_bytes() <= 9 * (3 * 1000 + 16)
+  }
+}
+
+test "walks, sweeps and reads miss nothing while another thread's keys bring a new seed" {
+  keys = in_walk_order(20_000)[..400]
+  with Shards = new(Options { initial_shards: 1 }) {
+    var first = Handle.new()
+    for key in -8..0 { first.put(key, 0) }
+    simulate(only: [], () => cores.each(3, worker => {
+      var map = Handle.new(), walk = map.walk()
+      if worker == 0 {
+        map.submit(keys.map(key => Operation.put(key, 0)))
+      } else if worker == 1 {
+        map.sweep(plus_one)
+        expect map.get_many([-1, -8]) == [1, 1]
+      } else {
+        seen =
+          (walk.next_piece(3) + walk.next_piece(3) + walk.next_piece(500)).map(entry => entry.key)
+        expect Set.of(seen).size == seen.size and seen.count(key => key < 0) == 8
+      }
+    }))
+
+    expect first.size() == 408 and Shards.read_from(0, Place {}, 1).stop.next?.seed != 0
+  }
 }

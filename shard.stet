@@ -130,6 +130,25 @@ internal inline fn Shard.get(self, hash: u64) -> Int? {
   if @slots.hash_at(at) == hash { @slots.value_at(at) } else { none }
 }
 
+// How many entries lie between a hash's home and the next vacant slot. Adding its key has to pass
+// or move them all.
+internal fn Shard.run_from(self, hash: u64) -> Int {
+  var at = @home_of(hash)
+  while @slots.hash_at(at) != vacant { at += 1 }
+  at - @home_of(hash)
+}
+
+// How far the entry in each `step`th slot is past its home, beyond an allowance, in all.
+internal fn Shard.excess_distance(self, step: Int, allowance: Int) -> Int {
+  var total = 0
+  for sample in 0..@slots.count() / step {
+    hash = @slots.hash_at(sample * step)
+    if hash != vacant { total += max(sample * step - @home_of(hash) - allowance, 0) }
+  }
+
+  total
+}
+
 // Starts to load the slots that a search for a hash is likely to read.
 internal inline fn Shard.prefetch(self, hash: u64) {
   start = @home_of(hash)

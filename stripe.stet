@@ -17,6 +17,8 @@ pub port type Stripe {
   directory: Directory,
   // It starts as the map's, and changes if the keys bunch up.
   seed: u64,
+  // How much more time the keys have lately cost than they should, in sampled slots.
+  waste: Int = 0,
   max_shard_size: ShardSize,
   // These may be out of date about other stripes' lanes, but then they name a lock that knows more.
   routes: Routes,
@@ -489,6 +491,7 @@ inline fn Stripe.make(edit self, operation: Operation) -> Int? {
     @directory.split_while_crowded(position, @max_shard_size)
   }
 
+  if previous is none { @note_added(hash) }
   previous
 }
 

@@ -69,7 +69,7 @@ fn sweep_shards(rule: Rule, hands_back: Bool, edit removed: List<Entry>) -> Swee
         []
       }
 
-  claim never uses Shards except [Shards.sweep_from, Shards.merge, Shards.trim]
+  claim never uses Shards except [Shards.sweep_from, Shards.merge, Shards.check_spread, Shards.trim]
   claim before Shards.sweep_from(_, _, used) { identical(used, rule) }
 
   // Each step starts where the cursor says, and moves it to where the step stopped, until it ends.
@@ -98,6 +98,7 @@ fn sweep_shards(rule: Rule, hands_back: Bool, edit removed: List<Entry>) -> Swee
     // Each merge takes the lock anew. Whichever of two halves changes last is then tried with the
     // other, so one pass finds every merge.
     while Shards.merge(start.lock, swept.first) { has_merged[start.lock] = true }
+    Shards.check_spread(start.lock, swept.first)
 
     if swept.stop.next is none and has_merged[start.lock] { Shards.trim(start.lock) }
     cursor.advance(start, swept.stop)

@@ -2,7 +2,7 @@
 // don't run side by side.
 import cores
 import random
-import sharded_map { Entry, Handle, Operation, Options, Shards }
+import sharded_map { Entry, Handle, Operation, Options, PieceSize, Shards }
 
 data Broken { rule: Text }
 
@@ -265,7 +265,58 @@ fn check_any_order() {
   }
 }
 
+// Taking any entry
+
+// Removes up to `count` entries that a new walk gives, and returns them.
+fn take_any(edit map: Handle, count: PieceSize) -> List<Entry> {
+  var walk = map.walk()
+  entries = walk.next_piece(count)
+  for entry in entries { map.remove(entry.key) }
+  entries
+}
+
+fn time_emptying(key_count: Int, options: Options) -> Duration {
+  with Shards = sharded_map.new(options) {
+    fill(key_count)
+    var map = Handle.new(), sum = 0
+    taken = time(() => for _ in 0..key_count { sum += take_any(edit map, 1)[0].value })
+    ensure(sum == key_count * (key_count - 1) / 2, "each value is taken once")
+    ensure(take_any(edit map, 1).is_empty(), "nothing is left")
+    taken
+  }
+}
+
+fn time_evicting(key_count: Int, options: Options) -> Duration {
+  with Shards = sharded_map.new(options) {
+    fill(key_count)
+    var map = Handle.new()
+    taken = time(
+      () => for key in key_count..2 * key_count {
+        _ = take_any(edit map, 1)
+        map.put(key, key)
+      }
+    )
+
+    ensure(map.size() == key_count, "the cache stays full")
+    taken
+  }
+}
+
+fn check_taking() {
+  compare(
+    "emptying 500,000 keys",
+    () => time_emptying(5000, Options {}) * 100,
+    () => time_emptying(500_000, Options {}),
+  )
+  compare(
+    "evicting 100,000 keys",
+    () => time_evicting(1000, Options {}) * 100,
+    () => time_evicting(100_000, Options {}),
+  )
+}
+
 fn main() {
+  check_taking()
   check_any_order()
   check_restoring()
   check_threads()

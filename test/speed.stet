@@ -315,8 +315,46 @@ fn check_taking() {
   )
 }
 
+// Shrinks a map from its peak to some size. Then it keeps taking some entries and adding as many.
+fn time_turnover(peak: Int, size: Int, at_once: PieceSize, options: Options) -> Duration {
+  with Shards = sharded_map.new(options) {
+    fill(peak)
+    var map = Handle.new(), next = peak
+    for key in size..peak { map.remove(key) }
+    time(
+      () => while next < peak + 100_000 {
+        for _ in 0..at_once { _ = take_any(edit map, 1) }
+        for n in 0..at_once { map.put(next + n, 0) }
+        next += at_once
+      }
+    )
+  }
+}
+
+fn check_any_turnover() {
+  for (initial_shards, max_shard_size) in [(64, 16), (64, 3000), (1, 1_000_000)] {
+    options = Options { initial_shards, max_shard_size }
+
+    // A new walk may have to try every lock, even if the map has never had more than a few keys.
+    usual = time_turnover(1, 1, 1, Options { initial_shards: 128 })
+    compare(
+      "emptying with a limit of {max_shard_size}",
+      () => usual * 2,
+      () => time_emptying(200_000, options),
+    )
+    for (size, at_once) in [(300_000, 1), (300_000, 300), (1000, 10), (1, 1)] {
+      compare(
+        "taking {at_once} of {size} keys at a time with a limit of {max_shard_size}",
+        () => usual,
+        () => time_turnover(300_000, size, at_once, options),
+      )
+    }
+  }
+}
+
 fn main() {
   check_taking()
+  check_any_turnover()
   check_any_order()
   check_restoring()
   check_threads()

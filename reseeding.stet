@@ -3,15 +3,17 @@
 // A shard needs its keys' hashes to be spread evenly over its range. But a walk or a sweep gives
 // keys in order of hash, so if they're put back in that order, they bunch up at one end, and each
 // has to pass the rest. No order can do that under a seed that it didn't come from.
+//
+// Removing what walks give leaves long gaps in the same way, which a rebuild closes too.
 
 part of sharded_map
 
 // With hashes that are spread evenly, a key costs well under this many slots on average.
 const usual_slots = 32
 
-// Only one key in this many is measured. Rebuilding costs about as much for each key as passing
-// this many slots, so a rebuild is due once the samples have wasted one slot for each key. Then
-// neither bunched keys nor rebuilds can cost much more than the other would have.
+// Only one key in this many is measured. Rebuilding a slot costs about as much as passing this
+// many, so a rebuild is due once the samples have wasted as many slots as the stripe has. Then
+// neither the waste nor the rebuilds can cost much more than the other would have.
 const sample_step = 32
 
 // Measures what it took to add a key that was absent, if it was added and is one of the samples.
@@ -35,14 +37,20 @@ internal fn Stripe.check_spread(edit self, _lock: Int, hash: u64) {
 fn Stripe.note_waste(edit self, hash: u64, slot_count: Int) {
   claim every key: Int { @value_of(key) == (old self).value_of(key) }
   claim @directory.size() == old @directory.size()
-  claim identical(self, Stripe { ..old self, directory: @directory, seed: @seed, waste: @waste })
+  claim identical(self, Stripe {
+    ..old self,
+    directory: @directory,
+    seed: @seed,
+    floor: @floor,
+    waste: @waste,
+  })
 
   if slot_count <= 0 and @waste == 0 { return }
   @waste = max(@waste + slot_count, 0)
 
-  // Counting the other shards' keys would take too long, so they're taken to be full.
-  key_count = @directory.shard_for(hash).size() + (@directory.shards.size - 1) * @max_shard_size
-  if @waste > key_count {
+  // Counting the other shards' slots would take too long, so their limit stands in for that.
+  size = @directory.shard_for(hash).slot_count() + (@directory.shards.size - 1) * @max_shard_size
+  if @waste > size {
     @reseed()
     @waste = 0
   }
@@ -52,10 +60,10 @@ fn Stripe.note_waste(edit self, hash: u64, slot_count: Int) {
 fn Stripe.reseed(edit self) {
   claim every key: Int { @value_of(key) == (old self).value_of(key) }
   claim @directory.size() == old @directory.size()
-  claim identical(self, Stripe { ..old self, directory: @directory, seed: @seed })
+  claim identical(self, Stripe { ..old self, directory: @directory, seed: @seed, floor: @floor })
 
   seed = hash_of(Int.wrap(@seed), 0x9e37_79b9_7f4a_7c15)
   directory =
     @directory.rehashed(@seed, seed, if @has_spare_lock() { none } else { @max_shard_size })
-  (@directory, @seed) = (directory, seed)
+  (@directory, @seed, @floor) = (directory, seed, some(0))
 }

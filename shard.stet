@@ -120,6 +120,8 @@ internal fn Shard.new() -> Shard {
 
 internal fn Shard.size(self) -> Int { @tally[0] }
 
+internal fn Shard.slot_count(self) -> Int { @slots.count() }
+
 internal fn Shard.array_bytes(self) -> Int { @slots.byte_count() }
 
 internal inline fn Shard.get(self, hash: u64) -> Int? {
@@ -136,6 +138,14 @@ internal fn Shard.run_from(self, hash: u64) -> Int {
   var at = @home_of(hash)
   while @slots.hash_at(at) != vacant { at += 1 }
   at - @home_of(hash)
+}
+
+// About how many slots a page went over, given where it began and where it goes on.
+internal fn Shard.slots_between(self, first: u64, next: u64?) -> Int {
+  proved require @covers(first)
+
+  end = if next is some(hash) and next != @next_range(first) { @home_of(hash) } else { @home_count }
+  end - @home_of(first) + 1
 }
 
 // How far the entry in each `step`th slot is past its home, beyond an allowance, in all.

@@ -19,6 +19,9 @@ pub port type Stripe {
   seed: u64,
   // How much more time the keys have lately cost than they should, in sampled slots.
   waste: Int = 0,
+  // No key has a lower hash, and none stands for no keys at all. Walks raise it past the slots that
+  // they find vacant, so that the next needn't go over those again.
+  floor: u64? = 0,
   max_shard_size: ShardSize,
   // These may be out of date about other stripes' lanes, but then they name a lock that knows more.
   routes: Routes,
@@ -34,6 +37,9 @@ pub port type Stripe {
   // No key is left behind in a stripe that doesn't answer for it.
   claim every key: Int {
     @lock <= lane_of(key) < @end or @directory.value_of(hash_of(key, @seed)) is none
+  }
+  claim every hash: u64 {
+    if is_before(hash, @floor) { @directory.value_of(hash) is none }
   }
   // With no lock to spare, no call leaves a shard crowded that could be split.
   claim @end - @lock > 1 or @directory.is_settled(@max_shard_size)
@@ -377,14 +383,17 @@ internal fn Stripe.read_from(self, _lock: Int, place: Place, max_count: PieceSiz
     }
   }
 
+  floor = @floor else return Reading { entries: [], waste: 0, stop: Stop { end: @end, next: none } }
   here = place.under(@seed)
-  first = here.first
+  first = max(here.first, floor)
   proof {
     shard_answers_for_range(@directory, first)
     keys_match_hashes(@seed)
   }
 
-  Page { items, next } = take @directory.shard_for(first).page_from(first, max_count)
+  shard = @directory.shard_for(first)
+  Page { items, next } = take shard.page_from(first, max_count)
+  waste = max(shard.slots_between(first, next) - usual_slots * items.size, 0)
   proof items_are_found(items)
   ahead = if here.earlier.is_empty() {
     items
@@ -393,7 +402,19 @@ internal fn Stripe.read_from(self, _lock: Int, place: Place, max_count: PieceSiz
   }
 
   entries = ahead.map(item => Entry { key: key_of(item.hash, @seed), value: item.value })
-  Reading { entries, stop: Stop { end: @end, next: here.moved_to(next) } }
+  Reading { entries, waste, stop: Stop { end: @end, next: here.moved_to(next) } }
+}
+
+// Spares later walks some of what one has wasted on vacant slots. It raises the floor to the first
+// key, or past a shard that has none. Gaps that are further on add up to a rebuild.
+internal fn Stripe.note_gap(edit self, _lock: Int, slot_count: Int) {
+  claim every key: Int { @value_of(key) == (old self).value_of(key) }
+  claim @directory.size() == old @directory.size()
+
+  floor = @floor else return
+  proof shard_answers_for_range(@directory, floor)
+  @floor = @directory.shard_for(floor).page_from(floor, 0).next
+  @note_waste(floor, slot_count.ceil_div(sample_step))
 }
 
 // Sweeps one shard from a place on, and rebuilds it at the size that's left.
@@ -484,6 +505,7 @@ inline fn Stripe.make(edit self, operation: Operation) -> Int? {
 
   if operation is :get(_) { return @directory.get(hash) }
   @end_version()
+  if hash <= (@floor else hash) and operation is :put(_, _) | :update(_, _) { @floor = hash }
   is_split_here = not @has_spare_lock()
   previous = @directory.update(hash, value => operation.applied_to(value))
   position = @directory.position_of(hash)

@@ -11,8 +11,9 @@ pub type Walk { cursor: Cursor }
 
 pub type PieceSize = Int where it >= 1
 
-// What a walk read from one shard.
-internal data Reading { entries: List<Entry>, stop: Stop }
+// What a walk read from one shard, and how many more slots it went over than those entries should
+// have taken.
+internal data Reading { entries: List<Entry>, waste: Int, stop: Stop }
 
 // Starts a walk over the whole map, in no particular order.
 pub fn Handle.walk(self) -> Walk { Walk { cursor: Cursor.new() } }
@@ -31,7 +32,7 @@ pub fn Walk.next_piece(edit self, max_size: PieceSize) -> List<Entry> uses Shard
     result.size <= max_size
   }
 
-  claim never uses Shards except [Shards.read_from]
+  claim never uses Shards except [Shards.read_from, Shards.note_gap]
 
   // Each step starts where the cursor says, and moves it to where the step stopped.
   claim before Cursor.advance(cursor, start, stop) {
@@ -48,6 +49,7 @@ pub fn Walk.next_piece(edit self, max_size: PieceSize) -> List<Entry> uses Shard
   while piece.size < max_size and @cursor.next_start() is some(start) {
     // The piece only grows once the lock is let go, since that may copy all of it.
     reading = Shards.read_from(start.lock, start.place, max_size - piece.size)
+    if reading.waste > 0 { Shards.note_gap(start.lock, reading.waste) }
     piece.extend(reading.entries)
     @cursor.advance(start, reading.stop)
   }

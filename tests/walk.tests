@@ -155,3 +155,77 @@ test "a walk keeps its place while the shard there merges and splits between all
     expect Set.of(seen).size == seen.size and keys[..20].all(key => seen.has(key))
   }
 }
+
+type Step = add(u8) | take_any(Few) | go_on(Few)
+
+// The keys below 0 are never taken, so the slow walk has to give them all.
+test "walks miss no key, wherever earlier ones have left gaps and whatever is put there" (
+  steps: List<Step>,
+  initial_shards: Few,
+  limit: u8,
+  seed: Int,
+) {
+  with Shards =
+      sharded_map.new(Options { initial_shards, max_shard_size: 4 * Int(limit) + 4, seed }) {
+    var map = Handle.new(), slow = map.walk(), seen = List<Entry>(), next = 600
+    for key in -3..next { map.put(key, 0) }
+    for step in steps.first_items(40) {
+      match step {
+        :add(count) => for _ in 0..count % 16 { map.put(replace(edit next, next + 1), 0) }
+        :take_any(size) => for _ in 0..10 {
+          var walk = map.walk()
+          for entry in walk.next_piece(size) {
+            if entry.key >= 0 { map.remove(entry.key) }
+          }
+        }
+        :go_on(size) => seen.extend(slow.next_piece(size))
+      }
+    }
+
+    var walk = map.walk()
+    expect finish(edit walk, 7) == map.entries()
+    keys = (seen + finish(edit slow, 7)).map(entry => entry.key)
+    expect Set.of(keys).size == keys.size and keys.count(key => key < 0) == 3
+  }
+}
+
+test "one walk of a nearly empty map leaves its arrays alone, and many shrink them" {
+  with Shards = sharded_map.new(Options { initial_shards: 1 }) {
+    var map = Handle.new()
+    for key in 0..3000 { map.put(key, 0) }
+    for key in 5..3000 { map.remove(key) }
+    before = map.array_bytes()
+    for round in 0..100 {
+      var walk = map.walk()
+      expect has_each_once(finish(edit walk, 2), 5)
+      if round == 0 { expect map.array_bytes() == before }
+    }
+
+    expect map.array_bytes() < before / 10
+  }
+}
+
+test "threads that take any entry, while another adds some, get each one once" {
+  with Shards = sharded_map.new(Options { initial_shards: 1 }) {
+    var first = Handle.new()
+    for key in 0..200 { first.put(key, key) }
+    for key in 3..200 { first.remove(key) }
+    taken = simulate(only: [], () => cores.map([0, 1, 2], worker => {
+      var map = Handle.new(), values = List<Int>()
+      for n in 3..6 {
+        var walk = map.walk()
+        if worker == 0 {
+          map.put(n, n)
+        } else {
+          values.extend(walk.next_piece(1).filter_map(entry => map.remove(entry.key)))
+        }
+      }
+
+      values
+    }))
+
+    var walk = first.walk()
+    left = finish(edit walk, 1).map(entry => entry.value)
+    expect (taken.flatten() + left).sorted() == [0, 1, 2, 3, 4, 5]
+  }
+}

@@ -13,6 +13,10 @@ try() {
   esac
 }
 
-try first_64
-try reversed
+for mistake in first_1 first_64 no_first no_last reversed swapped; do
+  for call in get put get_many update_many submit move walk sweep size entries; do
+    for initial_shards in 1 64 128; do try $mistake $call $initial_shards; done
+  done
+done
+
 exit $failed

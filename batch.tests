@@ -30,7 +30,7 @@ test "a batch takes each lock once, in rising order, even with a new handle" {
   with Shards = new(Options { initial_shards }) {
     var map = Handle.new()
     map.submit(puts(1000))
-    locks = Shards.run.calls.map(call => call.args._lock)
+    locks = Shards.run.calls.map(call => call.args.lock)
     expect locks.size == initial_shards and locks == Set.of(locks).keys().sorted()
   }
 }

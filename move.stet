@@ -160,7 +160,13 @@ fn Handle.run_together(
   claim before make_held(next) { is_at_step(next, make_held.calls.size, operations, order) }
   claim are_answered(make_held.calls, order, answers)
   claim keeps_other_answers(answers, old answers, order)
-  claim never uses Shards except [make_held, Shards.get, Shards.prefetch, split_while_crowded]
+  claim never uses Shards except [
+    make_held,
+    Shards.get,
+    Shards.prefetch,
+    Shards.confirm,
+    split_while_crowded,
+  ]
   claim before run_held {
     last read_values(asked, _, _) returned true and asked == keys
   }

@@ -22,7 +22,7 @@ test "locks are grouped only if moves connect them" {
 }
 
 // The locks that the stripes were asked to make operations under, in turn.
-fn locks_written() -> List<Int> { Shards.apply.calls.map(call => call.args._lock) }
+fn locks_written() -> List<Int> { Shards.apply.calls.map(call => call.args.lock) }
 
 test "a batch with moves finishes with one group's locks before it takes the next" {
   keys = lane_keys()

@@ -59,7 +59,8 @@ pub data Options {
   seed: Int = 0,
 }
 
-// Returns an empty map, to provide `Shards` with. Don't shorten or reorder the list.
+// Returns an empty map, to provide `Shards` with. If the list is shortened or reordered, a call
+// that would go wrong ends the process.
 pub fn new(options: Options = Options {}) -> List<Stripe> {
   claim divide_lanes(result)
   claim every stripe in result {
@@ -106,11 +107,16 @@ pub fn Handle.new() -> Handle { Handle { routes: Routes.new() } }
 
 pub fn Handle.get(edit self, key: Int) -> Int? uses Shards {
   claim last Shards.get(_, key) returned :done(value) and value == result
-  claim never uses Shards except [Shards.get]
+  claim never uses Shards except [Shards.get, Shards.confirm]
 
+  var refusal_count = 0
   loop {
     lock = @routes.lock_for(key)
     if Shards.get(lock, key, edit @routes) is :done(value) { return value }
+
+    // With the right list, a key is found long before it has been refused this often.
+    refusal_count += 1
+    if refusal_count > lane_count { Shards.confirm(lock) }
   }
 }
 
@@ -150,6 +156,7 @@ pub fn Handle.get_many(edit self, keys: [Int]) -> List<Int?> uses Shards {
     Shards.get,
     Shards.prefetch,
     Shards.watch,
+    Shards.confirm,
     Handle.line_up,
     count_turn,
   ]
@@ -191,6 +198,7 @@ pub fn Handle.update_many<R: Owned>(edit self, keys: [Int], take change: fn(edit
     Shards.get,
     Shards.prefetch,
     Shards.apply,
+    Shards.confirm,
     Handle.line_up,
     count_turn,
     split_while_crowded,

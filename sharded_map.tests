@@ -416,7 +416,7 @@ test "a sweep and a walk take a lock for each shard, and go to every other lock 
     map.sweep(keep_value)
 
     walked = Shards.read_from.calls.map(call => call.args._lock)
-    swept = Shards.sweep_from.calls.map(call => call.args._lock)
+    swept = Shards.sweep_from.calls.map(call => call.args.lock)
     for locks in [walked, swept] {
       expect locks.size == shard_count
       expect locks[..3 * lane_count] == List.filled_by(3 * lane_count, step => step % lane_count)

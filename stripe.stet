@@ -150,6 +150,14 @@ internal fn Stripe.get_at_version(self, _lock: Int, key: Int, version: Int) -> V
   :current(@directory.get(hash_of(key, @seed)))
 }
 
+// Checks the list for a call that only reads. It has `edit` so that its panic ends the process, and
+// not just a task.
+internal fn Stripe.confirm(edit self, lock: Int) {
+  claim identical(self, old self)
+
+  @check_lock(lock)
+}
+
 internal fn Stripe.check_in(edit self, _lock: Int) -> u32 {
   claim identical(self, Stripe { ..old self, check_ins: result })
 
@@ -165,12 +173,7 @@ internal fn Stripe.count_turn(edit self, _lock: Int) {
   @turns = @turns +% 1
 }
 
-internal fn Stripe.apply(
-  edit self,
-  _lock: Int,
-  operation: Operation,
-  edit routes: Routes,
-) -> Reply {
+internal fn Stripe.apply(edit self, lock: Int, operation: Operation, edit routes: Routes) -> Reply {
   claim (result is :moved) == not (old self).holds(operation.key())
   claim match result {
     :done(previous) | :crowded(previous) =>
@@ -187,6 +190,7 @@ internal fn Stripe.apply(
   claim result is :moved or (result is :crowded(_)) == @is_crowded()
   claim result is :moved or identical(routes, old routes)
 
+  @check_lock(lock)
   if not @holds(operation.key()) { return @redirect(edit routes) }
   previous = @make(operation)
   if @is_crowded() { :crowded(previous) } else { :done(previous) }
@@ -196,7 +200,7 @@ internal fn Stripe.apply(
 // It stops at one whose key has moved, or after one that calls for a split.
 internal fn Stripe.run(
   edit self,
-  _lock: Int,
+  lock: Int,
   operations: [Operation],
   order: [Int],
   edit answers: [Int?],
@@ -232,6 +236,7 @@ internal fn Stripe.run(
     or result.is_split_due
     or (operations.get(order[result.count]) is some(next) and not @holds(next.key()))
 
+  @check_lock(lock)
   for at in order.first_items(lookahead) { @prefetch_for(operations[at]) }
   for count, at in order {
     invariant @lock == old @lock and @end == old @end and (count == 0 or not @is_crowded())
@@ -344,23 +349,27 @@ internal fn Stripe.split_off(edit self, _lock: Int, spare: Lock) -> Stripe? {
   }
 }
 
-internal fn Stripe.adopt(edit self, _lock: Int, take half: Stripe) {
+internal fn Stripe.adopt(edit self, lock: Int, take half: Stripe) {
   claim identical(self, half)
 
+  @check_lock(lock)
   self = half
 }
 
-internal fn Stripe.shard_sizes(self, _lock: Int) -> List<Int> {
+internal fn Stripe.shard_sizes(self, lock: Int) -> List<Int> {
   claim result.sum() == if @lock < @end { @directory.size() } else { 0 }
 
+  @check_lock(lock)
   if @lock < @end { @directory.shards.map(shard => shard.size()) } else { [] }
 }
 
-internal fn Stripe.array_bytes(self, _lock: Int) -> Int {
+internal fn Stripe.array_bytes(self, lock: Int) -> Int {
+  @check_lock(lock)
   if @lock < @end { @directory.shards.sum(shard => shard.array_bytes()) } else { 0 }
 }
 
-internal fn Stripe.copy_entries(self, _lock: Int, edit entries: List<Entry>) {
+internal fn Stripe.copy_entries(self, lock: Int, edit entries: List<Entry>) {
+  @check_lock(lock)
   for shard in @directory.shards {
     shard.each((hash, value) => entries.push(Entry { key: key_of(hash, @seed), value }))
   }
@@ -383,7 +392,8 @@ internal fn Stripe.read_from(self, _lock: Int, place: Place, max_count: PieceSiz
     }
   }
 
-  floor = @floor else return Reading { entries: [], waste: 0, stop: Stop { end: @end, next: none } }
+  floor = @floor
+    else return Reading { lock: @lock, entries: [], waste: 0, stop: Stop { end: @end, next: none } }
   here = place.under(@seed)
   first = max(here.first, floor)
   proof {
@@ -402,7 +412,7 @@ internal fn Stripe.read_from(self, _lock: Int, place: Place, max_count: PieceSiz
   }
 
   entries = ahead.map(item => Entry { key: key_of(item.hash, @seed), value: item.value })
-  Reading { entries, waste, stop: Stop { end: @end, next: here.moved_to(next) } }
+  Reading { lock: @lock, entries, waste, stop: Stop { end: @end, next: here.moved_to(next) } }
 }
 
 // Spares later walks some of what one has wasted on vacant slots. It raises the floor to the first
@@ -418,7 +428,7 @@ internal fn Stripe.note_gap(edit self, _lock: Int, slot_count: Int) {
 }
 
 // Sweeps one shard from a place on, and rebuilds it at the size that's left.
-internal fn Stripe.sweep_from(edit self, _lock: Int, place: Place, rule: Rule) -> SweptShard {
+internal fn Stripe.sweep_from(edit self, lock: Int, place: Place, rule: Rule) -> SweptShard {
   claim result.stop.end == @end and result.stop.is_beyond(place, @seed)
 
   // Each key that it passes gets what one call of the change makes of it, and no other is touched.
@@ -445,6 +455,7 @@ internal fn Stripe.sweep_from(edit self, _lock: Int, place: Place, rule: Rule) -
 
   claim @directory.size() == old @directory.size() - result.removed.size
 
+  @check_lock(lock)
   here = place.under(@seed)
   first = here.first
   proof {
@@ -476,6 +487,14 @@ internal fn Stripe.trim(edit self, _lock: Int) {
   claim @directory.size() == old @directory.size()
 
   @directory.trim()
+}
+
+// A stripe that's reached by another's number would send its caller round in circles, or be counted
+// twice, or be replaced by a split.
+inline fn Stripe.check_lock(self, lock: Int) {
+  if lock != @lock {
+    panic("the list from sharded_map.new must be provided as it is, and not shortened or reordered")
+  }
 }
 
 fn Stripe.holds(self, key: Int) -> Bool { @lock <= lane_of(key) < @end }

@@ -11,9 +11,9 @@ pub type Walk { cursor: Cursor }
 
 pub type PieceSize = Int where it >= 1
 
-// What a walk read from one shard, and how many more slots it went over than those entries should
-// have taken.
-internal data Reading { entries: List<Entry>, waste: Int, stop: Stop }
+// What a walk read from one shard of a stripe, and how many more slots it went over than those
+// entries should have taken.
+internal data Reading { lock: Lock, entries: List<Entry>, waste: Int, stop: Stop }
 
 // Starts a walk over the whole map, in no particular order.
 pub fn Handle.walk(self) -> Walk { Walk { cursor: Cursor.new() } }
@@ -32,7 +32,7 @@ pub fn Walk.next_piece(edit self, max_size: PieceSize) -> List<Entry> uses Shard
     result.size <= max_size
   }
 
-  claim never uses Shards except [Shards.read_from, Shards.note_gap]
+  claim never uses Shards except [Shards.read_from, Shards.note_gap, Shards.confirm]
 
   // Each step starts where the cursor says, and moves it to where the step stopped.
   claim before Cursor.advance(cursor, start, stop) {
@@ -49,6 +49,7 @@ pub fn Walk.next_piece(edit self, max_size: PieceSize) -> List<Entry> uses Shard
   while piece.size < max_size and @cursor.next_start() is some(start) {
     // The piece only grows once the lock is let go, since that may copy all of it.
     reading = Shards.read_from(start.lock, start.place, max_size - piece.size)
+    if reading.lock != start.lock { Shards.confirm(start.lock) }
     if reading.waste > 0 { Shards.note_gap(start.lock, reading.waste) }
     piece.extend(reading.entries)
     @cursor.advance(start, reading.stop)

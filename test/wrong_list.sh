@@ -8,7 +8,7 @@ try() {
   output=$(timeout 5 tmp/wrong_list "$@" 2>&1)
   code=$?
   case $code:$output in
-    0: | *:*"must be provided as it is"*) ;;
+    0: | 101:*"must be provided as it is"*) ;;
     *) echo "$*: exit code $code $output"; failed=1 ;;
   esac
 }

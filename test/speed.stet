@@ -352,7 +352,48 @@ fn check_any_turnover() {
   }
 }
 
+// A batch with a move
+
+locked port Finished = Flag { set, is_set }
+
+type Flag { value: Bool = false }
+
+fn Flag.set(edit self) { @value = true }
+
+fn Flag.is_set(self) -> Bool { @value }
+
+// The longest that one thread waits for a key, while another sends a large batch with one move.
+fn longest_wait(is_handle_used: Bool) -> Duration {
+  with Shards = sharded_map.new(), Finished = Flag {} {
+    fill(4_000_000)
+    waits = cores.map([0, 1], thread => {
+      var map = Handle.new(), longest = 0ms
+      if thread == 0 {
+        if is_handle_used {
+          map.submit(List<Operation>.filled_by(1000, key => :get(key)))
+        }
+
+        answers = map.submit(List<Operation>.filled_by(4_000_000, key => {
+          if key == 0 { :move(0, 5_000_000) } else { :put(key, 7) }
+        }))
+
+        Finished.set()
+        ensure(answers == List<Int?>.filled_by(4_000_000, key => key), "each has its old value")
+      }
+
+      while not Finished.is_set() {
+        longest = max(longest, time(() => { _ = map.get(-1) }))
+      }
+
+      longest
+    })
+
+    waits[1]
+  }
+}
+
 fn main() {
+  compare("waiting for a new handle's batch", () => longest_wait(true), () => longest_wait(false))
   check_taking()
   check_any_turnover()
   check_any_order()

@@ -64,3 +64,29 @@ test "a batch with moves carries on after each split, for a few reads from each 
     expect Shards.get.calls.size <= lane_count * 4 * lane_count
   }
 }
+
+// If locks were held together, their operations would be made in the caller's order, and so mixed.
+test "whatever a handle remembers, its batch only holds together locks that moves connect" (
+  initial_shards: ShardCount,
+  last_used_at: u8?,
+  moves: List<(u8, u8)>,
+) {
+  with Shards = new(Options { initial_shards, max_shard_size: 4 }) {
+    var map = Handle.new(), writer = Handle.new()
+    for key in 0..256 {
+      writer.put(key, key)
+      if last_used_at is some(last) and key == last { _ = map.get(key) }
+    }
+
+    operations = List.filled_by(512, n => Operation.get(n % 256))
+      + moves.first_items(9).map(((from, to)) => Operation.move(from, to))
+      + [Operation.move(0, 1)]
+
+    writer.submit(List.filled_by(256, key => Operation.get(key)))
+    groups = group_lanes(operations, writer.routes)
+    map.submit(operations)
+    var in_turn = locks_written()[256..].map(lock => groups[lock])
+    in_turn.dedup()
+    expect in_turn.size == Set.of(in_turn).size
+  }
+}

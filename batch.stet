@@ -60,16 +60,20 @@ spec fn Stripe.value_before(
 pub fn Handle.submit(edit self, take operations: List<Operation>) -> ignorable List<Int?>
     uses Shards {
   claim Handle.submit_with_moves.calls.size + Handle.submit_by_lane.calls.size == 1
-  claim (last Handle.submit_with_moves(_, given) returned answers
+  claim (last Handle.submit_with_moves(_, given) returned made
       and identical(given, old operations)
-      and answers == result)
+      and made.answers == result)
     or (last Handle.submit_by_lane(_, given) returned answers
       and identical(given, old operations)
       and answers == result)
   claim never uses Shards except [Handle.submit_with_moves, Handle.submit_by_lane]
 
   Survey { lanes, has_move } = take survey(operations)
-  if has_move { @submit_with_moves(operations, lanes) } else { @submit_by_lane(operations, lanes) }
+  if has_move {
+    @submit_with_moves(operations, lanes).answers
+  } else {
+    @submit_by_lane(operations, lanes)
+  }
 }
 
 type ShortLane = u8 where it < lane_count

@@ -6,8 +6,10 @@ part of sharded_map
 // Moves the source's value to the target in one step, replacing any value there, and returns it.
 // Nothing changes if the source is absent, or is the target.
 pub fn Handle.move(edit self, source: Int, target: Int) -> ignorable Int? uses Shards {
-  claim before make_held(operation) { identical(operation, :move(source, target)) }
-  claim make_held.calls.size == 1 and make_held.calls[0].result is some(made) and made.0 == result
+  claim every make_held returned made { identical(made.operation, :move(source, target)) }
+  claim make_held.calls.size == 1
+    and make_held.calls[0].result is some(made)
+    and made.answer == result
   claim never uses Shards except [Handle.run_together, Shards.check_in, Shards.turn_count]
 
   if @lookout.sees_crowd(2) {
@@ -15,53 +17,79 @@ pub fn Handle.move(edit self, source: Int, target: Int) -> ignorable Int? uses S
   }
 
   var answers: [Int?; 1] = [none]
-  @run_together([:move(source, target)], [0], [source, target], edit answers)
+  while not @run_together([:move(source, target)], [0], [source, target], edit answers) {}
   answers[0]
 }
 
+// A batch's answers, and the positions of its operations in the order that they were made in.
+data MadeBatch { answers: List<Int?>, order: List<Int> }
+
 // Makes a batch that has a move. Locks that its moves connect form a group, and are held together
 // while their operations are made.
-fn Handle.submit_with_moves(edit self, operations: [Operation], lanes: [ShortLane]) -> List<Int?> {
+fn Handle.submit_with_moves(edit self, operations: [Operation], lanes: [ShortLane]) -> MadeBatch {
   proved require are_lanes_of(lanes, operations)
-  spec sorted = sort_by_group(operations, lanes, old @routes).order
-  claim before make_held(next) { is_at_step(next, make_held.calls.size, operations, sorted) }
-  claim result.size == operations.size and are_answered(make_held.calls, sorted, result)
+  claim is_safe_order(result.order, operations) and result.answers.size == operations.size
+  claim are_made(make_held.calls, operations, result.order, result.answers)
   claim never uses Shards except [Handle.run_together]
 
-  batch = sort_by_group(operations, lanes, @routes)
+  var order = List.filled_by(operations.size, at => at), ends = List<Int>()
+  sort_by_group(operations, lanes, @routes, edit order, 0, order.size, edit ends)
+
   var answers = List<Int?>.filled(operations.size, none), keys = List<Int>(), done = 0
-  for end in batch.starts {
+  while done < operations.size {
     invariant 0 <= done <= operations.size and answers.size == operations.size
-    invariant are_answered(make_held.calls, sorted[..done], answers)
+    invariant is_safe_order(order, operations)
+    invariant are_made(make_held.calls, operations, order[..done], answers)
 
+    end = ends.pop() else panic("the last group ends with the batch")
     if end == done { continue }
-    order = batch.order[done..end]
-    list_key_per_lane(operations, order, edit keys)
-    @run_together(operations, order, keys, edit answers)
-    done = end
-  }
-
-  answers
-}
-
-// Sorts a batch by group, and keeps the caller's order within each. No key is used in two groups,
-// so the order of the groups makes no difference.
-fn sort_by_group(operations: [Operation], lanes: [ShortLane], routes: Routes) -> SortedBatch {
-  proved require are_lanes_of(lanes, operations)
-  claim result.order.size == operations.size and result.starts[lane_count] == operations.size
-  claim are_distinct(result.order) and every at in result.order { 0 <= at < operations.size }
-  claim every at in 0..operations.size { result.order.has(at) }
-
-  // No operation overtakes another that uses one of its keys.
-  claim every later in 0..result.order.size {
-    every earlier in 0..later {
-      result.order[earlier] < result.order[later]
-        or not share_key(operations[result.order[earlier]], operations[result.order[later]])
+    list_key_per_lane(operations, order[done..end], edit keys)
+    if @run_together(operations, order[done..end], keys, edit answers) {
+      done = end
+    } else {
+      // The routes had missed a split, so this may really be many groups.
+      sort_by_group(operations, lanes, @routes, edit order, done, end, edit ends)
     }
   }
 
-  groups = group_lanes(operations, routes)
-  sort_by_lane(lanes.map(lane => groups[lane]))
+  MadeBatch { answers, order }
+}
+
+// Whether an order has each operation's position once, and none overtakes another that uses one of
+// its keys.
+spec fn is_safe_order(order: [Int], operations: [Operation]) -> Bool {
+  order.size == operations.size
+    and are_distinct(order)
+    and (every at in order { 0 <= at < operations.size })
+    and (every at in 0..operations.size { order.has(at) })
+    and every later in 0..order.size {
+      every earlier in 0..later {
+        order[earlier] < order[later]
+          or not share_key(operations[order[earlier]], operations[order[later]])
+      }
+    }
+}
+
+// Sorts part of an order by group, and keeps its order within each. No key is used in two groups,
+// so the order of the groups makes no difference. It pushes where each ends, the first one last.
+fn sort_by_group(
+  operations: [Operation],
+  lanes: [ShortLane],
+  routes: Routes,
+  edit order: [Int],
+  start: Int,
+  end: Int,
+  edit ends: List<Int>,
+) {
+  proved require are_lanes_of(lanes, operations) and is_safe_order(order, operations)
+  proved require 0 <= start <= end <= order.size
+  claim is_safe_order(order, operations) and order[..start] == (old order)[..start]
+
+  part = copy order[start..end]
+  groups = group_lanes(operations, part, routes)
+  batch = sort_by_lane(part.map(at => groups[lanes[at]]))
+  for step, from in batch.order { order[start + step] = part[from] }
+  for group_end in reverse batch.starts { ends.push(start + group_end) }
 }
 
 spec fn uses_key(operation: Operation, key: Int) -> Bool {
@@ -75,23 +103,29 @@ spec fn share_key(first: Operation, second: Operation) -> Bool {
   any key: Int { uses_key(first, key) and uses_key(second, key) }
 }
 
-// Whether an operation is the one at a step of an order.
-spec fn is_at_step(operation: Operation, step: Int, operations: [Operation], order: [Int]) -> Bool {
-  order.get(step) is some(at) and operations.get(at) is some(due) and identical(operation, due)
-}
-
-// Whether there's one call for each position in an order, and its answer is at that position.
-spec fn are_answered(calls: [CallOf<make_held>], order: [Int], answers: [Int?]) -> Bool {
+// Whether there's one call for each position in an order, which made the operation at that position
+// and gave the answer there.
+spec fn are_made(
+  calls: [CallOf<make_held>],
+  operations: [Operation],
+  order: [Int],
+  answers: [Int?],
+) -> Bool {
   calls.size == order.size and every step, at in order {
-    0 <= at < answers.size and calls[step].result is some(made) and made.0 == answers[at]
+    0 <= at < min(operations.size, answers.size)
+      and calls[step].result is some(made)
+      and identical(made.operation, operations[at])
+      and made.answer == answers[at]
   }
 }
 
-// Gives each lane a group, named by the lowest lock that moves connect its own lock to. Routes that
-// have missed a split only make a group larger than it need be.
-fn group_lanes(operations: [Operation], routes: Routes) -> [ShortLane; lane_count] {
-  claim every operation in operations {
-    if operation is :move(source, target) { result[lane_of(source)] == result[lane_of(target)] }
+// Gives each lane a group, named by the lowest lock that the moves at some positions connect its
+// own lock to. Routes that have missed a split only make a group larger than it need be.
+fn group_lanes(operations: [Operation], order: [Int], routes: Routes) -> [ShortLane; lane_count] {
+  claim every at in order {
+    if operations.get(at) is some(:move(source, target)) {
+      result[lane_of(source)] == result[lane_of(target)]
+    }
   }
 
   // No lock is in two groups, which would take it twice.
@@ -103,8 +137,8 @@ fn group_lanes(operations: [Operation], routes: Routes) -> [ShortLane; lane_coun
 
   var groups = [ShortLane(0); lane_count]
   for lane in 0..lane_count { groups[lane] = ShortLane(routes.lock_of(lane)) }
-  for operation in operations {
-    :move(source, target) = operation else continue
+  for at in order {
+    :move(source, target) = operations[at] else continue
     (first, second) = (groups[lane_of(source)], groups[lane_of(target)])
     if first == second { continue }
     for edit group in groups {
@@ -149,16 +183,17 @@ spec fn cover_lanes(keys: [Int], operations: [Operation], order: [Int]) -> Bool 
 // Makes the operations whose positions are in `order`, and puts each answer at the same position.
 // `keys` has a key from each lane that they use. It holds all of those keys' locks at once, and
 // only lets go of them early for a split.
+//
+// If the routes named the wrong locks, it just corrects them, and returns false.
 fn Handle.run_together(
   edit self,
   operations: [Operation],
   order: [Int],
   keys: [Int],
   edit answers: [Int?],
-) {
+) -> Bool {
   proved require are_distinct(order) and cover_lanes(keys, operations, order)
-  claim before make_held(next) { is_at_step(next, make_held.calls.size, operations, order) }
-  claim are_answered(make_held.calls, order, answers)
+  claim are_made(make_held.calls, operations, if result { order } else { [] }, answers)
   claim keeps_other_answers(answers, old answers, order)
   claim never uses Shards except [
     make_held,
@@ -171,14 +206,14 @@ fn Handle.run_together(
     last read_values(asked, _, _) returned true and asked == keys
   }
 
-  claim after make_held returned made { not made.1 or split_each called }
+  claim after make_held returned made { not made.is_split_due or split_each called }
   claim before split_each(locks) {
     last Routes.list_locks(_, asked, listed) returned _ and asked == keys and listed == locks
   }
 
   var done = 0
   while done < order.size {
-    invariant are_answered(make_held.calls, order[..done], answers)
+    invariant are_made(make_held.calls, operations, order[..done], answers)
 
     rest = order[done..]
     @routes.list_locks(keys, edit @locks)
@@ -196,8 +231,11 @@ fn Handle.run_together(
       if progress.is_split_due { split_each(@locks) }
     } else {
       @find_locks(keys)
+      if done == 0 { return false }
     }
   }
+
+  true
 }
 
 fn split_each(locks: [Int]) {
@@ -215,20 +253,19 @@ fn run_held(
   edit routes: Routes,
 ) -> Progress {
   proved require are_distinct(order)
-  claim before make_held(next) { is_at_step(next, make_held.calls.size, operations, order) }
   claim 0 <= result.count <= order.size
-  claim are_answered(make_held.calls, order[..result.count], answers)
+  claim are_made(make_held.calls, operations, order[..result.count], answers)
   claim keeps_other_answers(answers, old answers, order[..result.count])
-  claim result.is_split_due == any make_held returned made { made.1 }
+  claim result.is_split_due == any make_held returned made { made.is_split_due }
   claim result.is_split_due or result.count == order.size
 
   for step in 1..min(lookahead, order.size) { prefetch_keys(operations[order[step]], routes) }
   for count, at in order {
-    invariant are_answered(make_held.calls, order[..count], answers)
+    invariant are_made(make_held.calls, operations, order[..count], answers)
 
     if order.get(count + lookahead) is some(later) { prefetch_keys(operations[later], routes) }
 
-    (answer, is_split_due) = make_held(operations[at], edit routes)
+    Made { answer, is_split_due, .. } = make_held(operations[at], edit routes)
     answers[at] = answer
     if is_split_due { return Progress { count: count + 1, is_split_due } }
   }
@@ -246,9 +283,13 @@ inline fn prefetch_keys(operation: Operation, routes: Routes) {
   if operation is :move(_, target) { Shards.prefetch(routes.lock_for(target), target) }
 }
 
-// Makes one whole operation. Returns its answer, and whether a split is due.
-inline fn make_held(operation: Operation, edit routes: Routes) -> (Int?, Bool) {
-  spec answer_given = result.0
+// A claim can only ask about an earlier call's result, so that names its operation too.
+data Made { operation: ProofOnly<Operation>, answer: Int?, is_split_due: Bool }
+
+// Makes one whole operation.
+inline fn make_held(operation: Operation, edit routes: Routes) -> Made {
+  spec answer_given = result.answer
+  claim identical(result.operation, operation)
 
   // The operation goes to its key's stripe first, and that gives the answer.
   claim Shards.apply.calls.first() is some(call)
@@ -263,14 +304,18 @@ inline fn make_held(operation: Operation, edit routes: Routes) -> (Int?, Bool) {
   }
 
   claim every call in Shards.apply.calls { call.result is not some(:moved) }
-  claim result.1 == any Shards.apply returned reply { reply is :crowded(_) }
+  claim result.is_split_due == any Shards.apply returned reply { reply is :crowded(_) }
   claim never uses Shards except [Shards.apply]
 
   (answer, is_split_due) = apply_held(operation, edit routes)
   if operation is :move(source, target) and source != target and answer is some(value) {
     (_, is_target_crowded) = apply_held(:put(target, value), edit routes)
-    return (answer, is_split_due or is_target_crowded)
+    return Made {
+      operation: proof_only(operation),
+      answer,
+      is_split_due: is_split_due or is_target_crowded,
+    }
   }
 
-  (answer, is_split_due)
+  Made { operation: proof_only(operation), answer, is_split_due }
 }

@@ -11,7 +11,7 @@ test "locks are grouped only if moves connect them" {
   keys = lane_keys()
   moves = [(40, 71), (100, 8), (70, 9), (20, 21), (50, 61)]
   operations = moves.map(((from, to)) => Operation.move(keys[from], keys[to]))
-  groups = group_lanes(operations + [:put(keys[3], keys[90])], Routes.new(64))
+  groups = group_lanes(operations + [:put(keys[3], keys[90])], [0, 1, 2, 3, 4, 5], Routes.new(64))
   for lane in 0..lane_count {
     expect groups[lane] == match lane - lane % 2 {
       8 | 40 | 70 | 100 => 8
@@ -83,9 +83,10 @@ test "whatever a handle remembers, its batch only holds together locks that move
       + [Operation.move(0, 1)]
 
     writer.submit(List.filled_by(256, key => Operation.get(key)))
-    groups = group_lanes(operations, writer.routes)
+    groups = group_lanes(operations, List.filled_by(operations.size, at => at), writer.routes)
+    before = locks_written().size
     map.submit(operations)
-    var in_turn = locks_written()[256..].map(lock => groups[lock])
+    var in_turn = locks_written()[before..].map(lock => groups[lock])
     in_turn.dedup()
     expect in_turn.size == Set.of(in_turn).size
   }

@@ -6,7 +6,7 @@
 part proofs/directory
 
 import ./hash { hash_of, key_of, keys_match_hashes }
-import ./shard { Depth, Item, Shard, prefix_of, value_in }
+import ./shard { Depth, Item, Shard, are_rising, prefix_of, value_in }
 
 // Keys that were chosen to collide could otherwise double the index until memory ran out. A shard
 // that can't be split within this grows instead.
@@ -155,26 +155,100 @@ internal inline fn Directory.split_off(edit self, leaves: fn(u64) -> Bool) -> Di
 // Returns the same entries under another seed's hashes, in arrays that are no larger than they
 // need. With no `max_size`, they're all in one shard.
 internal fn Directory.rehashed(self, from: u64, to: u64, max_size: Int?) -> Directory {
+  proved require (max_size else 0) >= 0
   claim every key: Int {
     result.value_of(hash_of(key, to)) == @value_of(hash_of(key, from))
   }
 
-  claim result.size() == @size()
-  claim if max_size is some(limit) { result.is_settled(limit) } else { result.depth == 0 }
+  claim result.size() == @size() and result.is_within(max_size)
 
   var directory = Directory.new(Shard.new())
-  for shard in @shards {
-    for item in shard.items() {
-      hash = hash_of(key_of(item.hash, from), to)
-      _ = directory.update(hash, _ => item.value)
-      if max_size is some(limit) and directory.shard_for(hash).size() > limit {
-        directory.split_while_crowded(directory.position_of(hash), limit)
-      }
+  for done, shard in @shards {
+    invariant every key: Int {
+      directory.value_of(hash_of(key, to))
+        == if @index[@position_of(hash_of(key, from))] < done {
+          @value_of(hash_of(key, from))
+        } else {
+          none
+        }
     }
+
+    invariant directory.size() == @shards[..done].sum(each => each.size())
+    invariant directory.is_within(max_size)
+
+    prove every hash: u64 { shard.covers(hash) == (@index[@position_of(hash)] == done) } by {
+      position_is_in_range(hash, shard.prefix, shard.depth, @depth)
+    }
+
+    proof keys_match_hashes(from)
+    directory.add_rehashed(shard.items(), from, to, max_size)
   }
 
-  for edit shard in directory.shards { shard.refill(shard.items()) }
+  directory.compact()
   directory
+}
+
+// Whether the shards are settled under a limit, or with no limit are all one.
+internal spec fn Directory.is_within(self, max_size: Int?) -> Bool {
+  if max_size is some(limit) { @is_settled(limit) } else { @depth == 0 }
+}
+
+// Adds some entries that it doesn't have, and whose hashes are another seed's.
+fn Directory.add_rehashed(edit self, items: [Item], from: u64, to: u64, max_size: Int?) {
+  proved require are_rising(items) and @is_within(max_size)
+  proved require every item in items { @value_of(hash_of(key_of(item.hash, from), to)) is none }
+  claim every key: Int {
+    @value_of(hash_of(key, to))
+      == (value_in(items, hash_of(key, from)) else (old self).value_of(hash_of(key, to)))
+  }
+
+  claim @size() == (old self).size() + items.size and @is_within(max_size)
+
+  proof {
+    keys_match_hashes(from)
+    keys_match_hashes(to)
+  }
+
+  for done, item in items {
+    invariant every key: Int {
+      @value_of(hash_of(key, to))
+        == (value_in(items[..done], hash_of(key, from)) else (old self).value_of(hash_of(key, to)))
+    }
+
+    invariant @size() == (old self).size() + done and @is_within(max_size)
+
+    hash = hash_of(key_of(item.hash, from), to)
+    prove value_in(items[..done], item.hash) is none and @value_of(hash) is none
+    prove every other: u64 {
+      value_in(items[..done + 1], other)
+        == if other == item.hash { some(item.value) } else { value_in(items[..done], other) }
+    }
+
+    _ = @update(hash, _ => item.value)
+    if max_size is some(limit) and @shard_for(hash).size() > limit {
+      @split_while_crowded(@position_of(hash), limit)
+    }
+  }
+}
+
+// Rebuilds each shard at the size that its entries need.
+fn Directory.compact(edit self) {
+  claim @has_same_entries(old self) and @depth == old @depth
+  claim every max_size: Int {
+    if (old self).is_settled(max_size) { @is_settled(max_size) }
+  }
+
+  var next: u64? = 0
+  while next is some(first) {
+    invariant @has_same_entries(old self) and @depth == old @depth
+    invariant every max_size: Int {
+      if (old self).is_settled(max_size) { @is_settled(max_size) }
+    }
+
+    proof shard_answers_for_range(self, first)
+    next = @shard_for(first).next_range(first)
+    @refill(first, @shard_for(first).items())
+  }
 }
 
 // Splits the shard at a position, and then its halves, until none has more than `max_size` keys or

@@ -87,8 +87,21 @@ fn sort_by_group(
 
   part = copy order[start..end]
   groups = group_lanes(operations, part, routes)
-  batch = sort_by_lane(part.map(at => groups[lanes[at]]))
-  for step, from in batch.order { order[start + step] = part[from] }
+  part_groups = part.map(at => groups[lanes[at]])
+  prove every step, at in part {
+    every key: Int {
+      if uses_key(operations[at], key) { groups[lane_of(key)] == lane_at(part_groups, step) }
+    }
+  }
+
+  batch = sort_by_lane(part_groups)
+  for step, from in batch.order {
+    invariant is_rearranged(old order, order, start, batch.order[..step])
+
+    order[start + step] = part[from]
+  }
+
+  proof sorting_is_safe(operations, old order, order, start, batch.order, part_groups)
   for group_end in reverse batch.starts { ends.push(start + group_end) }
 }
 

@@ -349,7 +349,14 @@ fn read_unchanged(
   claim never uses Shards except [Shards.version_for, Shards.get_at_version]
 
   versions.clear()
-  for key in keys {
+  for done, key in keys {
+    invariant versions.size == done and Shards.version_for.calls.size == done
+    invariant every at, call in Shards.version_for.calls {
+      call.args.lock == routes.lock_for(keys[at])
+        and call.args.key == keys[at]
+        and call.result == some(some(versions[at]))
+    }
+
     version = Shards.version_for(routes.lock_for(key), key) else return false
     versions.push(version)
   }

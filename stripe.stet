@@ -405,6 +405,7 @@ internal fn Stripe.read_from(self, _lock: Int, place: Place, max_count: PieceSiz
   Page { items, next } = take shard.page_from(first, max_count)
   waste = max(shard.slots_between(first, next) - usual_slots * items.size, 0)
   proof items_are_found(items)
+  spec found = items
   ahead = if here.earlier.is_empty() {
     items
   } else {
@@ -412,6 +413,12 @@ internal fn Stripe.read_from(self, _lock: Int, place: Place, max_count: PieceSiz
   }
 
   entries = ahead.map(item => Entry { key: key_of(item.hash, @seed), value: item.value })
+  prove every item in found {
+    if not place.has_passed(key_of(item.hash, @seed)) { has_key(entries, key_of(item.hash, @seed)) }
+  } by {
+    prove here.has_passed(key_of(item.hash, @seed)) or ahead.has(item)
+  }
+
   Reading { lock: @lock, entries, waste, stop: Stop { end: @end, next: here.moved_to(next) } }
 }
 

@@ -145,3 +145,42 @@ proof fn ranks_give_lane_order(lanes: [ShortLane], order: [Int]) {
     ranks_are_in_order(lanes, order[later], order[earlier])
   }
 }
+
+// Whether the items from `start` on have been picked by some steps from there, and no others moved.
+spec fn is_rearranged(before: [Int], after: [Int], start: Int, steps: [Int]) -> Bool {
+  after.size == before.size and every at in 0..after.size {
+    before.get(if start <= at < start + steps.size { start + steps[at - start] } else { at })
+      == after[at]
+  }
+}
+
+// A stable sort of part of a safe order is safe, if operations that share a key share a group.
+proof fn sorting_is_safe(
+  operations: [Operation],
+  before: [Int],
+  after: [Int],
+  start: Int,
+  steps: [Int],
+  groups: [ShortLane],
+) {
+  require is_safe_order(before, operations), 0 <= start <= before.size - steps.size
+  require is_lane_order(steps, groups), is_rearranged(before, after, start, steps)
+  require every first in 0..steps.size {
+    every second in 0..steps.size {
+      if share_key(operations[before[start + first]], operations[before[start + second]]) {
+        lane_at(groups, first) == lane_at(groups, second)
+      }
+    }
+  }
+
+  claim is_safe_order(after, operations)
+
+  prove every from in 0..before.size { after.has(before[from]) } by {
+    if start <= from < start + steps.size {
+      prove steps.has(from - start)
+      prove after[start + (steps.find(from - start) else 0)] == before[from]
+    } else {
+      prove after[from] == before[from]
+    }
+  }
+}

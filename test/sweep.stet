@@ -146,7 +146,35 @@ fn check_one_walk(map: Handle, staying_count: Int) {
   ensure(staying == staying_count, "a walk gives every key that stays")
 }
 
+// Two threads keep walking, while two others keep putting back what their own sweeps remove.
+// That's in order of hash, so it keeps bringing new seeds.
+fn check_reseeding(options: Options) {
+  with Shards = sharded_map.new(options), Finished = Counter {} {
+    var first = Handle.new()
+    for n in 0..20_000 { first.put(n * lane_step, Int(n < 500)) }
+    cores.each(4, thread => {
+      var map = Handle.new()
+      if thread < 2 {
+        for _ in 0..50 {
+          var removed = List<Entry>()
+          map.sweep_into(drop_under(_, _, 1), edit removed)
+          for entry in removed {
+            ensure(map.put(entry.key, 0) is none, "a key is removed once")
+          }
+        }
+
+        Finished.add(1)
+      } else {
+        while Finished.count() < 2 { check_one_walk(map, 500) }
+      }
+    })
+
+    ensure(first.size() == 20_000, "every key is back")
+  }
+}
+
 fn main() {
+  for max_shard_size in [3000, 100_000] { check_reseeding(Options { max_shard_size }) }
   for is_removed_first in [false, true] { check_memory(is_removed_first) }
   for _ in 0..20 { check_visiting() }
   for key_step in [1, lane_step] {

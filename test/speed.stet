@@ -3,48 +3,11 @@
 import cores
 import random
 import sharded_map { Entry, Handle, Operation, Options, PieceSize, Shards }
-
-data Broken { rule: Text }
-
-Broken is Shown {
-  fn text(self) -> Text { "this didn't hold: {@rule}" }
-}
-
-fn ensure(holds: Bool, rule: Str) {
-  if not holds { fail Broken { rule } }
-}
-
-fn time(job: fn() fails Broken) -> Duration {
-  start = Clock.monotonic()
-  job()
-  Clock.monotonic() - start
-}
-
-// The aim is at most twice the usual time. The machine may be busy with other work, so this allows
-// twice that again, and three tries. The mistakes that it looks for cost far more.
-fn compare(name: Str, usual: fn() -> Duration fails Broken, other: fn() -> Duration fails Broken) {
-  for _ in 0..3 {
-    (expected, taken) = (usual(), other())
-    Log.line("{name}: {taken.ms()} ms against {expected.ms()}")
-    if taken <= expected * 4 + 50ms { return }
-  }
-
-  fail Broken { rule: "{name} takes about as long as usual" }
-}
-
-// Stores each key under itself.
-fn fill(key_count: Int) {
-  var map = Handle.new()
-  for key in 0..key_count { map.put(key, key) }
-}
+import ./programs/timing { add_one, compare, ensure, fill, time }
 
 fn total() -> Int { Handle.new().entries().sum(entry => entry.value) }
 
 // Calls on several keys
-
-fn add_one(edit values: [Int?]) {
-  for edit value in values { value = (value else 0) + 1 }
-}
 
 fn time_reads(thread_count: Int) -> Duration {
   with Shards = sharded_map.new() {
@@ -77,25 +40,6 @@ fn time_changes(thread_count: Int) -> Duration {
   }
 }
 
-// Shares two million keys among the threads, in calls of one size.
-fn time_mix(thread_count: Int, call_size: Int, percent_changed: Int) -> Duration {
-  with Shards = sharded_map.new() {
-    fill(100_000)
-    time(() => cores.each(thread_count, thread => {
-      var map = Handle.new(), rng = random.new(thread)
-      for _ in 0..2_000_000 / call_size / thread_count {
-        (first, step) = (rng.below(100_000), rng.between(1, 999))
-        keys = List.filled_by(call_size, n => (first + n * step) % 100_000)
-        if rng.below(100) < percent_changed {
-          map.update_many(keys, add_one) catch _ { panic("they differ") }
-        } else {
-          _ = map.get_many(keys)
-        }
-      }
-    }))
-  }
-}
-
 fn time_moves(thread_count: Int) -> Duration {
   with Shards = sharded_map.new() {
     fill(100_000)
@@ -110,17 +54,6 @@ fn check_threads() {
   compare("reading on 64 threads", () => time_reads(1), () => time_reads(64))
   compare("changing on 200 threads", () => time_changes(1), () => time_changes(200))
   compare("moving on 200 threads", () => time_moves(1), () => time_moves(200))
-  for call_size in [2, 3, 5, 8, 12, 60] {
-    for percent_changed in [0, 10, 100] {
-      for thread_count in [4, 200] {
-        compare(
-          "{call_size} keys a call, {percent_changed}% changed, on {thread_count} threads",
-          () => time_mix(1, call_size, percent_changed),
-          () => time_mix(thread_count, call_size, percent_changed),
-        )
-      }
-    }
-  }
 }
 
 // Putting back

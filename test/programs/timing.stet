@@ -1,0 +1,44 @@
+// What the scripts that compare times have in common.
+import sharded_map { Handle }
+
+pub data Broken { rule: Text }
+
+pub Broken is Shown {
+  fn text(self) -> Text { "this didn't hold: {@rule}" }
+}
+
+pub fn ensure(holds: Bool, rule: Str) {
+  if not holds { fail Broken { rule } }
+}
+
+pub fn time(job: fn() fails Broken) -> Duration {
+  start = Clock.monotonic()
+  job()
+  Clock.monotonic() - start
+}
+
+// The aim is at most twice the usual time. The machine may be busy with other work, so this allows
+// twice that again, and three tries. The mistakes that it looks for cost far more.
+pub fn compare(
+  name: Str,
+  usual: fn() -> Duration fails Broken,
+  other: fn() -> Duration fails Broken,
+) {
+  for _ in 0..3 {
+    (expected, taken) = (usual(), other())
+    Log.line("{name}: {taken.ms()} ms against {expected.ms()}")
+    if taken <= expected * 4 + 50ms { return }
+  }
+
+  fail Broken { rule: "{name} takes about as long as usual" }
+}
+
+// Stores each key under itself.
+pub fn fill(key_count: Int) {
+  var map = Handle.new()
+  for key in 0..key_count { map.put(key, key) }
+}
+
+pub fn add_one(edit values: [Int?]) {
+  for edit value in values { value = (value else 0) + 1 }
+}

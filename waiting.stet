@@ -14,6 +14,10 @@ const gate = 0
 // the gate too, and so run one at a time.
 const max_locks_without_gate = 3
 
+// A call on more keys than this holds its locks for so long that their waiters all go to sleep
+// anyway. Each look at a lock would then cost it another wait.
+const max_keys_to_stand_back = 100
+
 // A call stops standing back once it has seen others go first this many times.
 const max_times_overtaken = 100
 
@@ -49,7 +53,7 @@ inline fn Handle.line_up(edit self, keys: [Int]) -> Int {
   claim never uses Shards except [Shards.check_in, Shards.turn_count]
 
   @routes.list_locks(keys, edit @locks)
-  if not @lookout.sees_crowd(keys.size) { return 0 }
+  if keys.size > max_keys_to_stand_back or not @lookout.sees_crowd(keys.size) { return 0 }
 
   is_gated = @locks.size > max_locks_without_gate
   if is_gated and @locks[0] != gate { @locks.insert(0, gate) }

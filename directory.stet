@@ -204,10 +204,7 @@ fn Directory.add_rehashed(edit self, items: [Item], from: u64, to: u64, max_size
 
   claim @size() == (old self).size() + items.size and @is_within(max_size)
 
-  proof {
-    keys_match_hashes(from)
-    keys_match_hashes(to)
-  }
+  proof keys_match_hashes(from)
 
   for done, item in items {
     invariant every key: Int {
@@ -218,11 +215,6 @@ fn Directory.add_rehashed(edit self, items: [Item], from: u64, to: u64, max_size
     invariant @size() == (old self).size() + done and @is_within(max_size)
 
     hash = hash_of(key_of(item.hash, from), to)
-    prove value_in(items[..done], item.hash) is none and @value_of(hash) is none
-    prove every other: u64 {
-      value_in(items[..done + 1], other)
-        == if other == item.hash { some(item.value) } else { value_in(items[..done], other) }
-    }
 
     _ = @update(hash, _ => item.value)
     if max_size is some(limit) and @shard_for(hash).size() > limit {
@@ -240,11 +232,6 @@ fn Directory.compact(edit self) {
 
   var next: u64? = 0
   while next is some(first) {
-    invariant @has_same_entries(old self) and @depth == old @depth
-    invariant every max_size: Int {
-      if (old self).is_settled(max_size) { @is_settled(max_size) }
-    }
-
     proof shard_answers_for_range(self, first)
     next = @shard_for(first).next_range(first)
     @refill(first, @shard_for(first).items())

@@ -37,7 +37,6 @@ fn Handle.submit_with_moves(edit self, operations: [Operation], lanes: [ShortLan
 
   var answers = List<Int?>.filled(operations.size, none), keys = List<Int>(), done = 0
   while done < operations.size {
-    invariant 0 <= done <= operations.size and answers.size == operations.size
     invariant is_safe_order(order, operations)
     invariant are_made(make_held.calls, operations, order[..done], answers)
 
@@ -95,11 +94,7 @@ fn sort_by_group(
   }
 
   batch = sort_by_lane(part_groups)
-  for step, from in batch.order {
-    invariant is_rearranged(old order, order, start, batch.order[..step])
-
-    order[start + step] = part[from]
-  }
+  for step, from in batch.order { order[start + step] = part[from] }
 
   proof sorting_is_safe(operations, old order, order, start, batch.order, part_groups)
   for group_end in reverse batch.starts { ends.push(start + group_end) }

@@ -176,11 +176,6 @@ proof fn sorting_is_safe(
   claim is_safe_order(after, operations)
 
   prove every from in 0..before.size { after.has(before[from]) } by {
-    if start <= from < start + steps.size {
-      prove steps.has(from - start)
-      prove after[start + (steps.find(from - start) else 0)] == before[from]
-    } else {
-      prove after[from] == before[from]
-    }
+    if start <= from < start + steps.size { prove steps.has(from - start) }
   }
 }

@@ -403,7 +403,7 @@ internal fn Stripe.read_from(self, _lock: Int, place: Place, max_count: PieceSiz
 
   shard = @directory.shard_for(first)
   Page { items, next } = take shard.page_from(first, max_count)
-  waste = max(shard.slots_between(first, next) - usual_slots * items.size, 0)
+  waste = shard.slots_between(first, next) - usual_slots * items.size
   proof items_are_found(items)
   spec found = items
   ahead = if here.earlier.is_empty() {

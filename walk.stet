@@ -7,12 +7,16 @@ part of sharded_map
 //
 // It gives a key that stays in the map exactly once, and one that's added or removed meanwhile at
 // most once. It may see part of a change to several keys.
-pub type Walk { cursor: Cursor }
+pub type Walk {
+  cursor: Cursor,
+  // The slots that its entries so far didn't need. Gaps that these make up for are ordinary.
+  spare_slots: Int = 0,
+}
 
 pub type PieceSize = Int where it >= 1
 
 // What a walk read from one shard of a stripe, and how many more slots it went over than those
-// entries should have taken.
+// entries should have taken. That's usually below 0.
 internal data Reading { lock: Lock, entries: List<Entry>, waste: Int, stop: Stop }
 
 // Starts a walk over the whole map, in no particular order.
@@ -50,7 +54,8 @@ pub fn Walk.next_piece(edit self, max_size: PieceSize) -> List<Entry> uses Shard
     // The piece only grows once the lock is let go, since that may copy all of it.
     reading = Shards.read_from(start.lock, start.place, max_size - piece.size)
     if reading.lock != start.lock { Shards.confirm(start.lock) }
-    if reading.waste > 0 { Shards.note_gap(start.lock, reading.waste) }
+    if reading.waste > @spare_slots { Shards.note_gap(start.lock, reading.waste - @spare_slots) }
+    @spare_slots = max(@spare_slots - reading.waste, 0)
     piece.extend(reading.entries)
     @cursor.advance(start, reading.stop)
   }

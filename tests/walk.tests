@@ -229,3 +229,17 @@ test "threads that take any entry, while another adds some, get each one once" {
     expect (taken.flatten() + left).sorted() == [0, 1, 2, 3, 4, 5]
   }
 }
+
+test "walks never rebuild a full map, though a tiny limit leaves many of its shards empty" {
+  with Shards = sharded_map.new(Options { max_shard_size: each(1, 2) }) {
+    var map = Handle.new()
+    for key in 0..3000 { map.put(key, 0) }
+    before = map.shard_sizes()
+    for _ in 0..8 {
+      var walk = map.walk()
+      expect has_each_once(finish(edit walk, 100), 3000)
+    }
+
+    expect map.shard_sizes() == before
+  }
+}

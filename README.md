@@ -193,3 +193,12 @@ A proof can't see through a lock, so the proofs are in two parts: what happens u
 The figures for time and peak memory were measured by hand.
 
 Array indexes, and that a call on several keys holds the lock of each, are checked at run time wherever the compiler couldn't prove them. That no lock refuses a write partway through `update_many`, a move or a batch with moves isn't proved either. It's checked on every call, and a refusal would end the process.
+
+## Where tests go
+| Place | What belongs there |
+|-|-|
+| NAME.tests, beside NAME.stet | Tests of that file, which can see its private names and count the calls that reach the locks. |
+| tests/ | Tests that import the package and see only what a user does. The model that it's compared with is here. |
+| test/ | Scripts for what only a built program shows: real threads, large maps, times and exit codes. `stet test --scripts` runs them. The programs that the shell scripts start are in test/programs/. |
+| slow/ | Scripts that take over a minute, which you run by hand. |
+| test/helpers/ | Whatever several of those share, or share with bench/. |

@@ -1,4 +1,5 @@
 import cores
+import /test/helpers/changes { plus }
 
 fn puts(count: Int) -> List<Operation> { List.filled_by(count, key => :put(key, -key)) }
 

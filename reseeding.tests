@@ -1,19 +1,15 @@
 import cores
-
-fn plus_one(_key: Int, value: Int) -> Int? { value + 1 }
+import /test/helpers/changes { add_one }
+import /test/helpers/inputs { Few, lane_step }
 
 // A stripe with 300 keys that each hold themselves. It has all of the lanes, or just the first.
 fn filled_stripe(has_one_lane: Bool, max_shard_size: ShardSize, seed: Int) -> (Stripe, List<Int>) {
   var routes = Routes.new(if has_one_lane { lane_count } else { 1 })
   var stripe = Stripe.new(0, routes, Options { max_shard_size, seed })
-
-  // The multiples of a large Fibonacci number share a lane.
-  keys = List.filled_by(300, n => n * 1_134_903_170)
+  keys = List.filled_by(300, n => n * lane_step)
   for key in keys { _ = stripe.apply(0, :put(key, key), edit routes) }
   (stripe, keys)
 }
-
-type Few = Int where 1 <= it <= 40
 
 test "a new seed changes no value, and leaves the shards as a sweep would" (
   has_one_lane: Bool,
@@ -50,7 +46,7 @@ test "a walk and a sweep pass each key once, however often the seed changes betw
     }
 
     if swept is some(place) {
-      swept = stripe.sweep_from(0, place, Rule { change: plus_one }).stop.next
+      swept = stripe.sweep_from(0, place, Rule { change: add_one }).stop.next
     }
 
     if reseeds.first_items(12).get(step) == true { stripe.reseed() }
@@ -86,7 +82,7 @@ test "ordinary keys never get a new seed, even if they keep turning over in a fu
   size = each(100, 1000, 3000)
   var stripe = one_shard(), routes = Routes.new()
   for key in 0..size { _ = stripe.apply(0, :put(key, 1), edit routes) }
-  _ = stripe.sweep_from(0, Place {}, Rule { change: plus_one })
+  _ = stripe.sweep_from(0, Place {}, Rule { change: add_one })
   stripe.check_spread(0, 0)
   for key in 0..100_000 {
     _ = stripe.apply(0, :remove(key), edit routes)
@@ -101,7 +97,7 @@ test "a sweep spreads out the keys that a walk hadn't reached" {
     var map = Handle.new()
     for key in 0..3000 { map.put(key, 0) }
     for key in in_walk_order(3000)[..2000] { map.remove(key) }
-    expect map.sweep(plus_one) == SweepCounts { visited: 1000, changed: 1000, removed: 0 }
+    expect map.sweep(add_one) == SweepCounts { visited: 1000, changed: 1000, removed: 0 }
 
     var walk = map.walk()
     expect walk.next_piece(1000).map(entry => entry.key) != in_walk_order(3000)[2000..]
@@ -119,7 +115,7 @@ test "walks, sweeps and reads miss nothing while another thread's keys bring a n
       if worker == 0 {
         map.submit(keys.map(key => Operation.put(key, 0)))
       } else if worker == 1 {
-        map.sweep(plus_one)
+        map.sweep(add_one)
         expect map.get_many([-1, -8]) == [1, 1]
       } else {
         seen =

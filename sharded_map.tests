@@ -1,4 +1,6 @@
 import cores
+import /test/helpers/changes { add_one_to_all, drop, keep, plus, set_all }
+import /test/helpers/inputs { lane_step }
 
 test "a key can be stored, replaced and removed" with Shards = new() {
   key = each(0, 1, -1, Int.min_value(), Int.max_value())
@@ -50,8 +52,6 @@ test "threads see each other's keys" with Shards = new() {
 
   expect Handle.new().entries() == List.filled_by(12, key => Entry { key, value: key / 4 })
 }
-
-fn plus(count: Int?, amount: Int) -> Int? { (count else 0) + amount }
 
 fn count_down(count: Int?) -> Int? {
   if count is some(n) and n > 1 { n - 1 } else { none }
@@ -157,20 +157,18 @@ test "keys that were chosen to collide under one seed are spread out under anoth
 }
 
 // Moves an amount from the first key to the second, if the first has that much.
-fn transfer(edit balances: [Int?], amount: Int) -> Bool {
+fn transfer_if_covered(edit balances: [Int?], amount: Int) -> Bool {
   if (balances[0] else 0) < amount { return false }
   balances[0] = plus(balances[0], -amount)
   balances[1] = plus(balances[1], amount)
   true
 }
 
-fn set_all(edit values: [Int?], value: Int?) { values.fill(value) }
-
 test "several keys are changed and read together" with Shards = new() {
   var map = Handle.new()
   map.put(1, 10)
-  expect map.update_many([1, 2], transfer(_, 7))
-  expect not map.update_many([1, 2], transfer(_, 7))
+  expect map.update_many([1, 2], transfer_if_covered(_, 7))
+  expect not map.update_many([1, 2], transfer_if_covered(_, 7))
   expect map.get_many([2, 3, 1, 2]) == [7, none, 3, 7]
   map.update_many([2, 1], set_all(_, none))
   expect map.size() == 0
@@ -210,8 +208,7 @@ test "a change to many keys splits the shards that it crowds" {
 }
 
 test "a change that crowds one shard thousands of times over leaves none of it crowded" {
-  // The multiples of a large Fibonacci number share a lane, but their hashes aren't alike.
-  keys = List.filled_by(50_000, n => n * 1_134_903_170)
+  keys = List.filled_by(50_000, n => n * lane_step)
   expect keys.all(key => lane_of(key) == 0)
   with Shards = new(Options { max_shard_size: 16 }) {
     var map = Handle.new()
@@ -294,8 +291,6 @@ test "a change to several keys is seen whole or not at all, even while shards sp
   }
 }
 
-fn drop_all(_key: Int, _value: Int) -> Int? { none }
-
 test "reads of keys that nobody writes hold no locks together, and still see any later write" {
   keys = List.filled_by(40, key => key)
   with Shards = new(Options { initial_shards: 1, max_shard_size: 40 }) {
@@ -308,7 +303,7 @@ test "reads of keys that nobody writes hold no locks together, and still see any
       0 => writer.put(7, -1)
       1 => writer.submit([:remove(7)])
       2 => writer.move(7, 8)
-      3 => writer.sweep(drop_all)
+      3 => writer.sweep(drop)
       else => writer.put(40, 0)  // This splits the shard.
     }
 
@@ -347,10 +342,6 @@ test "a handle expects a crowd for a while once many others have checked in" wit
   expect first.sees_crowd(keys_per_check_in + 1)
   expect first.sees_crowd(crowd_keys)
   expect not first.sees_crowd(1)
-}
-
-fn add_one_to_all(edit values: [Int?]) {
-  for edit value in values { value = plus(value, 1) }
 }
 
 test "calls that wait their turn in a crowd lose no change, and see each one whole" {
@@ -405,15 +396,13 @@ test "size and entries miss no key that a split is moving" {
   }
 }
 
-fn keep_value(_key: Int, value: Int) -> Int? { value }
-
 test "a sweep and a walk take a lock for each shard, and go to every other lock in between" {
   with Shards = new(Options { initial_shards: lane_count, max_shard_size: 8 }) {
     var map = Handle.new(), walk = map.walk()
     for key in 0..4000 { map.put(key, 0) }
     shard_count = map.shard_sizes().size
     expect walk.next_piece(Int.max_value()).size == 4000
-    map.sweep(keep_value)
+    map.sweep(keep)
 
     walked = Shards.read_from.calls.map(call => call.args._lock)
     swept = Shards.sweep_from.calls.map(call => call.args.lock)

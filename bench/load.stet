@@ -7,7 +7,10 @@
 import cores
 import random { Rng }
 import sharded_map { Handle, Operation, Shards }
+import /test/helpers/changes { plus }
+import ./arguments { count_argument }
 
+const usage = "load [KEYS [KEYS_PER_THREAD [VALUE]]], each 8 or more"
 const thread_count = 4
 const hot_count = 1000
 
@@ -25,8 +28,6 @@ inline fn Load.pick(self, edit rng: Rng) -> Int {
   is_hot = rng.below(5) == 0
   key_at([rng.below(@key_count), @hot[rng.below(hot_count)]][Int(is_hot)])
 }
-
-fn plus(value: Int?, amount: Int) -> Int? { (value else 0) + amount }
 
 // Moves one unit from the first key to each of the others.
 fn share_out(edit values: [Int?]) {
@@ -111,27 +112,13 @@ fn Load.work(self, thread: Int) -> Int {
   found
 }
 
-data BadArgument {}
-
-BadArgument is Shown {
-  fn text(self) -> Text {
-    "usage: load [KEYS [KEYS_PER_THREAD [VALUE]]], each 8 or more"
-  }
-}
-
-fn count_argument(at: Int, default: Int) -> Int {
-  arguments = Env.args()
-  argument = arguments.get(at) else return default
-  if argument.to_int() is some(count) and count >= 8 { count } else { fail BadArgument {} }
-}
-
 fn main() {
-  key_count = count_argument(0, 4_000_000)
+  key_count = count_argument(0, 8, usage) else 4_000_000
   var rng = random.new(7)
   load = Load {
     key_count,
-    keys_per_thread: count_argument(1, 20_000_000),
-    value: count_argument(2, 1_000_000),
+    keys_per_thread: count_argument(1, 8, usage) else 20_000_000,
+    value: count_argument(2, 8, usage) else 1_000_000,
     hot: List.filled_by(hot_count, _ => rng.below(key_count)),
   }
 

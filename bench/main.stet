@@ -4,7 +4,10 @@
 import cores
 import random
 import sharded_map { Handle, Operation, Shards }
+import /test/helpers/changes { plus, transfer }
+import ./arguments { BadArgument, count_argument }
 
+const usage = "bench [KEYS [THREADS]], with 1 to 256 threads"
 const calls_per_thread = 2_048_000
 const batch_size = 1024
 
@@ -15,13 +18,6 @@ type PlainMap { values: Map<Int, Int> = Map() }
 fn PlainMap.get(self, key: Int) -> Int? { @values.get(key) }
 
 fn PlainMap.add(edit self, key: Int) { @values.get_or_insert(key, 0) += 1 }
-
-fn plus(value: Int?, amount: Int) -> Int? { (value else 0) + amount }
-
-fn transfer(edit balances: [Int?]) {
-  balances[0] = plus(balances[0], -1)
-  balances[1] = plus(balances[1], 1)
-}
 
 // Gives each thread its list of keys, and prints how many keys they got through in all.
 fn time(name: Str, keys: [List<Int>], work: concurrent fn([Int])) {
@@ -67,7 +63,7 @@ fn time_sharded(every_key: [List<Int>], picks: [List<Int>]) {
       var map = Handle.new()
       for pair in keys.chunks(2) {
         if pair[0] != pair[1] {
-          map.update_many(pair, transfer) catch _ { panic("they differ") }
+          map.update_many(pair, transfer(_, 1)) catch _ { panic("they differ") }
         }
       }
     })
@@ -112,22 +108,10 @@ fn time_moves(every_key: [List<Int>], picks: [List<Int>]) {
   }
 }
 
-data BadArgument {}
-
-BadArgument is Shown {
-  fn text(self) -> Text { "usage: bench [KEYS [THREADS]], with 1 to 256 threads" }
-}
-
-fn count_argument(at: Int, default: Int) -> Int {
-  arguments = Env.args()
-  argument = arguments.get(at) else return default
-  if argument.to_int() is some(count) and count >= 1 { count } else { fail BadArgument {} }
-}
-
 fn main() {
-  key_count = count_argument(0, 1_000_000)
-  thread_count = count_argument(1, cores.count())
-  if thread_count > 256 { fail BadArgument {} }
+  key_count = count_argument(0, 1, usage) else 1_000_000
+  thread_count = count_argument(1, 1, usage) else cores.count()
+  if thread_count > 256 { fail BadArgument { usage } }
 
   var rng = random.new(1)
   all = List.filled_by(key_count, _ => rng.below(Int.max_value()))

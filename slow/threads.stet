@@ -3,7 +3,8 @@
 import cores
 import random
 import sharded_map { Handle, Shards }
-import /test/programs/timing { add_one, compare, fill, time }
+import /test/helpers/changes { add_one_to_all }
+import /test/helpers/timing { compare, fill, time }
 
 // Shares two million keys among the threads, in calls of one size.
 fn time_mix(thread_count: Int, call_size: Int, percent_changed: Int) -> Duration {
@@ -15,7 +16,7 @@ fn time_mix(thread_count: Int, call_size: Int, percent_changed: Int) -> Duration
         (first, step) = (rng.below(100_000), rng.between(1, 999))
         keys = List.filled_by(call_size, n => (first + n * step) % 100_000)
         if rng.below(100) < percent_changed {
-          map.update_many(keys, add_one) catch _ { panic("they differ") }
+          map.update_many(keys, add_one_to_all) catch _ { panic("they differ") }
         } else {
           _ = map.get_many(keys)
         }

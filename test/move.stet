@@ -3,26 +3,14 @@
 import cores
 import random
 import sharded_map { Handle, Operation, Options, Shards }
+import ./helpers/changes { keep, plus }
+import ./helpers/checks { ensure }
 
 const mover_count = 6
 
 // Each token is a value that's only ever moved between its own few keys, which are negative.
 const token_count = 16
 const keys_per_token = 4
-
-data Broken { rule: Text }
-
-Broken is Shown {
-  fn text(self) -> Text { "this didn't hold: {@rule}" }
-}
-
-fn ensure(holds: Bool, rule: Str) {
-  if not holds { fail Broken { rule } }
-}
-
-fn plus(value: Int?, amount: Int) -> Int? { (value else 0) + amount }
-
-fn keep(_key: Int, value: Int) -> Int? { value }
 
 fn token_key(token: Int, place: Int) -> Int { -1 - token * keys_per_token - place }
 

@@ -3,7 +3,9 @@
 import cores
 import random
 import sharded_map { Entry, Handle, Operation, Options, PieceSize, Shards }
-import ./programs/timing { add_one, compare, ensure, fill, time }
+import ./helpers/changes { add_one_to_all, drop, keep, set_all }
+import ./helpers/checks { ensure }
+import ./helpers/timing { compare, fill, time }
 
 fn total() -> Int { Handle.new().entries().sum(entry => entry.value) }
 
@@ -29,7 +31,7 @@ fn time_changes(thread_count: Int) -> Duration {
       var map = Handle.new(), rng = random.new(thread)
       for _ in 0..200_000 / thread_count {
         first = rng.below(100_000 - 24)
-        map.update_many(List.filled_by(25, n => first + n), add_one) catch _ {
+        map.update_many(List.filled_by(25, n => first + n), add_one_to_all) catch _ {
           panic("they differ")
         }
       }
@@ -57,10 +59,6 @@ fn check_threads() {
 }
 
 // Putting back
-
-fn drop(_key: Int, _value: Int) -> Int? { none }
-
-fn set_to_one(edit values: [Int?]) { values.fill(1) }
 
 fn in_order(key_count: Int) -> List<Entry> {
   List.filled_by(key_count, key => Entry { key, value: key })
@@ -106,7 +104,7 @@ fn time_one_change(entries: [Entry]) -> Duration {
   with Shards = sharded_map.new() {
     var map = Handle.new()
     keys = entries.map(entry => entry.key)
-    taken = time(() => map.update_many(keys, set_to_one) catch _ { panic("they differ") })
+    taken = time(() => map.update_many(keys, set_all(_, 1)) catch _ { panic("they differ") })
     ensure(map.size() == keys.size and map.entries().all(entry => entry.value == 1), "each holds 1")
     taken
   }
@@ -174,8 +172,6 @@ fn time_reading_the_rest(entries: [Entry], options: Options) -> Duration {
     time(() => for key in 0..entries.size { _ = map.get(key) })
   }
 }
-
-fn keep(_key: Int, value: Int) -> Int? { value }
 
 fn check_any_order() {
   sorted = in_order(500_000)

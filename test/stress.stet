@@ -4,27 +4,12 @@
 import cores
 import random
 import sharded_map { Handle, Operation, Options, Shards }
+import ./helpers/changes { plus, transfer }
+import ./helpers/checks { ensure }
 
 const thread_count = 8
 const account_count = 12
 const opening_balance = 1000
-
-data Broken { rule: Text }
-
-Broken is Shown {
-  fn text(self) -> Text { "this didn't hold: {@rule}" }
-}
-
-fn ensure(holds: Bool, rule: Str) {
-  if not holds { fail Broken { rule } }
-}
-
-fn plus(value: Int?, amount: Int) -> Int? { (value else 0) + amount }
-
-fn transfer(edit balances: [Int?], amount: Int) {
-  balances[0] = plus(balances[0], -amount)
-  balances[1] = plus(balances[1], amount)
-}
 
 // Adds 1 to each counter, by single calls or by a batch, and moves money about in between. The
 // counters' keys count up from 0, and the accounts' down from -1.

@@ -1,11 +1,11 @@
 // Sweeps and walks maps of their real size, and races them against real threads that write.
 import cores
 import sharded_map { Entry, Handle, Options, Shards, SweepCounts }
+import ./helpers/changes { add_one, drop, plus }
+import ./helpers/checks { ensure }
+import ./helpers/inputs { lane_step }
 
 const small_shards = Options { initial_shards: 1, max_shard_size: 16 }
-
-// The multiples of a large Fibonacci number all share one lock, where their shards can merge.
-const lane_step = 1_134_903_170
 
 // Tells the threads that sweep when those that write have finished.
 locked port Finished = Counter { add, count }
@@ -18,22 +18,6 @@ type Counter { total: Int = 0 }
 fn Counter.add(edit self, amount: Int) { @total += amount }
 
 fn Counter.count(self) -> Int { @total }
-
-data Broken { rule: Text }
-
-Broken is Shown {
-  fn text(self) -> Text { "this didn't hold: {@rule}" }
-}
-
-fn ensure(holds: Bool, rule: Str) {
-  if not holds { fail Broken { rule } }
-}
-
-fn plus(value: Int?, amount: Int) -> Int? { (value else 0) + amount }
-
-fn add_one(_key: Int, value: Int) -> Int? { value + 1 }
-
-fn drop(_key: Int, _value: Int) -> Int? { none }
 
 fn drop_under(_key: Int, value: Int, least: Int) -> Int? {
   if value < least { none } else { value }

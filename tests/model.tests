@@ -3,10 +3,12 @@ import concurrency_check
 import cores
 import random
 import sharded_map { Entry, Handle, Operation, Options, Shards }
+import /test/helpers/changes { plus }
+import /test/helpers/inputs { key_with_largest_hash, key_with_smallest_hash }
 
 // With so few keys, steps often overlap.
 type Key = Int where -2 <= it <= 9
-type Few = Int where 1 <= it <= 4
+type OneToFour = Int where 1 <= it <= 4
 type Single = get(Key) | put(Key, u8) | remove(Key) | add(Key, u8) | move(Key, Key)
 type Singles = List<Single> where it.size <= 6
 type Keys = List<Key> where it.size <= 5
@@ -24,8 +26,6 @@ type Step =
 
 type Steps = List<Step> where it.size <= 4
 type Answer = values(List<Int?>) | duplicate
-
-fn add(value: Int?, amount: Int) -> Int? { (value else 0) + amount }
 
 // Gives each key the next one's value, and returns the values that they had.
 fn rotate(edit values: [Int?]) -> List<Int?> {
@@ -49,7 +49,7 @@ fn operation_for(single: Single) -> Operation {
     :get(key) => :get(key)
     :put(key, value) => :put(key, value)
     :remove(key) => :remove(key)
-    :add(key, amount) => :update(key, add(_, amount))
+    :add(key, amount) => :update(key, plus(_, amount))
     :move(source, target) => :move(source, target)
   }
 }
@@ -59,7 +59,7 @@ fn on_map(edit map: Handle, step: Step) -> Answer {
     :single(:get(key)) => [map.get(key)]
     :single(:put(key, value)) => [map.put(key, value)]
     :single(:remove(key)) => [map.remove(key)]
-    :single(:add(key, amount)) => [map.update(key, add(_, amount))]
+    :single(:add(key, amount)) => [map.update(key, plus(_, amount))]
     :single(:move(source, target)) => [map.move(source, target)]
     :batch(singles) => map.submit(singles.map(operation_for))
     :get_many(keys) => map.get_many(keys.map(Int))
@@ -124,7 +124,7 @@ fn on_model(edit model: Map<Int, Int>, step: Step) -> Answer {
 test "the map agrees with a plain one, whichever handle is used" (
   steps: List<(Bool, Step)>,
   initial_shards: sharded_map.ShardCount,
-  max_shard_size: Few,
+  max_shard_size: OneToFour,
   seed: Int,
 ) {
   with Shards = sharded_map.new(Options { initial_shards, max_shard_size, seed }) {
@@ -160,7 +160,7 @@ fn fits(edit model: Map<Int, Int>, call: concurrency_check.Call<(Step, Int), Ans
 
 test "threads get the answers of some order of their calls" (
   threads: [Steps; 3],
-  initial_shards: Few,
+  initial_shards: OneToFour,
 ) {
   with Shards = sharded_map.new(Options { initial_shards, max_shard_size: 1 }) {
     var records = simulate(only: [], () => cores.map(threads, steps => steps.flat_map(record)))
@@ -171,19 +171,15 @@ test "threads get the answers of some order of their calls" (
   }
 }
 
-// Under the seed 0, this key has the hash that marks a vacant slot. hash.tests checks that.
-const last_key = 8_991_613_811_987_094_868
-
 // Has enough keys for arrays to grow and split, values of every size, and batches that span many
-// locks. The first two keys have the smallest hash and the largest. Every other round has moves,
-// from a few to a third of its operations.
+// locks. Every other round has moves, from a few to a third of its operations.
 test "the map agrees with a plain one over a long run" (
   seed: Int,
   initial_shards: sharded_map.ShardCount,
   limit: u8,
 ) {
   var rng = random.new(seed), model = Map<Int, Int>()
-  keys = [seed, last_key ^ seed].list()
+  keys = [key_with_smallest_hash(seed), key_with_largest_hash(seed)].list()
     + List.filled_by(600, n => if n % 2 == 0 { n } else { Int.wrap(rng.next()) })
   with Shards = sharded_map.new(Options { initial_shards, max_shard_size: Int(limit) + 1, seed }) {
     var map = Handle.new()

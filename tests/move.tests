@@ -1,5 +1,6 @@
 import cores
 import sharded_map { Handle, Operation, Options, Shards }
+import /test/helpers/inputs { lane_step }
 
 fn fill(pairs: [(Int, Int)]) -> Handle {
   var map = Handle.new()
@@ -94,9 +95,7 @@ test "moves split the shards that they crowd" {
   is_batch = each(false, true)
   with Shards = sharded_map.new(Options { initial_shards: each(1, 64), max_shard_size: 8 }) {
     var map = fill(List.filled_by(200, key => (key, key)))
-
-    // The multiples of a large Fibonacci number share a lane.
-    targets = List.filled_by(200, key => (key + 1) * 1_134_903_170)
+    targets = List.filled_by(200, key => (key + 1) * lane_step)
     if is_batch {
       map.submit(List<Operation>.filled_by(200, key => :move(key, targets[key])))
     } else {

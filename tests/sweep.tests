@@ -1,13 +1,7 @@
 import cores
 import sharded_map { Entry, Handle, Options, ShardCount, Shards, SweepCounts }
-
-fn keep(_key: Int, value: Int) -> Int? { value }
-
-fn drop(_key: Int, _value: Int) -> Int? { none }
-
-fn add_one(_key: Int, value: Int) -> Int? { value + 1 }
-
-fn plus(value: Int?, amount: Int) -> Int? { (value else 0) + amount }
+import /test/helpers/changes { add_one, drop, keep, keep_below, plus }
+import /test/helpers/inputs { Few, key_with_largest_hash, key_with_smallest_hash, lane_step }
 
 fn drop_small_and_double_odd(key: Int, value: Int) -> Int? {
   if value < 10 { none } else if key % 2 != 0 { 2 * value } else { value }
@@ -44,8 +38,6 @@ fn scramble(key: Int, value: Int, bits: Int) -> Int? {
   }
 }
 
-type Few = Int where 1 <= it <= 40
-
 test "a sweep does what a loop over a plain Map would" (
   values: Map<Int, Int>,
   more: u8,
@@ -56,9 +48,7 @@ test "a sweep does what a loop over a plain Map would" (
 ) {
   var model = copy values
   for key in 0..3 * Int(more) { model[key] = -key }
-
-  // These have the smallest hash and the largest. hash.tests checks that.
-  for key in [seed, 8_991_613_811_987_094_868 ^ seed] { model[key] = 1 }
+  for key in [key_with_smallest_hash(seed), key_with_largest_hash(seed)] { model[key] = 1 }
 
   var kept = List<(Int, Int)>(), gone = List<(Int, Int)>(), changed = 0
   for key, value in model {
@@ -116,10 +106,6 @@ test "two sweeps each visit a key once, while another thread splits its shard" {
   }
 }
 
-fn keep_below(key: Int, value: Int, end: Int) -> Int? {
-  if key < end { value } else { none }
-}
-
 // The most that a sweep may leave, if each value takes one byte.
 fn byte_limit(map: Handle) -> Int { 9 * (3 * map.size() + 16 * map.shard_sizes().size) }
 
@@ -158,9 +144,6 @@ test "a sweep narrows the slots once their large values have gone" {
   }
 }
 
-// The multiples of a large Fibonacci number share a lane, but their hashes aren't alike.
-const lane_step = 1_134_903_170
-
 test "halves merge once they hold half the limit, unless they have separate locks" {
   (max_shard_size, kept, has_merged) = each((16, 8, true), (16, 9, false), (17, 9, false))
   with Shards = sharded_map.new(Options { initial_shards: 128, max_shard_size }) {
@@ -188,7 +171,7 @@ test "one sweep merges a thousand shards of one lock, and then they split again"
   }
 }
 
-fn count_down(_key: Int, value: Int) -> Int? {
+fn count_entry_down(_key: Int, value: Int) -> Int? {
   if value > 1 { value - 1 } else { none }
 }
 
@@ -200,7 +183,7 @@ test "sweeps that merge shards under each other visit each key once, and lose no
     for key in keys[4..] { first.put(key, 1) }
     counts = simulate(only: [], () => cores.map([0, 1, 2], worker => {
       var map = Handle.new()
-      if worker > 0 { return map.sweep(count_down).removed }
+      if worker > 0 { return map.sweep(count_entry_down).removed }
       for key in keys[..4] { map.update(key, plus(_, 10)) }
       0
     }))

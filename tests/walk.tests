@@ -1,5 +1,7 @@
 import cores
 import sharded_map { Entry, Handle, Options, PieceSize, ShardCount, Shards, Walk }
+import /test/helpers/changes { keep_below }
+import /test/helpers/inputs { Few, key_with_largest_hash, key_with_smallest_hash, lane_step }
 
 // The rest of a walk, sorted by key.
 fn finish(edit walk: Walk, piece_size: PieceSize) -> List<Entry> {
@@ -34,8 +36,6 @@ test "pieces of one give the smallest key and the largest" with Shards = sharded
   expect pieces.flatten().map(entry => entry.key).sorted() == keys.list()
 }
 
-type Few = Int where 1 <= it <= 40
-
 test "a walk gives what `entries` does, whatever the size of its pieces" (
   values: Map<Int, Int>,
   more: u8,
@@ -48,9 +48,7 @@ test "a walk gives what `entries` does, whatever the size of its pieces" (
     var map = Handle.new(), walk = map.walk()
     for key in 0..3 * Int(more) { map.put(key, -key) }
     for key, value in values { map.put(key, value) }
-
-    // These have the smallest hash and the largest. hash.tests checks that.
-    for key in [seed, 8_991_613_811_987_094_868 ^ seed] { map.put(key, 1) }
+    for key in [key_with_smallest_hash(seed), key_with_largest_hash(seed)] { map.put(key, 1) }
     expect finish(edit walk, piece_size) == map.entries()
   }
 }
@@ -116,10 +114,6 @@ test "a walk that's carried over to another map still ends" {
   }
 }
 
-fn keep_below(key: Int, value: Int, end: Int) -> Int? {
-  if key < end { value } else { none }
-}
-
 test "a walk outlasts the map's growing fiftyfold and shrinking back" {
   with Shards = sharded_map.new(Options { initial_shards: 1, max_shard_size: 16 }) {
     var map = Handle.new(), walk = map.walk()
@@ -136,8 +130,7 @@ test "a walk keeps its place while the shard there merges and splits between all
   seed: Int,
   piece_size: Few,
 ) {
-  // The multiples of a large Fibonacci number share a lane.
-  keys = List.filled_by(100, n => n * 1_134_903_170)
+  keys = List.filled_by(100, n => n * lane_step)
   with Shards = sharded_map.new(Options { max_shard_size: 16, seed }) {
     var map = Handle.new(), walk = map.walk(), seen = List<Int>()
     for round in 0..=100 {

@@ -4,6 +4,7 @@
 //     wrong_list MISTAKE CALL INITIAL_SHARDS
 import sharded_map { Handle, Operation, Options, ShardCount, Shards, Stripe }
 import tasks
+import /test/helpers/changes { keep, set_all }
 
 fn with_mistake(take stripes: List<Stripe>, mistake: Str) -> List<Stripe> {
   match mistake {
@@ -19,10 +20,6 @@ fn with_mistake(take stripes: List<Stripe>, mistake: Str) -> List<Stripe> {
   stripes
 }
 
-fn set_to_one(edit values: [Int?]) { values.fill(1) }
-
-fn keep(_key: Int, value: Int) -> Int? { value }
-
 // Returns whether the answers were right. A look at the whole map should find just one key.
 fn is_right(call: Str, keys: [Int]) -> Bool {
   var map = Handle.new(), walk = map.walk()
@@ -35,7 +32,7 @@ fn is_right(call: Str, keys: [Int]) -> Bool {
     "size" => return map.size() == 1
     "entries" => return map.entries().size == 1
     "put" => for key in keys { map.put(key, 1) }
-    "update_many" => map.update_many(keys, set_to_one) catch _ { return false }
+    "update_many" => map.update_many(keys, set_all(_, 1)) catch _ { return false }
     "submit" => _ = map.submit(keys.map(key => Operation.put(key, 1)))
     "move" => for key in keys {
       map.put(-1, 1)

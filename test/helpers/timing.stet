@@ -1,15 +1,6 @@
 // What the scripts that compare times have in common.
 import sharded_map { Handle }
-
-pub data Broken { rule: Text }
-
-pub Broken is Shown {
-  fn text(self) -> Text { "this didn't hold: {@rule}" }
-}
-
-pub fn ensure(holds: Bool, rule: Str) {
-  if not holds { fail Broken { rule } }
-}
+import ./checks { Broken }
 
 pub fn time(job: fn() fails Broken) -> Duration {
   start = Clock.monotonic()
@@ -37,8 +28,4 @@ pub fn compare(
 pub fn fill(key_count: Int) {
   var map = Handle.new()
   for key in 0..key_count { map.put(key, key) }
-}
-
-pub fn add_one(edit values: [Int?]) {
-  for edit value in values { value = (value else 0) + 1 }
 }

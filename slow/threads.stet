@@ -4,7 +4,8 @@ import cores
 import random
 import sharded_map { Handle, Shards }
 import /test/helpers/changes { add_one_to_all }
-import /test/helpers/timing { compare, fill, time }
+import /test/helpers/maps { fill }
+import /test/helpers/timing { compare, time }
 
 // Shares two million keys among the threads, in calls of one size.
 fn time_mix(thread_count: Int, call_size: Int, percent_changed: Int) -> Duration {

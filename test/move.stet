@@ -2,9 +2,10 @@
 // and checks that no move is seen half made, that no value is lost and that nothing deadlocks.
 import cores
 import random
-import sharded_map { Handle, Operation, Options, Shards }
+import sharded_map { Entry, Handle, Operation, Options, Shards }
 import ./helpers/changes { keep, plus }
 import ./helpers/checks { ensure }
+import ./helpers/maps { fill }
 
 const mover_count = 6
 
@@ -74,6 +75,23 @@ fn check_large_batch(key_count: Int) {
   }
 }
 
+// Each of 200 threads keeps moving its own value to the key that's 200 higher.
+fn check_many_threads() {
+  with Shards = sharded_map.new() {
+    fill(200)
+    cores.each(200, thread => {
+      var map = Handle.new()
+      for round in 0..1000 {
+        key = thread + 200 * round
+        ensure(map.move(key, key + 200) == thread, "a move answers with its thread's value")
+      }
+    })
+
+    moved = List.filled_by(200, n => Entry { key: 200_000 + n, value: n })
+    ensure(Handle.new().entries() == moved, "each value is under its last key, and no other")
+  }
+}
+
 fn main() {
   // Only a young map has locks to spare, so it takes many to race those splits.
   for seed in 0..100 {
@@ -81,4 +99,5 @@ fn main() {
   }
 
   check_large_batch(2_000_000)
+  check_many_threads()
 }

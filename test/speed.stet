@@ -5,7 +5,8 @@ import random
 import sharded_map { Entry, Handle, Operation, Options, PieceSize, Shards }
 import ./helpers/changes { add_one_to_all, drop, keep, set_all }
 import ./helpers/checks { ensure }
-import ./helpers/timing { compare, fill, time }
+import ./helpers/maps { fill, in_order, put_each, walk_whole_map }
+import ./helpers/timing { compare, time }
 
 fn total() -> Int { Handle.new().entries().sum(entry => entry.value) }
 
@@ -60,25 +61,11 @@ fn check_threads() {
 
 // Putting back
 
-fn in_order(key_count: Int) -> List<Entry> {
-  List.filled_by(key_count, key => Entry { key, value: key })
-}
-
 fn export_of(key_count: Int, options: Options) -> List<Entry> {
   with Shards = sharded_map.new(options) {
     fill(key_count)
-    var walk = Handle.new().walk(), entries = List<Entry>()
-    loop {
-      piece = walk.next_piece(1000)
-      if piece.is_empty() { return entries }
-      entries.extend(piece)
-    }
+    walk_whole_map()
   }
-}
-
-fn put_each(entries: [Entry]) {
-  var map = Handle.new()
-  for entry in entries { map.put(entry.key, entry.value) }
 }
 
 fn time_restore(entries: [Entry], options: Options) -> Duration {

@@ -3,8 +3,8 @@
 // have cores, so some are paused while they hold a lock.
 import cores
 import random
-import sharded_map { Handle, Operation, Options, Shards }
-import ./helpers/changes { plus, transfer }
+import sharded_map { Entry, Handle, Operation, Options, Shards }
+import ./helpers/changes { add_one_to_all, plus, transfer }
 import ./helpers/checks { ensure }
 
 const thread_count = 8
@@ -44,6 +44,23 @@ fn check_one_map(counter_count: Int, options: Options) {
   }
 }
 
+// Each of 64 threads keeps changing the same 150 keys together, and reading them.
+fn check_wide_changes() {
+  keys = List.filled_by(150, key => key)
+  with Shards = sharded_map.new() {
+    cores.each(64, _ => {
+      var map = Handle.new()
+      for _ in 0..100 {
+        map.update_many(keys, add_one_to_all)
+        seen = map.get_many(keys)
+        ensure(seen[0] is not none and seen == List.filled(150, seen[0]), "a change is seen whole")
+      }
+    })
+
+    ensure(Handle.new().entries() == keys.map(key => Entry { key, value: 6400 }), "none is lost")
+  }
+}
+
 fn main() {
   // Only a young map has locks to spare, so it takes many to race those splits.
   for seed in 0..200 {
@@ -51,4 +68,5 @@ fn main() {
   }
 
   check_one_map(3_000_000, Options {})
+  check_wide_changes()
 }

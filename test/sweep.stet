@@ -4,6 +4,7 @@ import sharded_map { Entry, Handle, Options, Shards, SweepCounts }
 import ./helpers/changes { add_one, drop, plus }
 import ./helpers/checks { ensure }
 import ./helpers/inputs { lane_step }
+import ./helpers/maps { in_order, put_each, walk_whole_map }
 
 const small_shards = Options { initial_shards: 1, max_shard_size: 16 }
 
@@ -157,7 +158,22 @@ fn check_reseeding(options: Options) {
   }
 }
 
+// Each of four maps is filled in the order that the last one's walk gave.
+fn check_copies_of_copies() {
+  sorted = in_order(100_000)
+  var entries = copy sorted
+  for _ in 0..4 {
+    with Shards = sharded_map.new() {
+      put_each(entries)
+      entries = walk_whole_map()
+    }
+
+    ensure(entries.sorted_by(entry => entry.key) == sorted, "each key comes once, holding itself")
+  }
+}
+
 fn main() {
+  check_copies_of_copies()
   for max_shard_size in [3000, 100_000] { check_reseeding(Options { max_shard_size }) }
   for is_removed_first in [false, true] { check_memory(is_removed_first) }
   for _ in 0..20 { check_visiting() }

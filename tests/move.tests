@@ -137,3 +137,15 @@ test "of the threads that move one key, exactly one gets its value" {
     expect contents(Handle.new()) == [(winner + 1, 7), (9, 9)]
   }
 }
+
+test "a handle's puts and moves reach only the map of the nearest `with`"
+    with Shards = sharded_map.new() {
+  var map = fill([(1, 10)])
+  with Shards = sharded_map.new(Options { initial_shards: 1 }) {
+    expect map.get(1) is none
+    map.put(1, 20)
+    expect map.move(1, 2) == 20
+  }
+
+  expect map.get(1) == 10 and map.get(2) is none
+}

@@ -1,5 +1,4 @@
 // What the scripts that compare times have in common.
-import sharded_map { Handle }
 import ./checks { Broken }
 
 pub fn time(job: fn() fails Broken) -> Duration {
@@ -22,10 +21,4 @@ pub fn compare(
   }
 
   fail Broken { rule: "{name} takes about as long as usual" }
-}
-
-// Stores each key under itself.
-pub fn fill(key_count: Int) {
-  var map = Handle.new()
-  for key in 0..key_count { map.put(key, key) }
 }

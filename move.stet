@@ -246,12 +246,6 @@ fn Handle.run_together(
   true
 }
 
-fn split_each(locks: [Int]) {
-  claim every lock in locks { split_while_crowded(lock) called }
-
-  for lock in locks { split_while_crowded(lock) }
-}
-
 // Makes operations in turn, inside a block that holds the locks of all of their keys. It stops
 // after one that calls for a split.
 fn run_held(

@@ -11,10 +11,14 @@
 pub module
 
 part batch
+part changing
+part holding
 part move
 part reseeding
+part splitting
 part stripe
 part sweep
+part versions
 part waiting
 part walk
 part proofs/batch
@@ -98,10 +102,6 @@ pub type Handle {
   lookout: Lookout = Lookout {},
   locked_reads_due: Size = 0,
 }
-
-// Once a read of several keys has met a write, this many more go straight to holding their locks
-// together. Where writes are common, trying without that every time would only cost more.
-const locked_reads_after_miss = 15
 
 pub fn Handle.new() -> Handle { Handle { routes: Routes.new() } }
 
@@ -308,203 +308,5 @@ inline fn Handle.apply(edit self, operation: Operation) -> Int? {
       }
       :moved => {}
     }
-  }
-}
-
-// Brings the routes for some keys up to date, by reading one from each lane. No lock may be held.
-// A refusal only tells of one lock's splits, so a call on many keys would otherwise start again for
-// each lock that has split.
-fn Handle.find_locks(edit self, keys: [Int]) {
-  var is_found = [false; lane_count]
-  for key in keys {
-    if not replace(edit is_found[lane_of(key)], true) { _ = @get(key) }
-  }
-}
-
-// Reads each key's value with one lock at a time, which other readers can share. It finds a version
-// for every key before it reads any, so these are the values that they all had between the passes.
-// Returns false if some key has no version that lasts that long.
-fn read_unchanged(
-  keys: [Int],
-  routes: Routes,
-  edit versions: List<Int>,
-  edit values: List<Int?>,
-) -> Bool {
-  claim before Shards.get_at_version(lock, key, version) {
-    Shards.version_for.calls.size == keys.size
-      and Shards.version_for.calls.get(Shards.get_at_version.calls.size) is some(call)
-      and call.args.lock == lock
-      and call.args.key == key
-      and call.result == some(some(version))
-  }
-
-  claim if result {
-    values.size == keys.size
-      and Shards.get_at_version.calls.size == keys.size
-      and every at, call in Shards.get_at_version.calls {
-        call.args.key == keys[at] and call.result == some(:current(values[at]))
-      }
-  }
-
-  claim never uses Shards except [Shards.version_for, Shards.get_at_version]
-
-  versions.clear()
-  for done, key in keys {
-    invariant versions.size == done and Shards.version_for.calls.size == done
-    invariant every at, call in Shards.version_for.calls {
-      call.args.lock == routes.lock_for(keys[at])
-        and call.args.key == keys[at]
-        and call.result == some(some(versions[at]))
-    }
-
-    version = Shards.version_for(routes.lock_for(key), key) else return false
-    versions.push(version)
-  }
-
-  values.clear()
-  for at, key in keys {
-    :current(value) =
-      Shards.get_at_version(routes.lock_for(key), key, versions[at]) else return false
-    values.push(value)
-  }
-
-  true
-}
-
-// Reads each key's value, inside a block that holds the locks which `routes` name for them. Returns
-// false if a key has moved. The block then has to start again, with all of the locks let go, since
-// taking one more could break the order.
-fn read_values(keys: [Int], edit routes: Routes, edit values: List<Int?>) -> Bool {
-  claim if result {
-    values.size == keys.size
-      and Shards.get.calls.size == keys.size
-      and every at, call in Shards.get.calls {
-        call.args.key == keys[at] and call.result == some(:done(values[at]))
-      }
-  }
-
-  claim never uses Shards except [Shards.get, Shards.prefetch]
-
-  // The keys' cache misses overlap if they're all started before the first is waited for.
-  for at in 1..keys.size { Shards.prefetch(routes.lock_for(keys[at]), keys[at]) }
-
-  values.clear()
-  for key in keys {
-    :done(value) = Shards.get(routes.lock_for(key), key, edit routes) else return false
-    values.push(value)
-  }
-
-  true
-}
-
-// A claim can't ask about the calls of a parameter, but it can about this function's.
-inline fn run_change<R: Owned>(edit values: [Int?], change: fn(edit [Int?]) -> R) -> R {
-  change(edit values)
-}
-
-// Stores each key's value, in the block that read them. Returns whether a split is due.
-fn store_values(keys: [Int], values: [Int?], edit routes: Routes) -> Bool {
-  claim Shards.apply.calls.size == keys.size
-  claim every at, call in Shards.apply.calls {
-    call.result is not some(:moved)
-      and values.get(at) is some(value)
-      and stores(call.args.operation, keys[at], value)
-  }
-
-  claim result == any Shards.apply returned reply { reply is :crowded(_) }
-
-  var is_split_due = false
-  for at, key in keys {
-    operation: Operation = if values[at] is some(value) { :put(key, value) } else { :remove(key) }
-    (_, is_crowded) = apply_held(operation, edit routes)
-    if is_crowded { is_split_due = true }
-  }
-
-  is_split_due
-}
-
-// Hands an operation to its key's stripe, in a block that has checked the route and holds the lock.
-// Returns the value that the key had, and whether a split is due.
-inline fn apply_held(operation: Operation, edit routes: Routes) -> (Int?, Bool) {
-  match Shards.apply(routes.lock_for(operation.key()), operation, edit routes) {
-    :done(previous) => (previous, false)
-    :crowded(previous) => (previous, true)
-    :moved => panic("a key can't move while its lock is held")
-  }
-}
-
-spec fn stores(operation: Operation, key: Int, value: Int?) -> Bool {
-  match operation {
-    :put(written, stored) => written == key and value == stored
-    :remove(written) => written == key and value is none
-    :get(_) | :update(_, _) | :move(_, _) => false
-  }
-}
-
-spec fn are_distinct(keys: [Int]) -> Bool {
-  every later in 0..keys.size {
-    every earlier in 0..later { keys[earlier] != keys[later] }
-  }
-}
-
-spec fn has_twice(keys: [Int], key: Int) -> Bool {
-  any at in 0..keys.size { keys[at] == key and keys[..at].has(key) }
-}
-
-fn find_duplicate(keys: [Int]) -> Int? {
-  claim (result is none) == are_distinct(keys)
-  claim if result is some(key) { has_twice(keys, key) }
-
-  // Comparing every pair is faster than building a Set, for the few keys that most changes have.
-  if keys.size <= 32 {
-    for at, key in keys {
-      if keys[..at].has(key) { return key }
-    }
-
-    return none
-  }
-
-  var seen = Set<Int>()
-  for at, key in keys {
-    invariant every other: Int { seen.has(other) == keys[..at].has(other) }
-
-    if not seen.add(key) { return key }
-  }
-
-  none
-}
-
-// Splits a stripe, and then its halves, until none of them is crowded. No lock may be held.
-//
-// Keys move with both locks held, so there's no moment at which they're in both stripes or neither.
-fn split_while_crowded(first: Lock) {
-  // Whatever a stripe gives up goes to the spare lock that it was split for, and nothing else does.
-  claim before Shards.adopt(spare, half) {
-    last Shards.split_off(_, asked) returned some(given)
-      and asked == spare
-      and identical(given, half)
-  }
-
-  claim Shards.adopt.calls.size
-    == Shards.split_off.calls.count(call => call.result is some(some(_)))
-  claim never uses Shards except [Shards.lock_for_split, Shards.split_off, Shards.adopt]
-
-  // It goes on until the stripe, and each half that it makes, has said that it isn't crowded.
-  claim Shards.lock_for_split(first) returned none
-  claim after Shards.adopt(spare) returned _ { Shards.lock_for_split(spare) returned none }
-
-  var pending: List<Lock> = [first]
-  while pending.pop() is some(lock) {
-    invariant pending.has(first) or Shards.lock_for_split(first) returned none
-    invariant after Shards.adopt(adopter) returned _ {
-      pending.has(adopter) or Shards.lock_for_split(adopter) returned none
-    }
-
-    spare = Shards.lock_for_split(lock) else continue
-    atomic Shards[lock, spare] {
-      if Shards.split_off(lock, spare) is some(half) { Shards.adopt(spare, half) }
-    }
-
-    pending.extend([lock, spare])
   }
 }

@@ -2,6 +2,16 @@
 
 part of sharded_map
 
+// The work of `update_many`. The outcome is what its change returned.
+type Changing<R: Owned> { keys: [Int], change: fn(edit [Int?]) -> R, outcome: R? = none }
+
+Changing<R: Owned> is HeldWork {
+  inline fn run(edit self, _locks: [Int], edit values: [Int?], edit routes: Routes) -> Bool {
+    @outcome = some(run_change(edit values, @change))
+    store_values(@keys, values, edit routes)
+  }
+}
+
 // A claim can't ask about the calls of a parameter, but it can about this function's.
 inline fn run_change<R: Owned>(edit values: [Int?], change: fn(edit [Int?]) -> R) -> R {
   change(edit values)

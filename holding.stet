@@ -1,14 +1,51 @@
-// Holding the locks of several keys together.
+// Holding the locks of several keys together. `get_many`, `update_many`, `move` and a batch with
+// moves all do that by `try_holding`, and differ only in their work and in how they wait.
 
 part of sharded_map
+
+// What a call does while it holds its keys' locks. This can't be a closure, since a block that
+// reaches a port through a closure holds every lock, whichever ones it names.
+trait HeldWork {
+  // It's given the locks and the keys' values, and returns whether a split is due.
+  run(edit self, locks: [Int], edit values: [Int?], edit routes: Routes) -> Bool
+}
+
+// Takes the locks of some keys, reads their values into `@values` and does some work. It then lets
+// go, and makes any splits that are due. No lock may be held.
+//
+// If the routes named the wrong locks, it just corrects them, and returns false.
+inline fn Handle.try_holding<Work: HeldWork>(
+  edit self,
+  keys: [Int],
+  waiting: Waiting,
+  edit work: Work,
+) -> Bool {
+  @lineup.join(keys, @routes, waiting)
+  var is_split_due = false
+  is_done = atomic Shards[..@lineup.locks] {
+    @lineup.count_turn()
+
+    // Reading the keys checks their routes, so no work finds a lock missing when it's half done.
+    is_read = read_values(keys, edit @routes, edit @values)
+    if is_read {
+      is_split_due = work.run(@lineup.locks, edit @values, edit @routes)
+    }
+
+    is_read
+  }
+
+  if is_split_due { split_each(@lineup.locks) }
+  if not is_done { @find_locks(keys) }
+  is_done
+}
 
 // Brings the routes for some keys up to date, by reading one from each lane. No lock may be held.
 // A refusal only tells of one lock's splits, so a call on many keys would otherwise start again for
 // each lock that has split.
 fn Handle.find_locks(edit self, keys: [Int]) {
-  var is_found = [false; lane_count]
+  var lanes = LaneSet {}
   for key in keys {
-    if not replace(edit is_found[lane_of(key)], true) { _ = @get(key) }
+    if lanes.add_lane_of(key) { _ = @get(key) }
   }
 }
 

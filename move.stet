@@ -10,15 +10,37 @@ pub fn Handle.move(edit self, source: Int, target: Int) -> ignorable Int? uses S
   claim make_held.calls.size == 1
     and make_held.calls[0].result is some(made)
     and made.answer == result
-  claim never uses Shards except [Handle.run_together, Shards.check_in, Shards.turn_count]
-
-  if @lookout.sees_crowd(2) {
-    stand_back([@routes.lock_for(source), @routes.lock_for(target)])
+  claim never uses Shards except [
+    make_held,
+    Shards.get,
+    Shards.prefetch,
+    Shards.confirm,
+    Lineup.join,
+    Lineup.count_turn,
+    split_while_crowded,
+  ]
+  claim before make_held {
+    last read_values(asked, _, _) returned true and asked == [source, target]
   }
 
-  var answers: [Int?; 1] = [none]
-  while not @run_together([:move(source, target)], [0], [source, target], edit answers) {}
-  answers[0]
+  claim after make_held returned made {
+    not made.is_split_due or every lock in @lineup.locks { split_while_crowded(lock) called }
+  }
+
+  var moving = Moving { source, target }
+  while not @try_holding([source, target], :behind_others, edit moving) {}
+  moving.answer
+}
+
+// The work of `move`.
+type Moving { source: Int, target: Int, answer: Int? = none }
+
+Moving is HeldWork {
+  inline fn run(edit self, _locks: [Int], edit _values: [Int?], edit routes: Routes) -> Bool {
+    made = make_held(:move(@source, @target), edit routes)
+    @answer = made.answer
+    made.is_split_due
+  }
 }
 
 // A batch's answers, and the positions of its operations in the order that they were made in.
@@ -161,19 +183,19 @@ fn group_lanes(operations: [Operation], order: [Int], routes: Routes) -> [ShortL
 fn list_key_per_lane(operations: [Operation], order: [Int], edit keys: List<Int>) {
   claim cover_lanes(keys, operations, order)
 
-  var is_found = [false; lane_count]
+  var lanes = LaneSet {}
   keys.clear()
   for done, at in order {
     invariant cover_lanes(keys, operations, order[..done])
     invariant every lane in 0..lane_count {
-      if is_found[lane] {
+      if lanes.has_lane[lane] {
         any found in keys { lane_of(found) == lane }
       }
     }
 
     (key, target) = (operations[at].key(), operations[at].target())
-    if not replace(edit is_found[lane_of(key)], true) { keys.push(key) }
-    if not replace(edit is_found[lane_of(target)], true) { keys.push(target) }
+    if lanes.add_lane_of(key) { keys.push(key) }
+    if lanes.add_lane_of(target) { keys.push(target) }
   }
 }
 
@@ -198,7 +220,7 @@ fn Handle.run_together(
   operations: [Operation],
   order: [Int],
   keys: [Int],
-  edit answers: [Int?],
+  edit answers: List<Int?>,
 ) -> Bool {
   proved require are_distinct(order) and cover_lanes(keys, operations, order)
   claim are_made(make_held.calls, operations, if result { order } else { [] }, answers)
@@ -208,6 +230,8 @@ fn Handle.run_together(
     Shards.get,
     Shards.prefetch,
     Shards.confirm,
+    Lineup.join,
+    Lineup.count_turn,
     split_while_crowded,
   ]
   claim before run_held {
@@ -219,31 +243,29 @@ fn Handle.run_together(
     last Routes.list_locks(_, asked, listed) returned _ and asked == keys and listed == locks
   }
 
-  var done = 0
-  while done < order.size {
-    invariant are_made(make_held.calls, operations, order[..done], answers)
+  // A record can't borrow a list to edit, so the group has the answers until it's finished.
+  var group = Group { operations, order, answers: replace(edit answers, []) }
+  while group.done < order.size {
+    invariant identical(group.operations, operations) and group.order == order
+    invariant are_made(make_held.calls, operations, order[..group.done], group.answers)
 
-    rest = order[done..]
-    @routes.list_locks(keys, edit @locks)
-    outcome: Progress? = atomic Shards[..@locks] {
-      // Reading the keys checks their routes, so no move finds a lock missing when it's half made.
-      if read_values(keys, edit @routes, edit @values) {
-        some(run_held(operations, rest, edit answers, edit @routes))
-      } else {
-        none
-      }
-    }
-
-    if outcome is some(progress) {
-      done += progress.count
-      if progress.is_split_due { split_each(@locks) }
-    } else {
-      @find_locks(keys)
-      if done == 0 { return false }
-    }
+    if not @try_holding(keys, :at_once, edit group) and group.done == 0 { break }
   }
 
-  true
+  answers = take group.answers
+  group.done == order.size
+}
+
+// The work of a batch with moves, for one group of locks. It has made the first `done` of `order`.
+type Group { operations: [Operation], order: [Int], answers: List<Int?>, done: Int = 0 }
+  claim are_distinct(@order) and 0 <= @done <= @order.size
+
+Group is HeldWork {
+  inline fn run(edit self, _locks: [Int], edit _values: [Int?], edit routes: Routes) -> Bool {
+    progress = run_held(@operations, @order[@done..], edit @answers, edit routes)
+    @done += progress.count
+    progress.is_split_due
+  }
 }
 
 // Makes operations in turn, inside a block that holds the locks of all of their keys. It stops

@@ -19,6 +19,14 @@ internal type Routes { locks: [u8; lane_count] } where locks.all(lock => lock < 
 // Fibonacci hashing, which takes one multiplication and spreads consecutive keys evenly.
 internal fn lane_of(key: Int) -> Lane { Int((u64.wrap(key) *% 0x9e37_79b9_7f4a_7c15) >> 57) }
 
+// Picks one key from each lane, which is enough to find or check the locks of any number of keys.
+internal data LaneSet { has_lane: [Bool; lane_count] = [false; lane_count] }
+
+// Returns whether the key is the first from its lane.
+internal inline fn LaneSet.add_lane_of(edit self, key: Int) -> Bool {
+  not replace(edit @has_lane[lane_of(key)], true)
+}
+
 // Divides the lanes among `count` locks, as evenly as it can.
 internal fn Routes.new(count: LockCount = 1) -> Routes {
   claim result.is_in_ranges()

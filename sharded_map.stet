@@ -29,7 +29,7 @@ part proofs/visiting
 import ./cursor { Cursor, Place, Start, Stop, is_behind }
 import ./directory { Directory, shard_answers_for_range }
 import ./hash { hash_of, key_comes_back, key_of, keys_match_hashes }
-import ./routes { Lock, Routes, lane_count, lane_of }
+import ./routes { LaneSet, Lock, Routes, lane_count, lane_of }
 import ./shard { Item, Page, Shard, are_rising, is_before, items_are_found, value_in }
 
 // The map itself. Provide it around the call that starts the threads, and use it through a Handle.
@@ -91,15 +91,16 @@ spec fn divide_lanes(stripes: [Stripe]) -> Bool {
     }
 }
 
-// One thread's way into the map. It holds no data, and only remembers which lock guards which keys,
-// so keep it for as long as the thread works. Its calls take `edit self` because they may learn.
+// One thread's way into the map. It holds none of the map's entries. It remembers which lock guards
+// which keys and how busy the other threads have been, and has lists that its calls reuse. So keep
+// it for as long as the thread works.
 pub type Handle {
   routes: Routes,
+  lineup: Lineup = Lineup {},
   // Calls on several keys reuse these, so that they needn't allocate.
-  locks: List<Int> = [],
   values: List<Int?> = [],
   versions: List<Int> = [],
-  lookout: Lookout = Lookout {},
+  // How many more reads of several keys won't try to go by versions.
   locked_reads_due: Size = 0,
 }
 
@@ -157,33 +158,20 @@ pub fn Handle.get_many(edit self, keys: [Int]) -> List<Int?> uses Shards {
     Shards.prefetch,
     Shards.watch,
     Shards.confirm,
-    Handle.line_up,
-    count_turn,
+    Lineup.join,
+    Lineup.count_turn,
+    split_each,
   ]
+  claim split_each never called
 
   var values = List<Int?>()
   values.reserve_exact(keys.size)
-  is_hopeful = @locked_reads_due == 0
-  loop {
-    if is_hopeful and read_unchanged(keys, @routes, edit @versions, edit values) { return values }
-
-    counting = @line_up(keys)
-    atomic Shards[..@locks] {
-      count_turn(@locks[..counting])
-      if read_values(keys, edit @routes, edit values) {
-        // Until these are written again, reads needn't hold them together.
-        if is_hopeful {
-          for lock in @locks { Shards.watch(lock) }
-        }
-
-        break
-      }
-    }
-
-    @find_locks(keys)
+  if @locked_reads_due > 0 {
+    @read_with_locks(keys, edit values)
+  } else {
+    @read_by_versions(keys, edit values)
   }
 
-  @locked_reads_due = if is_hopeful { locked_reads_after_miss } else { @locked_reads_due - 1 }
   values
 }
 
@@ -199,8 +187,8 @@ pub fn Handle.update_many<R: Owned>(edit self, keys: [Int], take change: fn(edit
     Shards.prefetch,
     Shards.apply,
     Shards.confirm,
-    Handle.line_up,
-    count_turn,
+    Lineup.join,
+    Lineup.count_turn,
     split_while_crowded,
   ]
 
@@ -215,32 +203,14 @@ pub fn Handle.update_many<R: Owned>(edit self, keys: [Int], take change: fn(edit
   }
 
   claim after Shards.apply returned :crowded(_) {
-    every lock in @locks { split_while_crowded(lock) called }
+    every lock in @lineup.locks { split_while_crowded(lock) called }
   }
 
   if find_duplicate(keys) is some(key) { fail DuplicateKey { key } }
 
-  var is_split_due = false
-  loop {
-    counting = @line_up(keys)
-    outcome: R? = atomic Shards[..@locks] {
-      count_turn(@locks[..counting])
-      if read_values(keys, edit @routes, edit @values) {
-        changed = run_change(edit @values, change)
-        is_split_due = store_values(keys, @values, edit @routes)
-        some(changed)
-      } else {
-        none
-      }
-    }
-
-    if is_split_due {
-      for lock in @locks { split_while_crowded(lock) }
-    }
-
-    if take outcome is some(changed) { return changed }
-    @find_locks(keys)
-  }
+  var changing = Changing { keys, change }
+  while not @try_holding(keys, :in_turn, edit changing) {}
+  take changing.outcome else panic("the change has run")
 }
 
 // Returns the number of keys at one moment. It holds every lock while it counts.

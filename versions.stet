@@ -6,6 +6,49 @@ part of sharded_map
 // together. Where writes are common, trying without that every time would only cost more.
 const locked_reads_after_miss = 15
 
+// If the keys have no versions, or one ends meanwhile, this holds their locks together instead, and
+// starts versions for the next read.
+inline fn Handle.read_by_versions(edit self, keys: [Int], edit values: List<Int?>) {
+  while not read_unchanged(keys, @routes, edit @versions, edit values) {
+    if @try_held_read(keys, edit values, starts_versions: true) {
+      @locked_reads_due = locked_reads_after_miss
+      return
+    }
+  }
+}
+
+inline fn Handle.read_with_locks(edit self, keys: [Int], edit values: List<Int?>) {
+  @locked_reads_due -= 1
+  while not @try_held_read(keys, edit values, starts_versions: false) {}
+}
+
+// It reads straight into the caller's list, which saves a copy, and keeps the handle's list small.
+inline fn Handle.try_held_read(
+  edit self,
+  keys: [Int],
+  edit values: List<Int?>,
+  starts_versions: Bool,
+) -> Bool {
+  var reading = HeldRead { starts_versions }
+  swap(edit values, edit @values)
+  is_read = @try_holding(keys, :in_turn, edit reading)
+  swap(edit values, edit @values)
+  is_read
+}
+
+// The work of `get_many`, whose values have already been read by the time that it runs.
+type HeldRead { starts_versions: Bool }
+
+HeldRead is HeldWork {
+  inline fn run(edit self, locks: [Int], edit _values: [Int?], edit _routes: Routes) -> Bool {
+    if @starts_versions {
+      for lock in locks { Shards.watch(lock) }
+    }
+
+    false
+  }
+}
+
 // Reads each key's value with one lock at a time, which other readers can share. It finds a version
 // for every key before it reads any, so these are the values that they all had between the passes.
 // Returns false if some key has no version that lasts that long.

@@ -45,21 +45,48 @@ inline fn Lookout.sees_crowd(edit self, key_count: Int) -> Bool {
   true
 }
 
-// Lists the locks that a call on some keys has to take, and in a crowd waits until it's likely to
-// get them. No lock may be held. Returns how many of them, from the first, should count its turn.
-inline fn Handle.line_up(edit self, keys: [Int]) -> Int {
-  claim every key in keys { @locks.has(@routes.lock_for(key)) }
+// How a call waits for its locks in a crowd.
+table Waiting   | stands_back: Bool | counts_turn: Bool {
+  // For `get_many` and `update_many`, which can hold many locks for a long time.
+  in_turn       | true              | true
+  // For a move, which is soon over. Having others stand back for it measured about 15% slower.
+  behind_others | true              | false
+  // For a batch, which would wait again for each of its groups. That measured slower too.
+  at_once       | false             | false
+}
+
+// The locks that a handle's current call has to take, and its place in the line for them.
+type Lineup {
+  locks: List<Int> = [],
+  // The call counts its turn at this many of them, from the first.
+  counting: Int = 0,
+  lookout: Lookout = Lookout {},
+}
+
+// Lists the locks of some keys, and in a crowd waits until the call is likely to get them. No lock
+// may be held.
+inline fn Lineup.join(edit self, keys: [Int], routes: Routes, waiting: Waiting) {
+  claim every key in keys { @locks.has(routes.lock_for(key)) }
   claim every at in 1..@locks.size { @locks[at - 1] < @locks[at] }
   claim never uses Shards except [Shards.check_in, Shards.turn_count]
 
-  @routes.list_locks(keys, edit @locks)
-  if keys.size > max_keys_to_stand_back or not @lookout.sees_crowd(keys.size) { return 0 }
+  routes.list_locks(keys, edit @locks)
+  @counting = 0
+  if not waiting.stands_back or keys.size > max_keys_to_stand_back { return }
+  if not @lookout.sees_crowd(keys.size) { return }
 
   is_gated = @locks.size > max_locks_without_gate
   if is_gated and @locks[0] != gate { @locks.insert(0, gate) }
-  counting = if is_gated { 1 } else { @locks.size }
-  stand_back(@locks[..counting])
-  counting
+  contested = if is_gated { 1 } else { @locks.size }
+  stand_back(@locks[..contested])
+  if waiting.counts_turn { @counting = contested }
+}
+
+// Tells those that are standing back that this call went first. It has to hold its locks.
+inline fn Lineup.count_turn(self) {
+  claim never uses Shards except [Shards.count_turn]
+
+  for lock in @locks[..@counting] { Shards.count_turn(lock) }
 }
 
 // Waits until no call takes a turn at some locks between one look at them and the next.
@@ -70,10 +97,4 @@ fn stand_back(locks: [Int]) {
     if latest == seen { break }
     seen = latest
   }
-}
-
-inline fn count_turn(locks: [Int]) {
-  claim never uses Shards except [Shards.count_turn]
-
-  for lock in locks { Shards.count_turn(lock) }
 }

@@ -158,6 +158,109 @@ spec fn made_count(calls: [CallOf<Shards.run>]) -> Int {
   calls.sum(call => call.result?.count else 0)
 }
 
+// A batch asks for each key's slot this many operations early, so that its cache misses overlap.
+const lookahead = 16
+
+// How many of a batch's operations a stripe made.
+internal data Progress { count: Int, is_split_due: Bool }
+
+// Makes the operations whose positions are in `order`, and puts each answer at the same position.
+// It stops at one whose key has moved, or after one that calls for a split.
+internal fn Stripe.run(
+  edit self,
+  lock: Int,
+  operations: [Operation],
+  order: [Int],
+  edit answers: [Int?],
+  edit routes: Routes,
+) -> Progress {
+  claim 0 <= result.count <= order.size
+  claim every at in order[..result.count] {
+    0 <= at < min(operations.size, answers.size) and @holds(operations[at].key())
+  }
+
+  // Each key starts with what it had, and each operation leaves what it should for the next.
+  claim if are_distinct(order) {
+    every key: Int {
+      @value_before(key, operations, answers, order[..result.count]) == (old self).value_of(key)
+    }
+  }
+
+  claim if are_distinct(order) {
+    every step, at in order[..result.count] {
+      @value_before(operations[at].key(), operations, answers, order[step + 1..result.count])
+        == value_left_by(operations[at], answers[at])
+    }
+  }
+
+  claim answers.size == old answers.size
+  claim every at in 0..answers.size {
+    order[..result.count].has(at) or answers[at] == (old answers)[at]
+  }
+
+  // It only stops early for one of those two reasons.
+  claim result.is_split_due == (result.count > 0 and @is_crowded())
+  claim result.count == order.size
+    or result.is_split_due
+    or (operations.get(order[result.count]) is some(next) and not @holds(next.key()))
+
+  @check_lock(lock)
+  for at in order.first_items(lookahead) { @prefetch_for(operations[at]) }
+  for count, at in order {
+    invariant @lock == old @lock and @end == old @end and (count == 0 or not @is_crowded())
+    invariant every made in order[..count] {
+      0 <= made < min(operations.size, answers.size) and @holds(operations[made].key())
+    }
+
+    invariant if are_distinct(order) {
+      every key: Int {
+        @value_before(key, operations, answers, order[..count]) == (old self).value_of(key)
+      }
+    }
+
+    invariant if are_distinct(order) {
+      every step, made in order[..count] {
+        @value_before(operations[made].key(), operations, answers, order[step + 1..count])
+          == value_left_by(operations[made], answers[made])
+      }
+    }
+
+    invariant every other in 0..answers.size {
+      order[..count].has(other) or answers[other] == (old answers)[other]
+    }
+
+    if order.get(count + lookahead) is some(later) {
+      @prefetch_for(operations[later])
+
+      // In a very large batch, the operations and answers are out of the cache too.
+      answers.prefetch(later)
+      if order.get(count + 2 * lookahead) is some(latest) { operations.prefetch(latest) }
+    }
+
+    if not @holds(operations[at].key()) {
+      _ = @redirect(edit routes)
+      return Progress { count, is_split_due: false }
+    }
+
+    spec (earlier, earlier_answers) = (self, answers)
+    answers[at] = @make(operations[at])
+    proof if are_distinct(order) {
+      history_is_kept(earlier, self, operations, earlier_answers, answers, order, count)
+    }
+
+    if @is_crowded() { return Progress { count: count + 1, is_split_due: true } }
+  }
+
+  Progress { count: order.size, is_split_due: false }
+}
+
+inline fn Stripe.prefetch_for(self, operation: Operation) {
+  hash = hash_of(operation.key(), @seed)
+  shard = @directory.shard_for(hash)
+  shard.prefetch(hash)
+  if operation is not :get(_) { shard.prefetch_for_change(hash) }
+}
+
 data SortedBatch {
   // The operations' positions in the caller's list, in the order to make them in.
   order: List<Int>,

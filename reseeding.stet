@@ -32,6 +32,18 @@ internal fn Stripe.check_spread(edit self, _lock: Int, hash: u64) {
   @note_waste(hash, @directory.shard_for(hash).excess_distance(sample_step, usual_slots))
 }
 
+// Spares later walks some of what one has wasted on vacant slots. It raises the floor to the first
+// key, or past a shard that has none. Gaps that are further on add up to a rebuild.
+internal fn Stripe.note_gap(edit self, _lock: Int, slot_count: Int) {
+  claim every key: Int { @value_of(key) == (old self).value_of(key) }
+  claim @directory.size() == old @directory.size()
+
+  floor = @floor else return
+  proof shard_answers_for_range(@directory, floor)
+  @floor = @directory.shard_for(floor).page_from(floor, 0).next
+  @note_waste(floor, slot_count.ceil_div(sample_step))
+}
+
 // Counts some slots that were passed in a hash's shard. Keys that cost less than usual make up for
 // others, so ordinary use never adds up to a rebuild.
 fn Stripe.note_waste(edit self, hash: u64, slot_count: Int) {

@@ -6,9 +6,6 @@
 
 part of sharded_map
 
-// A batch asks for each key's slot this many operations early, so that its cache misses overlap.
-const lookahead = 16
-
 pub port type Stripe {
   // It holds the keys of the lanes from `lock` up to `end`. If there are none, its lock is spare.
   lock: Lock,
@@ -70,29 +67,9 @@ spec fn Stripe.follows(self, before: Stripe, operation: Operation) -> Bool {
       == Int(@value_of(key) is not none) - Int(before.value_of(key) is not none)
 }
 
-// Whether a step of a sweep or a walk, from one place to its stop, goes past a key.
-spec fn Stripe.passes(self, key: Int, place: Place, stop: Stop) -> Bool {
-  @holds(key) and not place.has_passed(key) and is_behind(key, stop.next)
-}
-
-spec fn has_key(entries: [Entry], key: Int) -> Bool {
-  any entry in entries { entry.key == key }
-}
-
-spec fn has_distinct_keys(entries: [Entry]) -> Bool {
-  every later in 0..entries.size {
-    every earlier in 0..later { entries[earlier].key != entries[later].key }
-  }
-}
-
 // `done` has the value that the key had before the call. So does `crowded`, which also asks the
 // caller to split the stripe. That takes a second lock, which a method can't do.
 internal type Reply = done(Int?) | crowded(Int?) | moved
-
-internal type VersionReply = current(Int?) | ended
-
-// How many of a batch's operations a stripe made.
-internal data Progress { count: Int, is_split_due: Bool }
 
 fn Stripe.new(lock: Lock, routes: Routes, options: Options) -> Stripe {
   claim every key: Int { result.value_of(key) is none }
@@ -125,52 +102,12 @@ internal fn Stripe.prefetch(self, _lock: Int, key: Int) {
   @directory.shard_for(hash).prefetch(hash)
 }
 
-// Starts a new version, unless one is current.
-internal fn Stripe.watch(edit self, _lock: Int) {
-  claim identical(self, Stripe { ..old self, is_watched: true, version: @version })
-
-  if not @is_watched { (@is_watched, @version) = (true, @version + 1) }
-}
-
-// Returns the current version, if there is one and the key is here. It also starts to load the key.
-internal fn Stripe.version_for(self, lock: Int, key: Int) -> Int? {
-  claim result == if @is_watched and @holds(key) { some(@version) } else { none }
-
-  if not @is_watched or not @holds(key) { return none }
-  @prefetch(lock, key)
-  @version
-}
-
-// Reads a key, unless the version that was found for it has ended.
-internal fn Stripe.get_at_version(self, _lock: Int, key: Int, version: Int) -> VersionReply {
-  claim (result is :ended) == not (@is_watched and @version == version and @holds(key))
-  claim result is :ended or result == :current(@value_of(key))
-
-  if not @is_watched or @version != version or not @holds(key) { return :ended }
-  :current(@directory.get(hash_of(key, @seed)))
-}
-
 // Checks the list for a call that only reads. It has `edit` so that its panic ends the process, and
 // not just a task.
 internal fn Stripe.confirm(edit self, lock: Int) {
   claim identical(self, old self)
 
   @check_lock(lock)
-}
-
-internal fn Stripe.check_in(edit self, _lock: Int) -> u32 {
-  claim identical(self, Stripe { ..old self, check_ins: result })
-
-  @check_ins = @check_ins +% 1
-  @check_ins
-}
-
-internal fn Stripe.turn_count(self, _lock: Int) -> Int { @turns }
-
-internal fn Stripe.count_turn(edit self, _lock: Int) {
-  claim identical(self, Stripe { ..old self, turns: @turns })
-
-  @turns = @turns +% 1
 }
 
 internal fn Stripe.apply(edit self, lock: Int, operation: Operation, edit routes: Routes) -> Reply {
@@ -196,166 +133,6 @@ internal fn Stripe.apply(edit self, lock: Int, operation: Operation, edit routes
   if @is_crowded() { :crowded(previous) } else { :done(previous) }
 }
 
-// Makes the operations whose positions are in `order`, and puts each answer at the same position.
-// It stops at one whose key has moved, or after one that calls for a split.
-internal fn Stripe.run(
-  edit self,
-  lock: Int,
-  operations: [Operation],
-  order: [Int],
-  edit answers: [Int?],
-  edit routes: Routes,
-) -> Progress {
-  claim 0 <= result.count <= order.size
-  claim every at in order[..result.count] {
-    0 <= at < min(operations.size, answers.size) and @holds(operations[at].key())
-  }
-
-  // Each key starts with what it had, and each operation leaves what it should for the next.
-  claim if are_distinct(order) {
-    every key: Int {
-      @value_before(key, operations, answers, order[..result.count]) == (old self).value_of(key)
-    }
-  }
-
-  claim if are_distinct(order) {
-    every step, at in order[..result.count] {
-      @value_before(operations[at].key(), operations, answers, order[step + 1..result.count])
-        == value_left_by(operations[at], answers[at])
-    }
-  }
-
-  claim answers.size == old answers.size
-  claim every at in 0..answers.size {
-    order[..result.count].has(at) or answers[at] == (old answers)[at]
-  }
-
-  // It only stops early for one of those two reasons.
-  claim result.is_split_due == (result.count > 0 and @is_crowded())
-  claim result.count == order.size
-    or result.is_split_due
-    or (operations.get(order[result.count]) is some(next) and not @holds(next.key()))
-
-  @check_lock(lock)
-  for at in order.first_items(lookahead) { @prefetch_for(operations[at]) }
-  for count, at in order {
-    invariant @lock == old @lock and @end == old @end and (count == 0 or not @is_crowded())
-    invariant every made in order[..count] {
-      0 <= made < min(operations.size, answers.size) and @holds(operations[made].key())
-    }
-
-    invariant if are_distinct(order) {
-      every key: Int {
-        @value_before(key, operations, answers, order[..count]) == (old self).value_of(key)
-      }
-    }
-
-    invariant if are_distinct(order) {
-      every step, made in order[..count] {
-        @value_before(operations[made].key(), operations, answers, order[step + 1..count])
-          == value_left_by(operations[made], answers[made])
-      }
-    }
-
-    invariant every other in 0..answers.size {
-      order[..count].has(other) or answers[other] == (old answers)[other]
-    }
-
-    if order.get(count + lookahead) is some(later) {
-      @prefetch_for(operations[later])
-
-      // In a very large batch, the operations and answers are out of the cache too.
-      answers.prefetch(later)
-      if order.get(count + 2 * lookahead) is some(latest) { operations.prefetch(latest) }
-    }
-
-    if not @holds(operations[at].key()) {
-      _ = @redirect(edit routes)
-      return Progress { count, is_split_due: false }
-    }
-
-    spec (earlier, earlier_answers) = (self, answers)
-    answers[at] = @make(operations[at])
-    proof if are_distinct(order) {
-      history_is_kept(earlier, self, operations, earlier_answers, answers, order, count)
-    }
-
-    if @is_crowded() { return Progress { count: count + 1, is_split_due: true } }
-  }
-
-  Progress { count: order.size, is_split_due: false }
-}
-
-// Returns the spare lock that half of this stripe should move to, if it's crowded.
-internal fn Stripe.lock_for_split(self, _lock: Int) -> Lock? {
-  claim (result is not none) == (@end - @lock > 1 and @directory.size() > @max_shard_size)
-  claim result is none or result == @middle()
-
-  if @is_crowded() { @middle() } else { none }
-}
-
-// Gives up the lanes from `spare` on, as a new stripe. The caller has to hold both locks until the
-// spare one has adopted it. Returns none if another thread has made the split or the need has gone.
-internal fn Stripe.split_off(edit self, _lock: Int, spare: Lock) -> Stripe? {
-  claim (result is not none) == ((old self).is_crowded() and (old self).middle() == spare)
-
-  // Each of this stripe's keys ends up in the care of exactly one half, and no other key does.
-  claim if result is some(half) {
-    every key: Int {
-      Int(@holds(key)) + Int(half.holds(key)) == Int((old self).holds(key))
-    }
-  } else {
-    identical(self, old self)
-  }
-
-  claim if result is some(half) {
-    @lock == old @lock
-      and @lock < half.lock
-      and half.lock == spare
-      and @end == spare
-      and spare < half.end
-      and half.end == old @end
-      and @seed == old @seed
-      and half.seed == @seed
-      and @max_shard_size == old @max_shard_size
-      and half.max_shard_size == @max_shard_size
-  }
-
-  // Each entry moves with its key.
-  claim if result is some(half) {
-    (every key: Int {
-      (if @holds(key) { @value_of(key) } else { half.value_of(key) }) == (old self).value_of(key)
-    }) and @directory.size() + half.directory.size() == old @directory.size()
-  }
-
-  if not @is_crowded() or @middle() != spare { return none }
-  @end_version()
-  @routes.assign(spare, @end)
-  var leaving = @directory.split_off(hash => lane_of(key_of(hash, @seed)) >= spare)
-  prove every key: Int { key_of(hash_of(key, @seed), @seed) == key } by {
-    key_comes_back(key, @seed)
-  }
-
-  // A half that's down to one lane has no lock to spare, so it's split where it is.
-  if spare - @lock == 1 { @directory.split_while_crowded(0, @max_shard_size) }
-  if @end - spare == 1 { leaving.split_while_crowded(0, @max_shard_size) }
-  Stripe {
-    lock: spare,
-    end: replace(edit @end, spare),
-    directory: leaving,
-    seed: @seed,
-    max_shard_size: @max_shard_size,
-    routes: @routes,
-  }
-}
-
-internal fn Stripe.adopt(edit self, lock: Int, take half: Stripe) {
-  claim identical(self, half)
-
-  @check_lock(lock)
-  self = half
-}
-
 internal fn Stripe.shard_sizes(self, lock: Int) -> List<Int> {
   claim result.sum() == if @lock < @end { @directory.size() } else { 0 }
 
@@ -375,127 +152,6 @@ internal fn Stripe.copy_entries(self, lock: Int, edit entries: List<Entry>) {
   }
 }
 
-// Copies up to `max_count` entries out of one shard, from a place on.
-internal fn Stripe.read_from(self, _lock: Int, place: Place, max_count: PieceSize) -> Reading {
-  claim result.stop.end == @end and result.stop.is_beyond(place, @seed)
-  claim result.entries.size <= max_count
-
-  // It gives each key that it passes once, with its value, and no other.
-  claim every entry in result.entries {
-    @passes(entry.key, place, result.stop) and @value_of(entry.key) == entry.value
-  }
-
-  claim has_distinct_keys(result.entries)
-  claim every key: Int {
-    if @passes(key, place, result.stop) and @value_of(key) is not none {
-      has_key(result.entries, key)
-    }
-  }
-
-  floor = @floor
-    else return Reading { lock: @lock, entries: [], waste: 0, stop: Stop { end: @end, next: none } }
-  here = place.under(@seed)
-  first = max(here.first, floor)
-  proof {
-    shard_answers_for_range(@directory, first)
-    keys_match_hashes(@seed)
-  }
-
-  shard = @directory.shard_for(first)
-  Page { items, next } = take shard.page_from(first, max_count)
-  waste = shard.slots_between(first, next) - usual_slots * items.size
-  proof items_are_found(items)
-  spec found = items
-  ahead = if here.earlier.is_empty() {
-    items
-  } else {
-    items.filter(item => here.is_ahead(item.hash))
-  }
-
-  entries = ahead.map(item => Entry { key: key_of(item.hash, @seed), value: item.value })
-  prove every item in found {
-    if not place.has_passed(key_of(item.hash, @seed)) { has_key(entries, key_of(item.hash, @seed)) }
-  } by {
-    prove here.has_passed(key_of(item.hash, @seed)) or ahead.has(item)
-  }
-
-  Reading { lock: @lock, entries, waste, stop: Stop { end: @end, next: here.moved_to(next) } }
-}
-
-// Spares later walks some of what one has wasted on vacant slots. It raises the floor to the first
-// key, or past a shard that has none. Gaps that are further on add up to a rebuild.
-internal fn Stripe.note_gap(edit self, _lock: Int, slot_count: Int) {
-  claim every key: Int { @value_of(key) == (old self).value_of(key) }
-  claim @directory.size() == old @directory.size()
-
-  floor = @floor else return
-  proof shard_answers_for_range(@directory, floor)
-  @floor = @directory.shard_for(floor).page_from(floor, 0).next
-  @note_waste(floor, slot_count.ceil_div(sample_step))
-}
-
-// Sweeps one shard from a place on, and rebuilds it at the size that's left.
-internal fn Stripe.sweep_from(edit self, lock: Int, place: Place, rule: Rule) -> SweptShard {
-  claim result.stop.end == @end and result.stop.is_beyond(place, @seed)
-
-  // Each key that it passes gets what one call of the change makes of it, and no other is touched.
-  claim every key: Int {
-    @value_of(key)
-      == if @passes(key, place, result.stop) {
-        rule.leaves(key, (old self).value_of(key))
-      } else {
-        (old self).value_of(key)
-      }
-  }
-
-  // It hands back exactly what it removed.
-  claim every entry in result.removed {
-    (old self).value_of(entry.key) == entry.value and @value_of(entry.key) is none
-  }
-
-  claim has_distinct_keys(result.removed)
-  claim every key: Int {
-    if (old self).value_of(key) is not none and @value_of(key) is none {
-      has_key(result.removed, key)
-    }
-  }
-
-  claim @directory.size() == old @directory.size() - result.removed.size
-
-  @check_lock(lock)
-  here = place.under(@seed)
-  first = here.first
-  proof {
-    shard_answers_for_range(@directory, first)
-    keys_match_hashes(@seed)
-  }
-
-  @end_version()
-  shard = @directory.shard_for(first)
-  stop = Stop { end: @end, next: here.moved_to(shard.next_range(first)) }
-  items = shard.items()
-  Revision { kept, visited, changed, removed } = take revise(items, here, rule)
-  prove every item in kept { value_in(items, item.hash) is not none }
-  prove every hash: u64 { shard.covers(hash) or value_in(items, hash) is none }
-  @directory.refill(first, kept)
-  SweptShard { visited, changed, removed, first, stop }
-}
-
-// Merges a hash's shard with its other half if they're small enough, and returns whether it did.
-internal fn Stripe.merge(edit self, _lock: Int, hash: u64) -> Bool {
-  claim every key: Int { @value_of(key) == (old self).value_of(key) }
-  claim @directory.size() == old @directory.size()
-
-  @directory.merge_if_small(hash, @max_shard_size)
-}
-
-internal fn Stripe.trim(edit self, _lock: Int) {
-  claim every key: Int { @value_of(key) == (old self).value_of(key) }
-  claim @directory.size() == old @directory.size()
-
-  @directory.trim()
-}
-
 // A stripe that's reached by another's number would send its caller round in circles, or be counted
 // twice, or be replaced by a split.
 inline fn Stripe.check_lock(self, lock: Int) {
@@ -506,18 +162,9 @@ inline fn Stripe.check_lock(self, lock: Int) {
 
 fn Stripe.holds(self, key: Int) -> Bool { @lock <= lane_of(key) < @end }
 
-fn Stripe.has_spare_lock(self) -> Bool { @end - @lock > 1 }
-
-// Whether this stripe is due to give half of its lanes to a spare lock.
-fn Stripe.is_crowded(self) -> Bool {
-  @has_spare_lock() and @directory.shard_at(0).size() > @max_shard_size
-}
-
 inline fn Stripe.end_version(edit self) {
   if @is_watched { @is_watched = false }
 }
-
-fn Stripe.middle(self) -> Lock { (@lock + @end) / 2 }
 
 // Makes an operation on a key that this stripe holds, and returns the value that the key had.
 inline fn Stripe.make(edit self, operation: Operation) -> Int? {
@@ -541,13 +188,6 @@ inline fn Stripe.make(edit self, operation: Operation) -> Int? {
 
   if previous is none { @note_added(hash) }
   previous
-}
-
-inline fn Stripe.prefetch_for(self, operation: Operation) {
-  hash = hash_of(operation.key(), @seed)
-  shard = @directory.shard_for(hash)
-  shard.prefetch(hash)
-  if operation is not :get(_) { shard.prefetch_for_change(hash) }
 }
 
 fn Stripe.redirect(self, edit routes: Routes) -> Reply {

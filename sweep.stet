@@ -107,6 +107,68 @@ fn sweep_shards(rule: Rule, hands_back: Bool, edit removed: List<Entry>) -> Swee
   counts
 }
 
+// Sweeps one shard from a place on, and rebuilds it at the size that's left.
+internal fn Stripe.sweep_from(edit self, lock: Int, place: Place, rule: Rule) -> SweptShard {
+  claim result.stop.end == @end and result.stop.is_beyond(place, @seed)
+
+  // Each key that it passes gets what one call of the change makes of it, and no other is touched.
+  claim every key: Int {
+    @value_of(key)
+      == if @passes(key, place, result.stop) {
+        rule.leaves(key, (old self).value_of(key))
+      } else {
+        (old self).value_of(key)
+      }
+  }
+
+  // It hands back exactly what it removed.
+  claim every entry in result.removed {
+    (old self).value_of(entry.key) == entry.value and @value_of(entry.key) is none
+  }
+
+  claim has_distinct_keys(result.removed)
+  claim every key: Int {
+    if (old self).value_of(key) is not none and @value_of(key) is none {
+      has_key(result.removed, key)
+    }
+  }
+
+  claim @directory.size() == old @directory.size() - result.removed.size
+
+  @check_lock(lock)
+  here = place.under(@seed)
+  first = here.first
+  proof {
+    shard_answers_for_range(@directory, first)
+    keys_match_hashes(@seed)
+  }
+
+  @end_version()
+  shard = @directory.shard_for(first)
+  stop = Stop { end: @end, next: here.moved_to(shard.next_range(first)) }
+  items = shard.items()
+  Revision { kept, visited, changed, removed } = take revise(items, here, rule)
+  prove every item in kept { value_in(items, item.hash) is not none }
+  prove every hash: u64 { shard.covers(hash) or value_in(items, hash) is none }
+  @directory.refill(first, kept)
+  SweptShard { visited, changed, removed, first, stop }
+}
+
+// Merges a hash's shard with its other half if they're small enough, and returns whether it did.
+internal fn Stripe.merge(edit self, _lock: Int, hash: u64) -> Bool {
+  claim every key: Int { @value_of(key) == (old self).value_of(key) }
+  claim @directory.size() == old @directory.size()
+
+  @directory.merge_if_small(hash, @max_shard_size)
+}
+
+internal fn Stripe.trim(edit self, _lock: Int) {
+  claim every key: Int { @value_of(key) == (old self).value_of(key) }
+  claim @directory.size() == old @directory.size()
+
+  @directory.trim()
+}
+
 data Revision {
   kept: List<Item> = [],
   visited: Int = 0,

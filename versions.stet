@@ -98,3 +98,30 @@ fn read_unchanged(
 
   true
 }
+
+internal type VersionReply = current(Int?) | ended
+
+// Starts a new version, unless one is current.
+internal fn Stripe.watch(edit self, _lock: Int) {
+  claim identical(self, Stripe { ..old self, is_watched: true, version: @version })
+
+  if not @is_watched { (@is_watched, @version) = (true, @version + 1) }
+}
+
+// Returns the current version, if there is one and the key is here. It also starts to load the key.
+internal fn Stripe.version_for(self, lock: Int, key: Int) -> Int? {
+  claim result == if @is_watched and @holds(key) { some(@version) } else { none }
+
+  if not @is_watched or not @holds(key) { return none }
+  @prefetch(lock, key)
+  @version
+}
+
+// Reads a key, unless the version that was found for it has ended.
+internal fn Stripe.get_at_version(self, _lock: Int, key: Int, version: Int) -> VersionReply {
+  claim (result is :ended) == not (@is_watched and @version == version and @holds(key))
+  claim result is :ended or result == :current(@value_of(key))
+
+  if not @is_watched or @version != version or not @holds(key) { return :ended }
+  :current(@directory.get(hash_of(key, @seed)))
+}

@@ -98,3 +98,18 @@ fn stand_back(locks: [Int]) {
     seen = latest
   }
 }
+
+internal fn Stripe.check_in(edit self, _lock: Int) -> u32 {
+  claim identical(self, Stripe { ..old self, check_ins: result })
+
+  @check_ins = @check_ins +% 1
+  @check_ins
+}
+
+internal fn Stripe.turn_count(self, _lock: Int) -> Int { @turns }
+
+internal fn Stripe.count_turn(edit self, _lock: Int) {
+  claim identical(self, Stripe { ..old self, turns: @turns })
+
+  @turns = @turns +% 1
+}

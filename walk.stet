@@ -62,3 +62,65 @@ pub fn Walk.next_piece(edit self, max_size: PieceSize) -> List<Entry> uses Shard
 
   piece
 }
+
+// Copies up to `max_count` entries out of one shard, from a place on.
+internal fn Stripe.read_from(self, _lock: Int, place: Place, max_count: PieceSize) -> Reading {
+  claim result.stop.end == @end and result.stop.is_beyond(place, @seed)
+  claim result.entries.size <= max_count
+
+  // It gives each key that it passes once, with its value, and no other.
+  claim every entry in result.entries {
+    @passes(entry.key, place, result.stop) and @value_of(entry.key) == entry.value
+  }
+
+  claim has_distinct_keys(result.entries)
+  claim every key: Int {
+    if @passes(key, place, result.stop) and @value_of(key) is not none {
+      has_key(result.entries, key)
+    }
+  }
+
+  floor = @floor
+    else return Reading { lock: @lock, entries: [], waste: 0, stop: Stop { end: @end, next: none } }
+  here = place.under(@seed)
+  first = max(here.first, floor)
+  proof {
+    shard_answers_for_range(@directory, first)
+    keys_match_hashes(@seed)
+  }
+
+  shard = @directory.shard_for(first)
+  Page { items, next } = take shard.page_from(first, max_count)
+  waste = shard.slots_between(first, next) - usual_slots * items.size
+  proof items_are_found(items)
+  spec found = items
+  ahead = if here.earlier.is_empty() {
+    items
+  } else {
+    items.filter(item => here.is_ahead(item.hash))
+  }
+
+  entries = ahead.map(item => Entry { key: key_of(item.hash, @seed), value: item.value })
+  prove every item in found {
+    if not place.has_passed(key_of(item.hash, @seed)) { has_key(entries, key_of(item.hash, @seed)) }
+  } by {
+    prove here.has_passed(key_of(item.hash, @seed)) or ahead.has(item)
+  }
+
+  Reading { lock: @lock, entries, waste, stop: Stop { end: @end, next: here.moved_to(next) } }
+}
+
+// Whether a step of a sweep or a walk, from one place to its stop, goes past a key.
+spec fn Stripe.passes(self, key: Int, place: Place, stop: Stop) -> Bool {
+  @holds(key) and not place.has_passed(key) and is_behind(key, stop.next)
+}
+
+spec fn has_key(entries: [Entry], key: Int) -> Bool {
+  any entry in entries { entry.key == key }
+}
+
+spec fn has_distinct_keys(entries: [Entry]) -> Bool {
+  every later in 0..entries.size {
+    every earlier in 0..later { entries[earlier].key != entries[later].key }
+  }
+}

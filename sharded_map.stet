@@ -156,7 +156,7 @@ pub fn Handle.get_many(edit self, keys: [Int]) -> List<Int?> uses Shards {
     read_unchanged,
     Shards.get,
     Shards.prefetch,
-    Shards.watch,
+    Shards.start_version,
     Shards.confirm,
     Lineup.join,
     Lineup.count_turn,

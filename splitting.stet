@@ -86,7 +86,7 @@ internal fn Stripe.split_off(edit self, _lock: Int, spare: Lock) -> Stripe? {
   }
 
   if not @is_crowded() or @middle() != spare { return none }
-  @end_version()
+  @version.end()
   @routes.assign(spare, @end)
   var leaving = @directory.split_off(hash => lane_of(key_of(hash, @seed)) >= spare)
   prove every key: Int { key_of(hash_of(key, @seed), @seed) == key } by {

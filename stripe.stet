@@ -22,13 +22,8 @@ pub port type Stripe {
   max_shard_size: ShardSize,
   // These may be out of date about other stripes' lanes, but then they name a lock that knows more.
   routes: Routes,
-  // Calls on several keys tell from these how busy the others are. Both wrap around.
-  check_ins: u32 = 0,
-  turns: u32 = 0,
-  // While the stripe is watched, its version stands for its values. A write ends that, and only the
-  // first one has to store anything, so writes don't take this out of other cores' caches.
-  is_watched: Bool = false,
-  version: Int = 0,
+  version: Version = Version {},
+  traffic: Traffic = Traffic {},
 }
   claim @lock <= @end <= lane_count and (@end - @lock <= 1 or @directory.depth == 0)
   // No key is left behind in a stripe that doesn't answer for it.
@@ -45,10 +40,10 @@ pub port type Stripe {
   }
   // A version is never used again, and no key's value changes while one is current.
   claim every method except [adopt] {
-    @version > old @version
-      or (@version == old @version
-        and if @is_watched {
-          old @is_watched and every key: Int { @value_of(key) == (old self).value_of(key) }
+    @version.number > old @version.number
+      or (@version.number == old @version.number
+        and if @version.is_current {
+          old @version.is_current and every key: Int { @value_of(key) == (old self).value_of(key) }
         })
   }
 
@@ -162,10 +157,6 @@ inline fn Stripe.check_lock(self, lock: Int) {
 
 fn Stripe.holds(self, key: Int) -> Bool { @lock <= lane_of(key) < @end }
 
-inline fn Stripe.end_version(edit self) {
-  if @is_watched { @is_watched = false }
-}
-
 // Makes an operation on a key that this stripe holds, and returns the value that the key had.
 inline fn Stripe.make(edit self, operation: Operation) -> Int? {
   proved require @holds(operation.key())
@@ -177,7 +168,7 @@ inline fn Stripe.make(edit self, operation: Operation) -> Int? {
   }
 
   if operation is :get(_) { return @directory.get(hash) }
-  @end_version()
+  @version.end()
   if hash <= (@floor else hash) and operation is :put(_, _) | :update(_, _) { @floor = hash }
   is_split_here = not @has_spare_lock()
   previous = @directory.update(hash, value => operation.applied_to(value))

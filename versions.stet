@@ -1,4 +1,5 @@
-// Reading several keys without holding their locks together.
+// How `get_many` reads. It first tries by versions, with one lock at a time, which readers can
+// share. Where that meets writes, it holds the locks together as other calls on several keys do.
 
 part of sharded_map
 
@@ -42,7 +43,7 @@ type HeldRead { starts_versions: Bool }
 HeldRead is HeldWork {
   inline fn run(edit self, locks: [Int], edit _values: [Int?], edit _routes: Routes) -> Bool {
     if @starts_versions {
-      for lock in locks { Shards.watch(lock) }
+      for lock in locks { Shards.start_version(lock) }
     }
 
     false
@@ -99,29 +100,43 @@ fn read_unchanged(
   true
 }
 
-internal type VersionReply = current(Int?) | ended
+// While a stripe's version is current, its number stands for the stripe's values.
+type Version { is_current: Bool = false, number: Int = 0 }
 
 // Starts a new version, unless one is current.
-internal fn Stripe.watch(edit self, _lock: Int) {
-  claim identical(self, Stripe { ..old self, is_watched: true, version: @version })
+inline fn Version.start(edit self) {
+  if not @is_current { self = Version { is_current: true, number: @number + 1 } }
+}
 
-  if not @is_watched { (@is_watched, @version) = (true, @version + 1) }
+// Every write calls this. Only the first has to store anything, so writes don't take the version
+// out of other cores' caches.
+inline fn Version.end(edit self) {
+  if @is_current { @is_current = false }
+}
+
+internal fn Stripe.start_version(edit self, _lock: Int) {
+  claim identical(self, Stripe { ..old self, version: @version }) and @version.is_current
+
+  @version.start()
 }
 
 // Returns the current version, if there is one and the key is here. It also starts to load the key.
 internal fn Stripe.version_for(self, lock: Int, key: Int) -> Int? {
-  claim result == if @is_watched and @holds(key) { some(@version) } else { none }
+  claim result == if @version.is_current and @holds(key) { some(@version.number) } else { none }
 
-  if not @is_watched or not @holds(key) { return none }
+  if not @version.is_current or not @holds(key) { return none }
   @prefetch(lock, key)
-  @version
+  @version.number
 }
+
+internal type VersionReply = current(Int?) | ended
 
 // Reads a key, unless the version that was found for it has ended.
 internal fn Stripe.get_at_version(self, _lock: Int, key: Int, version: Int) -> VersionReply {
-  claim (result is :ended) == not (@is_watched and @version == version and @holds(key))
+  claim (result is :ended)
+    == not (@version.is_current and @version.number == version and @holds(key))
   claim result is :ended or result == :current(@value_of(key))
 
-  if not @is_watched or @version != version or not @holds(key) { return :ended }
+  if not @version.is_current or @version.number != version or not @holds(key) { return :ended }
   :current(@directory.get(hash_of(key, @seed)))
 }

@@ -99,17 +99,22 @@ fn stand_back(locks: [Int]) {
   }
 }
 
-internal fn Stripe.check_in(edit self, _lock: Int) -> u32 {
-  claim identical(self, Stripe { ..old self, check_ins: result })
+// A stripe's counters, from which calls tell how busy the others are. Both wrap around.
+type Traffic { check_ins: u32 = 0, turns: u32 = 0 }
 
-  @check_ins = @check_ins +% 1
-  @check_ins
+internal fn Stripe.check_in(edit self, _lock: Int) -> u32 {
+  claim identical(self, Stripe { ..old self, traffic: @traffic })
+  claim @traffic == Traffic { ..old @traffic, check_ins: result }
+
+  @traffic.check_ins = @traffic.check_ins +% 1
+  @traffic.check_ins
 }
 
-internal fn Stripe.turn_count(self, _lock: Int) -> Int { @turns }
+internal fn Stripe.turn_count(self, _lock: Int) -> Int { @traffic.turns }
 
 internal fn Stripe.count_turn(edit self, _lock: Int) {
-  claim identical(self, Stripe { ..old self, turns: @turns })
+  claim identical(self, Stripe { ..old self, traffic: @traffic })
+  claim @traffic.check_ins == old @traffic.check_ins
 
-  @turns = @turns +% 1
+  @traffic.turns = @traffic.turns +% 1
 }

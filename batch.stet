@@ -255,10 +255,7 @@ internal fn Stripe.run(
 }
 
 inline fn Stripe.prefetch_for(self, operation: Operation) {
-  hash = hash_of(operation.key(), @seed)
-  shard = @directory.shard_for(hash)
-  shard.prefetch(hash)
-  if operation is not :get(_) { shard.prefetch_for_change(hash) }
+  @storage.prefetch(operation.key(), is_for_change: operation is not :get(_))
 }
 
 data SortedBatch {

@@ -17,7 +17,7 @@ const usual_slots = 32
 const sample_step = 32
 
 // Measures what it took to add a key that was absent, if it was added and is one of the samples.
-inline fn Stripe.note_added(edit self, hash: u64) {
+inline fn Storage.note_added(edit self, hash: u64) {
   if hash % sample_step == 0 and @directory.get(hash) is not none {
     @note_waste(hash, @directory.shard_for(hash).run_from(hash) - usual_slots)
   }
@@ -26,36 +26,27 @@ inline fn Stripe.note_added(edit self, hash: u64) {
 // Measures what it takes to find the keys of a shard that a sweep has rebuilt. It may have been
 // left with just those that a walk hadn't reached.
 internal fn Stripe.check_spread(edit self, _lock: Int, hash: u64) {
-  claim every key: Int { @value_of(key) == (old self).value_of(key) }
-  claim @directory.size() == old @directory.size()
+  claim @storage.has_same_entries(old @storage)
 
-  @note_waste(hash, @directory.shard_for(hash).excess_distance(sample_step, usual_slots))
+  shard = @storage.directory.shard_for(hash)
+  @storage.note_waste(hash, shard.excess_distance(sample_step, usual_slots))
 }
 
 // Spares later walks some of what one has wasted on vacant slots. It raises the floor to the first
 // key, or past a shard that has none. Gaps that are further on add up to a rebuild.
 internal fn Stripe.note_gap(edit self, _lock: Int, slot_count: Int) {
-  claim every key: Int { @value_of(key) == (old self).value_of(key) }
-  claim @directory.size() == old @directory.size()
+  claim @storage.has_same_entries(old @storage)
 
-  floor = @floor else return
-  proof shard_answers_for_range(@directory, floor)
-  @floor = @directory.shard_for(floor).page_from(floor, 0).next
-  @note_waste(floor, slot_count.ceil_div(sample_step))
+  floor = @storage.floor else return
+  proof shard_answers_for_range(@storage.directory, floor)
+  @storage.floor = @storage.directory.shard_for(floor).page_from(floor, 0).next
+  @storage.note_waste(floor, slot_count.ceil_div(sample_step))
 }
 
 // Counts some slots that were passed in a hash's shard. Keys that cost less than usual make up for
 // others, so ordinary use never adds up to a rebuild.
-fn Stripe.note_waste(edit self, hash: u64, slot_count: Int) {
-  claim every key: Int { @value_of(key) == (old self).value_of(key) }
-  claim @directory.size() == old @directory.size()
-  claim identical(self, Stripe {
-    ..old self,
-    directory: @directory,
-    seed: @seed,
-    floor: @floor,
-    waste: @waste,
-  })
+fn Storage.note_waste(edit self, hash: u64, slot_count: Int) {
+  claim @has_same_entries(old self)
 
   if slot_count <= 0 and @waste == 0 { return }
   @waste = max(@waste + slot_count, 0)
@@ -69,13 +60,12 @@ fn Stripe.note_waste(edit self, hash: u64, slot_count: Int) {
 }
 
 // Hashes all of the keys again under the next seed, into shards that are as a sweep leaves them.
-fn Stripe.reseed(edit self) {
-  claim every key: Int { @value_of(key) == (old self).value_of(key) }
-  claim @directory.size() == old @directory.size()
-  claim identical(self, Stripe { ..old self, directory: @directory, seed: @seed, floor: @floor })
+fn Storage.reseed(edit self) {
+  claim @has_same_entries(old self)
+  claim @waste == old @waste
 
   seed = hash_of(Int.wrap(@seed), 0x9e37_79b9_7f4a_7c15)
   directory =
-    @directory.rehashed(@seed, seed, if @has_spare_lock() { none } else { @max_shard_size })
+    @directory.rehashed(@seed, seed, if @splits_in_place { @max_shard_size } else { none })
   (@directory, @seed, @floor) = (directory, seed, some(0))
 }

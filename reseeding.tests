@@ -18,8 +18,8 @@ test "a new seed changes no value, and leaves the shards as a sweep would" (
 ) {
   (filled, keys) = filled_stripe(has_one_lane, max_shard_size + 4, seed)
   var stripe = copy filled, routes = Routes.new()
-  stripe.reseed()
-  expect stripe.seed != filled.seed
+  stripe.storage.reseed()
+  expect stripe.storage.seed != filled.storage.seed
   for key in keys { expect stripe.get(0, key, edit routes) == :done(key) }
 
   sizes = stripe.shard_sizes(0)
@@ -49,7 +49,7 @@ test "a walk and a sweep pass each key once, however often the seed changes betw
       swept = stripe.sweep_from(0, place, Rule { change: add_one }).stop.next
     }
 
-    if reseeds.first_items(12).get(step) == true { stripe.reseed() }
+    if reseeds.first_items(12).get(step) == true { stripe.storage.reseed() }
     step += 1
   }
 
@@ -71,8 +71,8 @@ test "keys that come in order of hash get one new seed, and never make a long ru
   var stripe = one_shard(), routes = Routes.new(), seeds = Set<u64>()
   for key in keys {
     _ = stripe.apply(0, :put(key, 1), edit routes)
-    expect stripe.directory.shard_at(0).run_from(hash_of(key, stripe.seed)) < 1000
-    seeds.add(stripe.seed)
+    expect stripe.storage.directory.shard_at(0).run_from(hash_of(key, stripe.storage.seed)) < 1000
+    seeds.add(stripe.storage.seed)
   }
 
   expect seeds.size == 2
@@ -89,7 +89,7 @@ test "ordinary keys never get a new seed, even if they keep turning over in a fu
     _ = stripe.apply(0, :put(key + size, 1), edit routes)
   }
 
-  expect stripe.seed == 0
+  expect stripe.storage.seed == 0
 }
 
 test "a sweep spreads out the keys that a walk hadn't reached" {

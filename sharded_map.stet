@@ -16,6 +16,7 @@ part holding
 part move
 part reseeding
 part splitting
+part storage
 part stripe
 part sweep
 part versions
@@ -29,7 +30,7 @@ part proofs/visiting
 import ./cursor { Cursor, Place, Start, Stop, is_behind }
 import ./directory { Directory, shard_answers_for_range }
 import ./hash { hash_of, key_comes_back, key_of, keys_match_hashes }
-import ./routes { LaneSet, Lock, Routes, lane_count, lane_of }
+import ./routes { Lane, LaneSet, Lock, Routes, lane_count, lane_of }
 import ./shard { Item, Page, Shard, are_rising, is_before, items_are_found, value_in }
 
 // The map itself. Provide it around the call that starts the threads, and use it through a Handle.
@@ -68,8 +69,8 @@ pub data Options {
 pub fn new(options: Options = Options {}) -> List<Stripe> {
   claim divide_lanes(result)
   claim every stripe in result {
-    stripe.seed == u64.wrap(options.seed)
-      and stripe.max_shard_size == options.max_shard_size
+    stripe.storage.seed == u64.wrap(options.seed)
+      and stripe.storage.max_shard_size == options.max_shard_size
       and every key: Int { stripe.value_of(key) is none }
   }
 

@@ -45,7 +45,7 @@ fn split_while_crowded(first: Lock) {
 
 // Returns the spare lock that half of this stripe should move to, if it's crowded.
 internal fn Stripe.lock_for_split(self, _lock: Int) -> Lock? {
-  claim (result is not none) == (@end - @lock > 1 and @directory.size() > @max_shard_size)
+  claim (result is not none) == (@end - @lock > 1 and @storage.size() > @storage.max_shard_size)
   claim result is none or result == @middle()
 
   if @is_crowded() { @middle() } else { none }
@@ -72,38 +72,29 @@ internal fn Stripe.split_off(edit self, _lock: Int, spare: Lock) -> Stripe? {
       and @end == spare
       and spare < half.end
       and half.end == old @end
-      and @seed == old @seed
-      and half.seed == @seed
-      and @max_shard_size == old @max_shard_size
-      and half.max_shard_size == @max_shard_size
+      and @storage.seed == old @storage.seed
+      and half.storage.seed == @storage.seed
+      and @storage.max_shard_size == old @storage.max_shard_size
+      and half.storage.max_shard_size == @storage.max_shard_size
   }
 
   // Each entry moves with its key.
   claim if result is some(half) {
     (every key: Int {
       (if @holds(key) { @value_of(key) } else { half.value_of(key) }) == (old self).value_of(key)
-    }) and @directory.size() + half.directory.size() == old @directory.size()
+    }) and @storage.size() + half.storage.size() == old @storage.size()
   }
 
   if not @is_crowded() or @middle() != spare { return none }
   @version.end()
   @routes.assign(spare, @end)
-  var leaving = @directory.split_off(hash => lane_of(key_of(hash, @seed)) >= spare)
-  prove every key: Int { key_of(hash_of(key, @seed), @seed) == key } by {
-    key_comes_back(key, @seed)
-  }
+  var storage = @storage.split_off(spare)
 
-  // A half that's down to one lane has no lock to spare, so it's split where it is.
-  if spare - @lock == 1 { @directory.split_while_crowded(0, @max_shard_size) }
-  if @end - spare == 1 { leaving.split_while_crowded(0, @max_shard_size) }
-  Stripe {
-    lock: spare,
-    end: replace(edit @end, spare),
-    directory: leaving,
-    seed: @seed,
-    max_shard_size: @max_shard_size,
-    routes: @routes,
-  }
+  // A half that's down to one lane has no lock to spare.
+  if spare - @lock == 1 { @storage.start_splitting_in_place() }
+  if @end - spare == 1 { storage.start_splitting_in_place() }
+  end = replace(edit @end, spare)
+  Stripe { lock: spare, end, routes: @routes, storage }
 }
 
 internal fn Stripe.adopt(edit self, lock: Int, take half: Stripe) {
@@ -117,7 +108,7 @@ fn Stripe.has_spare_lock(self) -> Bool { @end - @lock > 1 }
 
 // Whether this stripe is due to give half of its lanes to a spare lock.
 fn Stripe.is_crowded(self) -> Bool {
-  @has_spare_lock() and @directory.shard_at(0).size() > @max_shard_size
+  @has_spare_lock() and @storage.directory.shard_at(0).size() > @storage.max_shard_size
 }
 
 fn Stripe.middle(self) -> Lock { (@lock + @end) / 2 }

@@ -10,33 +10,22 @@ pub port type Stripe {
   // It holds the keys of the lanes from `lock` up to `end`. If there are none, its lock is spare.
   lock: Lock,
   end: Int,
-  // It has just one shard for as long as the stripe has several lanes.
-  directory: Directory,
-  // It starts as the map's, and changes if the keys bunch up.
-  seed: u64,
-  // How much more time the keys have lately cost than they should, in sampled slots.
-  waste: Int = 0,
-  // No key has a lower hash, and none stands for no keys at all. Walks raise it past the slots that
-  // they find vacant, so that the next needn't go over those again.
-  floor: u64? = 0,
-  max_shard_size: ShardSize,
   // These may be out of date about other stripes' lanes, but then they name a lock that knows more.
   routes: Routes,
+  storage: Storage,
   version: Version = Version {},
   traffic: Traffic = Traffic {},
 }
-  claim @lock <= @end <= lane_count and (@end - @lock <= 1 or @directory.depth == 0)
+  claim @lock <= @end <= lane_count
   // No key is left behind in a stripe that doesn't answer for it.
   claim every key: Int {
-    @lock <= lane_of(key) < @end or @directory.value_of(hash_of(key, @seed)) is none
+    @lock <= lane_of(key) < @end or @storage.value_of(key) is none
   }
-  claim every hash: u64 {
-    if is_before(hash, @floor) { @directory.value_of(hash) is none }
-  }
-  // With no lock to spare, no call leaves a shard crowded that could be split.
-  claim @end - @lock > 1 or @directory.is_settled(@max_shard_size)
+  claim @storage.splits_in_place == (@end - @lock <= 1)
   claim every method except [split_off, adopt] {
-    @lock == old @lock and @end == old @end and @max_shard_size == old @max_shard_size
+    @lock == old @lock
+      and @end == old @end
+      and @storage.max_shard_size == old @storage.max_shard_size
   }
   // A version is never used again, and no key's value changes while one is current.
   claim every method except [adopt] {
@@ -50,7 +39,7 @@ pub port type Stripe {
 // What the stripe has under a key.
 spec fn Stripe.value_of(self, key: Int) -> Int? {
   opaque
-  @directory.value_of(hash_of(key, @seed))
+  @storage.value_of(key)
 }
 
 // Whether this stripe is what another becomes when one operation is made, and nothing else is.
@@ -58,7 +47,7 @@ spec fn Stripe.follows(self, before: Stripe, operation: Operation) -> Bool {
   key = operation.key()
   @value_of(key) == value_left_by(operation, before.value_of(key))
     and (every other: Int { other == key or @value_of(other) == before.value_of(other) })
-    and @directory.size() - before.directory.size()
+    and @storage.size() - before.storage.size()
       == Int(@value_of(key) is not none) - Int(before.value_of(key) is not none)
 }
 
@@ -68,18 +57,12 @@ internal type Reply = done(Int?) | crowded(Int?) | moved
 
 fn Stripe.new(lock: Lock, routes: Routes, options: Options) -> Stripe {
   claim every key: Int { result.value_of(key) is none }
-  claim result.directory.size() == 0 and result.seed == u64.wrap(options.seed)
-  claim result.max_shard_size == options.max_shard_size and result.lock == lock
+  claim result.storage.size() == 0 and result.storage.seed == u64.wrap(options.seed)
+  claim result.storage.max_shard_size == options.max_shard_size and result.lock == lock
   claim result.has_range_in(routes)
 
-  Stripe {
-    lock,
-    end: if routes.lock_of(lock) == lock { routes.next_boundary(lock) } else { lock },
-    directory: Directory.new(Shard.new()),
-    seed: u64.wrap(options.seed),
-    max_shard_size: options.max_shard_size,
-    routes,
-  }
+  end = if routes.lock_of(lock) == lock { routes.next_boundary(lock) } else { lock }
+  Stripe { lock, end, routes, storage: Storage.new(options, splits_in_place: end - lock <= 1) }
 }
 
 internal fn Stripe.get(self, _lock: Int, key: Int, edit routes: Routes) -> Reply {
@@ -88,13 +71,12 @@ internal fn Stripe.get(self, _lock: Int, key: Int, edit routes: Routes) -> Reply
   claim result is :moved or identical(routes, old routes)
 
   if not @holds(key) { return @redirect(edit routes) }
-  :done(@directory.get(hash_of(key, @seed)))
+  :done(@storage.get(key))
 }
 
 // Starts to load a key's slots. That does no harm if the key has moved.
 internal fn Stripe.prefetch(self, _lock: Int, key: Int) {
-  hash = hash_of(key, @seed)
-  @directory.shard_for(hash).prefetch(hash)
+  @storage.prefetch(key, is_for_change: false)
 }
 
 // Checks the list for a call that only reads. It has `edit` so that its panic ends the process, and
@@ -129,22 +111,20 @@ internal fn Stripe.apply(edit self, lock: Int, operation: Operation, edit routes
 }
 
 internal fn Stripe.shard_sizes(self, lock: Int) -> List<Int> {
-  claim result.sum() == if @lock < @end { @directory.size() } else { 0 }
+  claim result.sum() == if @lock < @end { @storage.size() } else { 0 }
 
   @check_lock(lock)
-  if @lock < @end { @directory.shards.map(shard => shard.size()) } else { [] }
+  if @lock < @end { @storage.directory.shards.map(shard => shard.size()) } else { [] }
 }
 
 internal fn Stripe.array_bytes(self, lock: Int) -> Int {
   @check_lock(lock)
-  if @lock < @end { @directory.shards.sum(shard => shard.array_bytes()) } else { 0 }
+  if @lock < @end { @storage.directory.shards.sum(shard => shard.array_bytes()) } else { 0 }
 }
 
 internal fn Stripe.copy_entries(self, lock: Int, edit entries: List<Entry>) {
   @check_lock(lock)
-  for shard in @directory.shards {
-    shard.each((hash, value) => entries.push(Entry { key: key_of(hash, @seed), value }))
-  }
+  @storage.copy_entries(edit entries)
 }
 
 // A stripe that's reached by another's number would send its caller round in circles, or be counted
@@ -162,23 +142,8 @@ inline fn Stripe.make(edit self, operation: Operation) -> Int? {
   proved require @holds(operation.key())
   claim result == (old self).value_of(operation.key()) and @follows(old self, operation)
 
-  hash = hash_of(operation.key(), @seed)
-  prove every key: Int { key_of(hash_of(key, @seed), @seed) == key } by {
-    key_comes_back(key, @seed)
-  }
-
-  if operation is :get(_) { return @directory.get(hash) }
-  @version.end()
-  if hash <= (@floor else hash) and operation is :put(_, _) | :update(_, _) { @floor = hash }
-  is_split_here = not @has_spare_lock()
-  previous = @directory.update(hash, value => operation.applied_to(value))
-  position = @directory.position_of(hash)
-  if @directory.shard_at(position).size() > @max_shard_size and is_split_here {
-    @directory.split_while_crowded(position, @max_shard_size)
-  }
-
-  if previous is none { @note_added(hash) }
-  previous
+  if operation is not :get(_) { @version.end() }
+  @storage.apply_to_one_key(operation)
 }
 
 fn Stripe.redirect(self, edit routes: Routes) -> Reply {

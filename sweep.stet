@@ -109,7 +109,7 @@ fn sweep_shards(rule: Rule, hands_back: Bool, edit removed: List<Entry>) -> Swee
 
 // Sweeps one shard from a place on, and rebuilds it at the size that's left.
 internal fn Stripe.sweep_from(edit self, lock: Int, place: Place, rule: Rule) -> SweptShard {
-  claim result.stop.end == @end and result.stop.is_beyond(place, @seed)
+  claim result.stop.end == @end and result.stop.is_beyond(place, @storage.seed)
 
   // Each key that it passes gets what one call of the change makes of it, and no other is touched.
   claim every key: Int {
@@ -133,40 +133,38 @@ internal fn Stripe.sweep_from(edit self, lock: Int, place: Place, rule: Rule) ->
     }
   }
 
-  claim @directory.size() == old @directory.size() - result.removed.size
+  claim @storage.size() == old @storage.size() - result.removed.size
 
   @check_lock(lock)
-  here = place.under(@seed)
+  here = place.under(@storage.seed)
   first = here.first
   proof {
-    shard_answers_for_range(@directory, first)
-    keys_match_hashes(@seed)
+    shard_answers_for_range(@storage.directory, first)
+    keys_match_hashes(@storage.seed)
   }
 
   @version.end()
-  shard = @directory.shard_for(first)
+  shard = @storage.directory.shard_for(first)
   stop = Stop { end: @end, next: here.moved_to(shard.next_range(first)) }
   items = shard.items()
   Revision { kept, visited, changed, removed } = take revise(items, here, rule)
   prove every item in kept { value_in(items, item.hash) is not none }
   prove every hash: u64 { shard.covers(hash) or value_in(items, hash) is none }
-  @directory.refill(first, kept)
+  @storage.directory.refill(first, kept)
   SweptShard { visited, changed, removed, first, stop }
 }
 
 // Merges a hash's shard with its other half if they're small enough, and returns whether it did.
 internal fn Stripe.merge(edit self, _lock: Int, hash: u64) -> Bool {
-  claim every key: Int { @value_of(key) == (old self).value_of(key) }
-  claim @directory.size() == old @directory.size()
+  claim @storage.has_same_entries(old @storage)
 
-  @directory.merge_if_small(hash, @max_shard_size)
+  @storage.directory.merge_if_small(hash, @storage.max_shard_size)
 }
 
 internal fn Stripe.trim(edit self, _lock: Int) {
-  claim every key: Int { @value_of(key) == (old self).value_of(key) }
-  claim @directory.size() == old @directory.size()
+  claim @storage.has_same_entries(old @storage)
 
-  @directory.trim()
+  @storage.directory.trim()
 }
 
 data Revision {

@@ -138,5 +138,5 @@ internal fn Stripe.get_at_version(self, _lock: Int, key: Int, version: Int) -> V
   claim result is :ended or result == :current(@value_of(key))
 
   if not @version.is_current or @version.number != version or not @holds(key) { return :ended }
-  :current(@directory.get(hash_of(key, @seed)))
+  :current(@storage.get(key))
 }

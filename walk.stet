@@ -65,7 +65,7 @@ pub fn Walk.next_piece(edit self, max_size: PieceSize) -> List<Entry> uses Shard
 
 // Copies up to `max_count` entries out of one shard, from a place on.
 internal fn Stripe.read_from(self, _lock: Int, place: Place, max_count: PieceSize) -> Reading {
-  claim result.stop.end == @end and result.stop.is_beyond(place, @seed)
+  claim result.stop.end == @end and result.stop.is_beyond(place, @storage.seed)
   claim result.entries.size <= max_count
 
   // It gives each key that it passes once, with its value, and no other.
@@ -80,16 +80,16 @@ internal fn Stripe.read_from(self, _lock: Int, place: Place, max_count: PieceSiz
     }
   }
 
-  floor = @floor
+  floor = @storage.floor
     else return Reading { lock: @lock, entries: [], waste: 0, stop: Stop { end: @end, next: none } }
-  here = place.under(@seed)
+  here = place.under(@storage.seed)
   first = max(here.first, floor)
   proof {
-    shard_answers_for_range(@directory, first)
-    keys_match_hashes(@seed)
+    shard_answers_for_range(@storage.directory, first)
+    keys_match_hashes(@storage.seed)
   }
 
-  shard = @directory.shard_for(first)
+  shard = @storage.directory.shard_for(first)
   Page { items, next } = take shard.page_from(first, max_count)
   waste = shard.slots_between(first, next) - usual_slots * items.size
   proof items_are_found(items)
@@ -100,11 +100,13 @@ internal fn Stripe.read_from(self, _lock: Int, place: Place, max_count: PieceSiz
     items.filter(item => here.is_ahead(item.hash))
   }
 
-  entries = ahead.map(item => Entry { key: key_of(item.hash, @seed), value: item.value })
+  entries = ahead.map(item => Entry { key: key_of(item.hash, @storage.seed), value: item.value })
   prove every item in found {
-    if not place.has_passed(key_of(item.hash, @seed)) { has_key(entries, key_of(item.hash, @seed)) }
+    if not place.has_passed(key_of(item.hash, @storage.seed)) {
+      has_key(entries, key_of(item.hash, @storage.seed))
+    }
   } by {
-    prove here.has_passed(key_of(item.hash, @seed)) or ahead.has(item)
+    prove here.has_passed(key_of(item.hash, @storage.seed)) or ahead.has(item)
   }
 
   Reading { lock: @lock, entries, waste, stop: Stop { end: @end, next: here.moved_to(next) } }

@@ -18,7 +18,7 @@ internal fn step_with_all_locked(stripes: [Stripe], edit cursor: Cursor, next: P
   claim if result is some(start) {
     stripe = stripes[start.lock]
     stop = Stop { end: stripe.end, next }
-    not stop.is_beyond(start.place, stripe.seed) or every key: Int {
+    not stop.is_beyond(start.place, stripe.storage.seed) or every key: Int {
       Int(cursor.has_passed(key)) - Int((old cursor).has_passed(key))
         == Int(stripe.passes(key, start.place, stop))
     }

@@ -165,7 +165,8 @@ const lookahead = 16
 internal data Progress { count: Int, is_split_due: Bool }
 
 // Makes the operations whose positions are in `order`, and puts each answer at the same position.
-// It stops at one whose key has moved, or after one that calls for a split.
+// It stops at one whose key has moved, or after one that calls for a split. It would only make the
+// source's half of a move.
 internal fn Stripe.run(
   edit self,
   lock: Int,
@@ -243,7 +244,7 @@ internal fn Stripe.run(
     }
 
     spec (earlier, earlier_answers) = (self, answers)
-    answers[at] = @make(operations[at])
+    answers[at] = @make_on_one_key(operations[at])
     proof if are_distinct(order) {
       history_is_kept(earlier, self, operations, earlier_answers, answers, order, count)
     }

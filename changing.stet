@@ -19,14 +19,14 @@ inline fn run_change<R: Owned>(edit values: [Int?], change: fn(edit [Int?]) -> R
 
 // Stores each key's value, in the block that read them. Returns whether a split is due.
 fn store_values(keys: [Int], values: [Int?], edit routes: Routes) -> Bool {
-  claim Shards.apply.calls.size == keys.size
-  claim every at, call in Shards.apply.calls {
+  claim Shards.apply_to_one_key.calls.size == keys.size
+  claim every at, call in Shards.apply_to_one_key.calls {
     call.result is not some(:moved)
       and values.get(at) is some(value)
       and stores(call.args.operation, keys[at], value)
   }
 
-  claim result == any Shards.apply returned reply { reply is :crowded(_) }
+  claim result == any Shards.apply_to_one_key returned reply { reply is :crowded(_) }
 
   var is_split_due = false
   for at, key in keys {

@@ -76,9 +76,10 @@ fn read_values(keys: [Int], edit routes: Routes, edit values: List<Int?>) -> Boo
 }
 
 // Hands an operation to its key's stripe, in a block that has checked the route and holds the lock.
-// Returns the value that the key had, and whether a split is due.
+// Returns the value that the key had, and whether a split is due. Of a move, that's only the
+// source's half.
 inline fn apply_held(operation: Operation, edit routes: Routes) -> (Int?, Bool) {
-  match Shards.apply(routes.lock_for(operation.key()), operation, edit routes) {
+  match Shards.apply_to_one_key(routes.lock_for(operation.key()), operation, edit routes) {
     :done(previous) => (previous, false)
     :crowded(previous) => (previous, true)
     :moved => panic("a key can't move while its lock is held")

@@ -55,7 +55,7 @@ fn gets(keys: [Int]) -> List<Operation> { keys.map(key => Operation.get(key)) }
 
 // How many times some work asks the stripes about its keys.
 fn call_count<E>(work: fn() fails E) -> Int fails E {
-  before = read_count() + Shards.apply.calls.size + Shards.run.calls.size
+  before = read_count() + Shards.apply_to_one_key.calls.size + Shards.run.calls.size
   work()
-  read_count() + Shards.apply.calls.size + Shards.run.calls.size - before
+  read_count() + Shards.apply_to_one_key.calls.size + Shards.run.calls.size - before
 }

@@ -316,20 +316,21 @@ inline fn make_held(operation: Operation, edit routes: Routes) -> Made {
   claim identical(result.operation, operation)
 
   // The operation goes to its key's stripe first, and that gives the answer.
-  claim Shards.apply.calls.first() is some(call)
+  claim Shards.apply_to_one_key.calls.first() is some(call)
     and identical(call.args.operation, operation)
     and (call.result == some(:done(answer_given)) or call.result == some(:crowded(answer_given)))
 
   // A value that leaves its source is put under the target as it was, and nothing else is written.
   claim if operation is :move(source, target) and source != target and answer_given is some(value) {
-    Shards.apply.calls.size == 2 and stores(Shards.apply.calls[1].args.operation, target, value)
+    Shards.apply_to_one_key.calls.size == 2
+      and stores(Shards.apply_to_one_key.calls[1].args.operation, target, value)
   } else {
-    Shards.apply.calls.size == 1
+    Shards.apply_to_one_key.calls.size == 1
   }
 
-  claim every call in Shards.apply.calls { call.result is not some(:moved) }
-  claim result.is_split_due == any Shards.apply returned reply { reply is :crowded(_) }
-  claim never uses Shards except [Shards.apply]
+  claim every call in Shards.apply_to_one_key.calls { call.result is not some(:moved) }
+  claim result.is_split_due == any Shards.apply_to_one_key returned reply { reply is :crowded(_) }
+  claim never uses Shards except [Shards.apply_to_one_key]
 
   (answer, is_split_due) = apply_held(operation, edit routes)
   if operation is :move(source, target) and source != target and answer is some(value) {

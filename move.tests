@@ -22,7 +22,7 @@ test "locks are grouped only if moves connect them" {
 }
 
 // The locks that the stripes were asked to make operations under, in turn.
-fn locks_written() -> List<Int> { Shards.apply.calls.map(call => call.args.lock) }
+fn locks_written() -> List<Int> { Shards.apply_to_one_key.calls.map(call => call.args.lock) }
 
 test "a batch with moves finishes with one group's locks before it takes the next" {
   keys = lane_keys()
@@ -58,7 +58,7 @@ test "a batch with moves carries on after each split, for a few reads from each 
     var map = Handle.new()
     map.submit(List.filled_by(4000, n => if n % 2 == 0 { :put(n, n) } else { :move(n - 1, n) }))
     expect map.size() == 2000 and map.shard_sizes().all(size => size <= 10)
-    expect Shards.apply.calls.size == 6000
+    expect Shards.apply_to_one_key.calls.size == 6000
 
     // After each split it checks the lanes, finds their locks, and checks them again.
     expect Shards.get.calls.size <= lane_count * 4 * lane_count

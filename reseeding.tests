@@ -7,7 +7,7 @@ fn filled_stripe(has_one_lane: Bool, max_shard_size: ShardSize, seed: Int) -> (S
   var routes = Routes.new(if has_one_lane { lane_count } else { 1 })
   var stripe = Stripe.new(0, routes, Options { max_shard_size, seed })
   keys = List.filled_by(300, n => n * lane_step)
-  for key in keys { _ = stripe.apply(0, :put(key, key), edit routes) }
+  for key in keys { _ = stripe.apply_to_one_key(0, :put(key, key), edit routes) }
   (stripe, keys)
 }
 
@@ -70,7 +70,7 @@ test "keys that come in order of hash get one new seed, and never make a long ru
   keys = if each(false, true) { in_walk_order(20_000) } else { in_walk_order(20_000).reversed() }
   var stripe = one_shard(), routes = Routes.new(), seeds = Set<u64>()
   for key in keys {
-    _ = stripe.apply(0, :put(key, 1), edit routes)
+    _ = stripe.apply_to_one_key(0, :put(key, 1), edit routes)
     expect stripe.storage.directory.shard_at(0).run_from(hash_of(key, stripe.storage.seed)) < 1000
     seeds.add(stripe.storage.seed)
   }
@@ -81,12 +81,12 @@ test "keys that come in order of hash get one new seed, and never make a long ru
 test "ordinary keys never get a new seed, even if they keep turning over in a full array" {
   size = each(100, 1000, 3000)
   var stripe = one_shard(), routes = Routes.new()
-  for key in 0..size { _ = stripe.apply(0, :put(key, 1), edit routes) }
+  for key in 0..size { _ = stripe.apply_to_one_key(0, :put(key, 1), edit routes) }
   _ = stripe.sweep_from(0, Place {}, Rule { change: add_one })
   stripe.check_spread(0, 0)
   for key in 0..100_000 {
-    _ = stripe.apply(0, :remove(key), edit routes)
-    _ = stripe.apply(0, :put(key + size, 1), edit routes)
+    _ = stripe.apply_to_one_key(0, :remove(key), edit routes)
+    _ = stripe.apply_to_one_key(0, :put(key + size, 1), edit routes)
   }
 
   expect stripe.storage.seed == 0

@@ -125,7 +125,7 @@ pub fn Handle.get(edit self, key: Int) -> Int? uses Shards {
 // Stores a value, and returns the one that it replaced.
 pub fn Handle.put(edit self, key: Int, value: Int) -> ignorable Int? uses Shards {
   claim is_made_once(:put(key, value), result)
-  claim never uses Shards except [Shards.apply, split_while_crowded]
+  claim never uses Shards except [Shards.apply_to_one_key, split_while_crowded]
 
   @apply(:put(key, value))
 }
@@ -133,7 +133,7 @@ pub fn Handle.put(edit self, key: Int, value: Int) -> ignorable Int? uses Shards
 // Removes a key, and returns the value that it had.
 pub fn Handle.remove(edit self, key: Int) -> ignorable Int? uses Shards {
   claim is_made_once(:remove(key), result)
-  claim never uses Shards except [Shards.apply, split_while_crowded]
+  claim never uses Shards except [Shards.apply_to_one_key, split_while_crowded]
 
   @apply(:remove(key))
 }
@@ -142,7 +142,7 @@ pub fn Handle.remove(edit self, key: Int) -> ignorable Int? uses Shards {
 // Pass a named function, with a _ for the value if it has other arguments, as in `plus(_, 5)`.
 pub fn Handle.update(edit self, key: Int, take change: Change) -> ignorable Int? uses Shards {
   claim is_made_once(:update(key, change), result)
-  claim never uses Shards except [Shards.apply, split_while_crowded]
+  claim never uses Shards except [Shards.apply_to_one_key, split_while_crowded]
 
   @apply(:update(key, change))
 }
@@ -182,11 +182,11 @@ pub fn Handle.update_many<R: Owned>(edit self, keys: [Int], take change: fn(edit
     fails DuplicateKey uses Shards {
   claim fails == not are_distinct(keys)
   claim if fails DuplicateKey { key } { has_twice(keys, key) }
-  claim Shards.apply.calls.size == if succeeds { keys.size } else { 0 }
+  claim Shards.apply_to_one_key.calls.size == if succeeds { keys.size } else { 0 }
   claim never uses Shards except [
     Shards.get,
     Shards.prefetch,
-    Shards.apply,
+    Shards.apply_to_one_key,
     Shards.confirm,
     Lineup.join,
     Lineup.count_turn,
@@ -203,7 +203,7 @@ pub fn Handle.update_many<R: Owned>(edit self, keys: [Int], take change: fn(edit
     written == keys and last run_change(left) returned _ and left == stored
   }
 
-  claim after Shards.apply returned :crowded(_) {
+  claim after Shards.apply_to_one_key returned :crowded(_) {
     every lock in @lineup.locks { split_while_crowded(lock) called }
   }
 
@@ -252,26 +252,28 @@ pub fn Handle.entries(self) -> List<Entry> uses Shards {
 // Whether stripes were asked to make this operation and no other, and exactly one did, with this
 // answer.
 spec fn is_made_once(operation: Operation, answer: Int?) -> Bool {
-  (every Shards.apply(_, asked) returned _ { identical(asked, operation) })
-    and Shards.apply.calls.count(call => call.result is not some(:moved)) == 1
-    and last Shards.apply returned reply
+  (every Shards.apply_to_one_key(_, asked) returned _ { identical(asked, operation) })
+    and Shards.apply_to_one_key.calls.count(call => call.result is not some(:moved)) == 1
+    and last Shards.apply_to_one_key returned reply
     and (reply == :done(answer) or reply == :crowded(answer))
 }
 
 // Tries an operation until it reaches the key's lock, and then makes any split that's due.
 inline fn Handle.apply(edit self, operation: Operation) -> Int? {
   claim is_made_once(operation, result)
-  claim after Shards.apply(lock) returned :crowded(_) { split_while_crowded(lock) called }
+  claim after Shards.apply_to_one_key(lock) returned :crowded(_) {
+    split_while_crowded(lock) called
+  }
 
   loop {
-    invariant every Shards.apply(_, asked) returned reply {
+    invariant every Shards.apply_to_one_key(_, asked) returned reply {
       identical(asked, operation) and reply is :moved
     }
 
-    invariant Shards.apply.calls.count(call => call.result is not some(:moved)) == 0
+    invariant Shards.apply_to_one_key.calls.count(call => call.result is not some(:moved)) == 0
 
     lock = @routes.lock_for(operation.key())
-    match Shards.apply(lock, operation, edit @routes) {
+    match Shards.apply_to_one_key(lock, operation, edit @routes) {
       :done(previous) => return previous
       :crowded(previous) => {
         split_while_crowded(lock)

@@ -55,7 +55,8 @@ inline fn Storage.prefetch(self, key: Int, is_for_change: Bool) {
   if is_for_change { shard.prefetch_for_change(hash) }
 }
 
-// Stores what an operation leaves under its own key, and returns the value that the key had.
+// Stores what an operation leaves under its own key, which for a move is the source, and returns
+// the value that the key had.
 inline fn Storage.apply_to_one_key(edit self, operation: Operation) -> Int? {
   hash = hash_of(operation.key(), @seed)
   prove every key: Int { key_of(hash_of(key, @seed), @seed) == key } by {

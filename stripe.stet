@@ -87,7 +87,14 @@ internal fn Stripe.confirm(edit self, lock: Int) {
   @check_lock(lock)
 }
 
-internal fn Stripe.apply(edit self, lock: Int, operation: Operation, edit routes: Routes) -> Reply {
+// Makes an operation on its own key, if that's here. For a move, that only takes the value from the
+// source, and the caller has to put it under the target, as `make_held` does.
+internal fn Stripe.apply_to_one_key(
+  edit self,
+  lock: Int,
+  operation: Operation,
+  edit routes: Routes,
+) -> Reply {
   claim (result is :moved) == not (old self).holds(operation.key())
   claim match result {
     :done(previous) | :crowded(previous) =>
@@ -106,7 +113,7 @@ internal fn Stripe.apply(edit self, lock: Int, operation: Operation, edit routes
 
   @check_lock(lock)
   if not @holds(operation.key()) { return @redirect(edit routes) }
-  previous = @make(operation)
+  previous = @make_on_one_key(operation)
   if @is_crowded() { :crowded(previous) } else { :done(previous) }
 }
 
@@ -137,8 +144,9 @@ inline fn Stripe.check_lock(self, lock: Int) {
 
 fn Stripe.holds(self, key: Int) -> Bool { @lock <= lane_of(key) < @end }
 
-// Makes an operation on a key that this stripe holds, and returns the value that the key had.
-inline fn Stripe.make(edit self, operation: Operation) -> Int? {
+// Does what `apply_to_one_key` does, once the key is known to be here, and returns the value that
+// it had.
+inline fn Stripe.make_on_one_key(edit self, operation: Operation) -> Int? {
   proved require @holds(operation.key())
   claim result == (old self).value_of(operation.key()) and @follows(old self, operation)
 

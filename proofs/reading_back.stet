@@ -16,11 +16,11 @@ internal fn store_then_read(
   claim result == :done(value)
 
   operation: Operation = if value is some(stored) { :put(key, stored) } else { :remove(key) }
-  _ = stripe.apply(stripe.lock, operation, edit routes)
+  _ = stripe.apply_to_one_key(stripe.lock, operation, edit routes)
   for other in others {
     invariant stripe.holds(key) and stripe.value_of(key) == value
 
-    _ = stripe.apply(stripe.lock, other, edit routes)
+    _ = stripe.apply_to_one_key(stripe.lock, other, edit routes)
   }
 
   stripe.get(stripe.lock, key, edit routes)

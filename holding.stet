@@ -61,14 +61,14 @@ fn read_values(keys: [Int], edit routes: Routes, edit values: List<Int?>) -> Boo
       }
   }
 
-  claim never uses Shards except [Shards.get, Shards.prefetch]
+  claim never uses Shards except [Shards.get, Shards.prefetch, Shards.refuse_list]
 
   // The keys' cache misses overlap if they're all started before the first is waited for.
   for at in 1..keys.size { Shards.prefetch(routes.lock_for(keys[at]), keys[at]) }
 
   values.clear()
   for key in keys {
-    :done(value) = Shards.get(routes.lock_for(key), key, edit routes) else return false
+    :done(value) = ask_for(key, edit routes) else return false
     values.push(value)
   }
 

@@ -25,18 +25,20 @@ inline fn Storage.note_added(edit self, hash: u64) {
 
 // Measures what it takes to find the keys of a shard that a sweep has rebuilt. It may have been
 // left with just those that a walk hadn't reached.
-internal fn Stripe.check_spread(edit self, _lock: Int, hash: u64) {
+internal fn Stripe.check_spread(edit self, lock: Int, hash: u64) {
   claim @storage.has_same_entries(old @storage)
 
+  @check_lock(lock)
   shard = @storage.directory.shard_for(hash)
   @storage.note_waste(hash, shard.excess_distance(sample_step, usual_slots))
 }
 
 // Spares later walks some of what one has wasted on vacant slots. It raises the floor to the first
 // key, or past a shard that has none. Gaps that are further on add up to a rebuild.
-internal fn Stripe.note_gap(edit self, _lock: Int, slot_count: Int) {
+internal fn Stripe.note_gap(edit self, lock: Int, slot_count: Int) {
   claim @storage.has_same_entries(old @storage)
 
+  @check_lock(lock)
   floor = @storage.floor else return
   proof shard_answers_for_range(@storage.directory, floor)
   @storage.floor = @storage.directory.shard_for(floor).page_from(floor, 0).next

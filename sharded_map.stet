@@ -22,6 +22,7 @@ part sweep
 part versions
 part waiting
 part walk
+part wrong_list
 part proofs/batch
 part proofs/reading_back
 part proofs/splitting
@@ -109,16 +110,10 @@ pub fn Handle.new() -> Handle { Handle { routes: Routes.new() } }
 
 pub fn Handle.get(edit self, key: Int) -> Int? uses Shards {
   claim last Shards.get(_, key) returned :done(value) and value == result
-  claim never uses Shards except [Shards.get, Shards.confirm]
+  claim never uses Shards except [Shards.get, Shards.refuse_list]
 
-  var refusal_count = 0
   loop {
-    lock = @routes.lock_for(key)
-    if Shards.get(lock, key, edit @routes) is :done(value) { return value }
-
-    // With the right list, a key is found long before it has been refused this often.
-    refusal_count += 1
-    if refusal_count > lane_count { Shards.confirm(lock) }
+    if ask_for(key, edit @routes) is :done(value) { return value }
   }
 }
 
@@ -158,7 +153,7 @@ pub fn Handle.get_many(edit self, keys: [Int]) -> List<Int?> uses Shards {
     Shards.get,
     Shards.prefetch,
     Shards.start_version,
-    Shards.confirm,
+    Shards.refuse_list,
     Lineup.join,
     Lineup.count_turn,
     split_each,
@@ -187,7 +182,7 @@ pub fn Handle.update_many<R: Owned>(edit self, keys: [Int], take change: fn(edit
     Shards.get,
     Shards.prefetch,
     Shards.apply_to_one_key,
-    Shards.confirm,
+    Shards.refuse_list,
     Lineup.join,
     Lineup.count_turn,
     split_while_crowded,
@@ -256,6 +251,12 @@ spec fn is_made_once(operation: Operation, answer: Int?) -> Bool {
     and Shards.apply_to_one_key.calls.count(call => call.result is not some(:moved)) == 1
     and last Shards.apply_to_one_key returned reply
     and (reply == :done(answer) or reply == :crowded(answer))
+}
+
+// Asks the lock that the routes name for a key's value.
+inline fn ask_for(key: Int, edit routes: Routes) -> Reply {
+  lock = routes.lock_for(key)
+  Shards.get(lock, key, edit routes) catch _ { end_process(lock) }
 }
 
 // Tries an operation until it reaches the key's lock, and then makes any split that's due.

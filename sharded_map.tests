@@ -130,7 +130,7 @@ test "a sweep and a walk take a lock for each shard, and go to every other lock 
     expect walk.next_piece(Int.max_value()).size == 4000
     map.sweep(keep)
 
-    walked = Shards.read_from.calls.map(call => call.args._lock)
+    walked = Shards.read_from.calls.map(call => call.args.lock)
     swept = Shards.sweep_from.calls.map(call => call.args.lock)
     for locks in [walked, swept] {
       expect locks.size == shard_count

@@ -53,7 +53,7 @@ internal fn Stripe.lock_for_split(self, _lock: Int) -> Lock? {
 
 // Gives up the lanes from `spare` on, as a new stripe. The caller has to hold both locks until the
 // spare one has adopted it. Returns none if another thread has made the split or the need has gone.
-internal fn Stripe.split_off(edit self, _lock: Int, spare: Lock) -> Stripe? {
+internal fn Stripe.split_off(edit self, lock: Int, spare: Lock) -> Stripe? {
   claim (result is not none) == ((old self).is_crowded() and (old self).middle() == spare)
 
   // Each of this stripe's keys ends up in the care of exactly one half, and no other key does.
@@ -85,6 +85,7 @@ internal fn Stripe.split_off(edit self, _lock: Int, spare: Lock) -> Stripe? {
     }) and @storage.size() + half.storage.size() == old @storage.size()
   }
 
+  @check_lock(lock)
   if not @is_crowded() or @middle() != spare { return none }
   @version.end()
   @routes.assign(spare, @end)

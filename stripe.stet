@@ -2,7 +2,10 @@
 //
 // The first argument of each method picks the stripe. A method that's asked about a key which the
 // stripe doesn't hold does nothing with it, and corrects the caller's routes. So routes that are
-// out of date can cost a second try, but can't give a wrong answer.
+// out of date can cost a second try, but can't give a wrong answer. wrong_list.stet says which
+// methods have to check that argument, and how.
+//
+// The methods for one kind of call are beside the handle's code for it, as in batch.stet.
 
 part of sharded_map
 
@@ -26,6 +29,9 @@ pub port type Stripe {
     @lock == old @lock
       and @end == old @end
       and @storage.max_shard_size == old @storage.max_shard_size
+  }
+  claim every pub method except [start_version, check_in, count_turn, refuse_list] {
+    Stripe.check_lock called
   }
   // A version is never used again, and no key's value changes while one is current.
   claim every method except [adopt] {
@@ -65,26 +71,22 @@ fn Stripe.new(lock: Lock, routes: Routes, options: Options) -> Stripe {
   Stripe { lock, end, routes, storage: Storage.new(options, splits_in_place: end - lock <= 1) }
 }
 
-internal fn Stripe.get(self, _lock: Int, key: Int, edit routes: Routes) -> Reply {
-  claim (result is :moved) == not @holds(key)
-  claim result is :moved or result == :done(@value_of(key))
-  claim result is :moved or identical(routes, old routes)
+internal fn Stripe.get(self, lock: Int, key: Int, edit routes: Routes) -> Reply fails WrongStripe {
+  claim fails == (not @holds(key) and lock != @lock)
+  claim if succeeds {
+    result == if @holds(key) { :done(@value_of(key)) } else { :moved }
+  }
 
-  if not @holds(key) { return @redirect(edit routes) }
-  :done(@storage.get(key))
+  claim not @holds(key) or identical(routes, old routes)
+
+  if @holds(key) { return :done(@storage.get(key)) }
+  @check_shared_lock(lock)
+  @redirect(edit routes)
 }
 
 // Starts to load a key's slots. That does no harm if the key has moved.
 internal fn Stripe.prefetch(self, _lock: Int, key: Int) {
   @storage.prefetch(key, is_for_change: false)
-}
-
-// Checks the list for a call that only reads. It has `edit` so that its panic ends the process, and
-// not just a task.
-internal fn Stripe.confirm(edit self, lock: Int) {
-  claim identical(self, old self)
-
-  @check_lock(lock)
 }
 
 // Makes an operation on its own key, if that's here. For a move, that only takes the value from the
@@ -132,14 +134,6 @@ internal fn Stripe.array_bytes(self, lock: Int) -> Int {
 internal fn Stripe.copy_entries(self, lock: Int, edit entries: List<Entry>) {
   @check_lock(lock)
   @storage.copy_entries(edit entries)
-}
-
-// A stripe that's reached by another's number would send its caller round in circles, or be counted
-// twice, or be replaced by a split.
-inline fn Stripe.check_lock(self, lock: Int) {
-  if lock != @lock {
-    panic("the list from sharded_map.new must be provided as it is, and not shortened or reordered")
-  }
 }
 
 fn Stripe.holds(self, key: Int) -> Bool { @lock <= lane_of(key) < @end }

@@ -155,15 +155,17 @@ internal fn Stripe.sweep_from(edit self, lock: Int, place: Place, rule: Rule) ->
 }
 
 // Merges a hash's shard with its other half if they're small enough, and returns whether it did.
-internal fn Stripe.merge(edit self, _lock: Int, hash: u64) -> Bool {
+internal fn Stripe.merge(edit self, lock: Int, hash: u64) -> Bool {
   claim @storage.has_same_entries(old @storage)
 
+  @check_lock(lock)
   @storage.directory.merge_if_small(hash, @storage.max_shard_size)
 }
 
-internal fn Stripe.trim(edit self, _lock: Int) {
+internal fn Stripe.trim(edit self, lock: Int) {
   claim @storage.has_same_entries(old @storage)
 
+  @check_lock(lock)
   @storage.directory.trim()
 }
 

@@ -62,7 +62,7 @@ fn read_unchanged(
   claim before Shards.get_at_version(lock, key, version) {
     Shards.version_for.calls.size == keys.size
       and Shards.version_for.calls.get(Shards.get_at_version.calls.size) is some(call)
-      and call.args.lock == lock
+      and call.args._lock == lock
       and call.args.key == key
       and call.result == some(some(version))
   }
@@ -81,7 +81,7 @@ fn read_unchanged(
   for done, key in keys {
     invariant versions.size == done and Shards.version_for.calls.size == done
     invariant every at, call in Shards.version_for.calls {
-      call.args.lock == routes.lock_for(keys[at])
+      call.args._lock == routes.lock_for(keys[at])
         and call.args.key == keys[at]
         and call.result == some(some(versions[at]))
     }
@@ -121,11 +121,11 @@ internal fn Stripe.start_version(edit self, _lock: Int) {
 }
 
 // Returns the current version, if there is one and the key is here. It also starts to load the key.
-internal fn Stripe.version_for(self, lock: Int, key: Int) -> Int? {
+internal fn Stripe.version_for(self, _lock: Int, key: Int) -> Int? {
   claim result == if @version.is_current and @holds(key) { some(@version.number) } else { none }
 
   if not @version.is_current or not @holds(key) { return none }
-  @prefetch(lock, key)
+  @storage.prefetch(key, is_for_change: false)
   @version.number
 }
 

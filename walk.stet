@@ -17,7 +17,7 @@ pub type PieceSize = Int where it >= 1
 
 // What a walk read from one shard of a stripe, and how many more slots it went over than those
 // entries should have taken. That's usually below 0.
-internal data Reading { lock: Lock, entries: List<Entry>, waste: Int, stop: Stop }
+internal data Reading { entries: List<Entry>, waste: Int, stop: Stop }
 
 // Starts a walk over the whole map, in no particular order.
 pub fn Handle.walk(self) -> Walk { Walk { cursor: Cursor.new() } }
@@ -36,7 +36,7 @@ pub fn Walk.next_piece(edit self, max_size: PieceSize) -> List<Entry> uses Shard
     result.size <= max_size
   }
 
-  claim never uses Shards except [Shards.read_from, Shards.note_gap, Shards.confirm]
+  claim never uses Shards except [Shards.read_from, Shards.note_gap, Shards.refuse_list]
 
   // Each step starts where the cursor says, and moves it to where the step stopped.
   claim before Cursor.advance(cursor, start, stop) {
@@ -52,8 +52,10 @@ pub fn Walk.next_piece(edit self, max_size: PieceSize) -> List<Entry> uses Shard
   var piece = List<Entry>()
   while piece.size < max_size and @cursor.next_start() is some(start) {
     // The piece only grows once the lock is let go, since that may copy all of it.
-    reading = Shards.read_from(start.lock, start.place, max_size - piece.size)
-    if reading.lock != start.lock { Shards.confirm(start.lock) }
+    reading = Shards.read_from(start.lock, start.place, max_size - piece.size) catch _ {
+      end_process(start.lock)
+    }
+
     if reading.waste > @spare_slots { Shards.note_gap(start.lock, reading.waste - @spare_slots) }
     @spare_slots = max(@spare_slots - reading.waste, 0)
     piece.extend(reading.entries)
@@ -64,24 +66,34 @@ pub fn Walk.next_piece(edit self, max_size: PieceSize) -> List<Entry> uses Shard
 }
 
 // Copies up to `max_count` entries out of one shard, from a place on.
-internal fn Stripe.read_from(self, _lock: Int, place: Place, max_count: PieceSize) -> Reading {
-  claim result.stop.end == @end and result.stop.is_beyond(place, @storage.seed)
-  claim result.entries.size <= max_count
-
-  // It gives each key that it passes once, with its value, and no other.
-  claim every entry in result.entries {
-    @passes(entry.key, place, result.stop) and @value_of(entry.key) == entry.value
+internal fn Stripe.read_from(self, lock: Int, place: Place, max_count: PieceSize) -> Reading
+    fails WrongStripe {
+  claim fails == (lock != @lock)
+  claim if succeeds {
+    result.stop.end == @end
+      and result.stop.is_beyond(place, @storage.seed)
+      and result.entries.size <= max_count
   }
 
-  claim has_distinct_keys(result.entries)
-  claim every key: Int {
-    if @passes(key, place, result.stop) and @value_of(key) is not none {
-      has_key(result.entries, key)
+  // It gives each key that it passes once, with its value, and no other.
+  claim if succeeds {
+    every entry in result.entries {
+      @passes(entry.key, place, result.stop) and @value_of(entry.key) == entry.value
     }
   }
 
+  claim if succeeds { has_distinct_keys(result.entries) }
+  claim if succeeds {
+    every key: Int {
+      if @passes(key, place, result.stop) and @value_of(key) is not none {
+        has_key(result.entries, key)
+      }
+    }
+  }
+
+  @check_shared_lock(lock)
   floor = @storage.floor
-    else return Reading { lock: @lock, entries: [], waste: 0, stop: Stop { end: @end, next: none } }
+    else return Reading { entries: [], waste: 0, stop: Stop { end: @end, next: none } }
   here = place.under(@storage.seed)
   first = max(here.first, floor)
   proof {
@@ -109,7 +121,7 @@ internal fn Stripe.read_from(self, _lock: Int, place: Place, max_count: PieceSiz
     prove here.has_passed(key_of(item.hash, @storage.seed)) or ahead.has(item)
   }
 
-  Reading { lock: @lock, entries, waste, stop: Stop { end: @end, next: here.moved_to(next) } }
+  Reading { entries, waste, stop: Stop { end: @end, next: here.moved_to(next) } }
 }
 
 // Whether a step of a sweep or a walk, from one place to its stop, goes past a key.

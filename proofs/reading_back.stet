@@ -11,9 +11,9 @@ internal fn store_then_read(
   value: Int?,
   others: [Operation],
   edit routes: Routes,
-) -> Reply {
+) -> Reply fails WrongStripe {
   proved require stripe.holds(key) and others.all(other => other.key() != key)
-  claim result == :done(value)
+  claim succeeds and result == :done(value)
 
   operation: Operation = if value is some(stored) { :put(key, stored) } else { :remove(key) }
   _ = stripe.apply_to_one_key(stripe.lock, operation, edit routes)

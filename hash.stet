@@ -17,6 +17,13 @@ internal fn key_of(hash: u64, seed: u64) -> Int {
   Int.wrap(mixed ^ (mixed >> 30) ^ (mixed >> 60) ^ seed)
 }
 
+// 0 hashes to itself under the seed 0, so a seed needs something mixed in to be sure of moving on.
+// Any irregular bits would do, and these are the golden ratio's.
+const seed_salt = 0x9e37_79b9_7f4a_7c15
+
+// The seed that follows another. It's derived and not drawn, so that the map needs no other port.
+internal fn next_seed(seed: u64) -> u64 { hash_of(Int.wrap(seed), seed_salt) }
+
 // A key comes back from its hash, so no two keys share one.
 internal proof fn key_comes_back(key: Int, seed: u64) {
   claim key_of(hash_of(key, seed), seed) == key

@@ -30,7 +30,7 @@ part proofs/visiting
 
 import ./cursor { Cursor, Place, Start, Stop, is_behind }
 import ./directory { Directory, shard_answers_for_range }
-import ./hash { hash_of, key_comes_back, key_of, keys_match_hashes }
+import ./hash { hash_of, key_comes_back, key_of, keys_match_hashes, next_seed }
 import ./routes { Lane, LaneSet, Lock, Routes, lane_count, lane_of }
 import ./shard { Item, Page, Shard, are_rising, is_before, items_are_found, value_in }
 

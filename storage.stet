@@ -14,7 +14,7 @@ type Storage {
   // No key has a lower hash, and none stands for no keys at all. Walks raise it past the slots that
   // they find vacant, so that the next needn't go over those again.
   floor: u64? = 0,
-  // How much more time the keys have lately cost than they should, in sampled slots.
+  // How many more slots the keys have lately cost than they should.
   waste: Int = 0,
 }
   claim if @splits_in_place {
@@ -73,6 +73,13 @@ inline fn Storage.apply_to_one_key(edit self, operation: Operation) -> Int? {
 
   if previous is none { @note_added(hash) }
   previous
+}
+
+// Raises the floor to the first key, or past a shard that has none.
+fn Storage.raise_floor(edit self) {
+  floor = @floor else return
+  proof shard_answers_for_range(@directory, floor)
+  @floor = @directory.shard_for(floor).page_from(floor, 0).next
 }
 
 // Moves the keys of the lanes from `first_lane` on to a new Storage, and returns it.

@@ -162,6 +162,14 @@ internal fn Stripe.merge(edit self, lock: Int, hash: u64) -> Bool {
   @storage.directory.merge_if_small(hash, @storage.max_shard_size)
 }
 
+// Gives the stripe a new seed if its keys have bunched up, going by a hash's shard.
+internal fn Stripe.check_spread(edit self, lock: Int, hash: u64) {
+  claim @storage.has_same_entries(old @storage)
+
+  @check_lock(lock)
+  @storage.note_spread(hash)
+}
+
 internal fn Stripe.trim(edit self, lock: Int) {
   claim @storage.has_same_entries(old @storage)
 

@@ -7,16 +7,11 @@ part of sharded_map
 //
 // It gives a key that stays in the map exactly once, and one that's added or removed meanwhile at
 // most once. It may see part of a change to several keys.
-pub type Walk {
-  cursor: Cursor,
-  // The slots that its entries so far didn't need. Gaps that these make up for are ordinary.
-  spare_slots: Int = 0,
-}
+pub type Walk { cursor: Cursor, credit: Credit = Credit {} }
 
 pub type PieceSize = Int where it >= 1
 
-// What a walk read from one shard of a stripe, and how many more slots it went over than those
-// entries should have taken. That's usually below 0.
+// What a walk read from one shard of a stripe, and its waste, as reseeding.stet measures that.
 internal data Reading { entries: List<Entry>, waste: Int, stop: Stop }
 
 // Starts a walk over the whole map, in no particular order.
@@ -36,7 +31,7 @@ pub fn Walk.next_piece(edit self, max_size: PieceSize) -> List<Entry> uses Shard
     result.size <= max_size
   }
 
-  claim never uses Shards except [Shards.read_from, Shards.note_gap, Shards.refuse_list]
+  claim never uses Shards except [Shards.read_from, Shards.report_gap, Shards.refuse_list]
 
   // Each step starts where the cursor says, and moves it to where the step stopped.
   claim before Cursor.advance(cursor, start, stop) {
@@ -56,8 +51,8 @@ pub fn Walk.next_piece(edit self, max_size: PieceSize) -> List<Entry> uses Shard
       end_process(start.lock)
     }
 
-    if reading.waste > @spare_slots { Shards.note_gap(start.lock, reading.waste - @spare_slots) }
-    @spare_slots = max(@spare_slots - reading.waste, 0)
+    gap = @credit.charge(reading.waste)
+    if gap > 0 { Shards.report_gap(start.lock, gap) }
     piece.extend(reading.entries)
     @cursor.advance(start, reading.stop)
   }
@@ -94,16 +89,18 @@ internal fn Stripe.read_from(self, lock: Int, place: Place, max_count: PieceSize
   @check_shared_lock(lock)
   floor = @storage.floor
     else return Reading { entries: [], waste: 0, stop: Stop { end: @end, next: none } }
-  here = place.under(@storage.seed)
+  seed = @storage.seed
+  here = place.under(seed)
   first = max(here.first, floor)
   proof {
     shard_answers_for_range(@storage.directory, first)
-    keys_match_hashes(@storage.seed)
+    keys_match_hashes(seed)
   }
 
   shard = @storage.directory.shard_for(first)
-  Page { items, next } = take shard.page_from(first, max_count)
-  waste = shard.slots_between(first, next) - usual_slots * items.size
+  page = shard.page_from(first, max_count)
+  waste = page_waste(shard, first, page)
+  Page { items, next } = take page
   proof items_are_found(items)
   spec found = items
   ahead = if here.earlier.is_empty() {
@@ -112,16 +109,25 @@ internal fn Stripe.read_from(self, lock: Int, place: Place, max_count: PieceSize
     items.filter(item => here.is_ahead(item.hash))
   }
 
-  entries = ahead.map(item => Entry { key: key_of(item.hash, @storage.seed), value: item.value })
+  entries = ahead.map(item => Entry { key: key_of(item.hash, seed), value: item.value })
   prove every item in found {
-    if not place.has_passed(key_of(item.hash, @storage.seed)) {
-      has_key(entries, key_of(item.hash, @storage.seed))
-    }
+    if not place.has_passed(key_of(item.hash, seed)) { has_key(entries, key_of(item.hash, seed)) }
   } by {
-    prove here.has_passed(key_of(item.hash, @storage.seed)) or ahead.has(item)
+    prove here.has_passed(key_of(item.hash, seed)) or ahead.has(item)
   }
 
   Reading { entries, waste, stop: Stop { end: @end, next: here.moved_to(next) } }
+}
+
+// Spares later walks some of what one has wasted on vacant slots. They start past a gap that comes
+// first, and gaps that are further on add up to a rebuild.
+internal fn Stripe.report_gap(edit self, lock: Int, waste: Int) {
+  claim @storage.has_same_entries(old @storage)
+
+  @check_lock(lock)
+  first = @storage.floor else return
+  @storage.raise_floor()
+  @storage.note_gap(first, waste)
 }
 
 // Whether a step of a sweep or a walk, from one place to its stop, goes past a key.

@@ -17,10 +17,11 @@ internal type Cursor {
 }
   claim 0 <= @turn <= lane_count
 
-// The first hash that's left in a lane under a seed, and how far it got under any earlier seeds.
-internal data Place { seed: u64 = 0, first: u64 = 0, earlier: List<Mark> = [] }
+// The first hash that's left in a lane under one seed.
+internal data Mark { seed: u64 = 0, first: u64 = 0 }
 
-internal data Mark { seed: u64, first: u64 }
+// How far a lane has got under its latest seed, and under any earlier ones.
+internal data Place { mark: Mark = Mark {}, earlier: List<Mark> = [] }
 
 // Where one step starts: at a place, in the stripe of a lock.
 internal data Start { lock: Lock, place: Place }
@@ -28,8 +29,10 @@ internal data Start { lock: Lock, place: Place }
 // Where it stopped. The stripe's lanes went up to `end`.
 internal data Stop { end: Int, next: Place? }
 
+internal spec fn Mark.has_passed(self, key: Int) -> Bool { hash_of(key, @seed) < @first }
+
 internal spec fn Place.has_passed(self, key: Int) -> Bool {
-  hash_of(key, @seed) < @first or any mark in @earlier { hash_of(key, mark.seed) < mark.first }
+  @mark.has_passed(key) or any mark in @earlier { mark.has_passed(key) }
 }
 
 // Every key is behind a lane that's finished.
@@ -43,30 +46,35 @@ internal spec fn Stop.is_beyond(self, place: Place, seed: u64) -> Bool {
     if place.has_passed(key) { is_behind(key, @next) }
   })
     and if @next is some(next) {
-      next.seed == seed and next.first > if place.seed == seed { place.first } else { 0 }
+      next.mark.seed == seed
+        and next.mark.first > if place.mark.seed == seed { place.mark.first } else { 0 }
     }
 }
 
 // The same place, for a stripe that now has this seed.
 internal inline fn Place.under(self, seed: u64) -> Place {
-  claim result.seed == seed and result.first == if @seed == seed { @first } else { 0 }
+  claim result.mark == if @mark.seed == seed { @mark } else { Mark { seed } }
   claim every key: Int { result.has_passed(key) == @has_passed(key) }
 
-  if @seed == seed or @first == 0 { return Place { ..self, seed } }
-  Place { seed, first: 0, earlier: @earlier + [Mark { seed: @seed, first: @first }] }
+  if @mark.seed == seed or @mark.first == 0 {
+    return Place { ..self, mark: Mark { ..@mark, seed } }
+  }
+
+  Place { mark: Mark { seed }, earlier: @earlier + [@mark] }
 }
 
 // Whether the key with this hash is yet to be passed.
 internal inline fn Place.is_ahead(self, hash: u64) -> Bool {
-  claim result == not @has_passed(key_of(hash, @seed))
+  claim result == not @has_passed(key_of(hash, @mark.seed))
 
-  proof hash_comes_back(hash, @seed)
-  hash >= @first and @earlier.all(mark => hash_of(key_of(hash, @seed), mark.seed) >= mark.first)
+  proof hash_comes_back(hash, @mark.seed)
+  hash >= @mark.first
+    and @earlier.all(mark => hash_of(key_of(hash, @mark.seed), mark.seed) >= mark.first)
 }
 
 // The place that's reached by going on to a hash, or to the end.
 internal inline fn Place.moved_to(take self, next: u64?) -> Place? {
-  Place { ..self, first: try next }
+  Place { ..self, mark: Mark { ..@mark, first: try next } }
 }
 
 internal spec fn Cursor.has_passed(self, key: Int) -> Bool { is_behind(key, @places[lane_of(key)]) }

@@ -124,6 +124,6 @@ test "walks, sweeps and reads miss nothing while another thread's keys bring a n
       }
     }))
 
-    expect first.size() == 408 and Shards.read_from(0, Place {}, 1).stop.next?.seed != 0
+    expect first.size() == 408 and Shards.read_from(0, Place {}, 1).stop.next?.mark.seed != 0
   }
 }

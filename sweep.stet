@@ -137,7 +137,7 @@ internal fn Stripe.sweep_from(edit self, lock: Int, place: Place, rule: Rule) ->
 
   @check_lock(lock)
   here = place.under(@storage.seed)
-  first = here.first
+  first = here.mark.first
   proof {
     shard_answers_for_range(@storage.directory, first)
     keys_match_hashes(@storage.seed)
@@ -188,22 +188,23 @@ data Revision {
 fn revise(items: [Item], place: Place, rule: Rule) -> Revision {
   proved require are_rising(items)
   claim result.keeps_what_is_left(items, place, rule)
-  claim result.lists_what_is_gone(items, place.seed)
-  claim result.visited == items.count(item => not place.has_passed(key_of(item.hash, place.seed)))
+  claim result.lists_what_is_gone(items, place.mark.seed)
+  claim result.visited
+    == items.count(item => not place.has_passed(key_of(item.hash, place.mark.seed)))
   claim result.changed == result.kept.count(item => value_in(items, item.hash) != item.value)
 
   var revision = Revision {}
   revision.kept.reserve_exact(items.size)
   proof {
-    keys_match_hashes(place.seed)
+    keys_match_hashes(place.mark.seed)
     items_are_found(items)
   }
 
   for done, item in items {
     invariant revision.keeps_what_is_left(items[..done], place, rule)
-    invariant revision.lists_what_is_gone(items[..done], place.seed)
+    invariant revision.lists_what_is_gone(items[..done], place.mark.seed)
     invariant revision.visited
-      == items[..done].count(each => not place.has_passed(key_of(each.hash, place.seed)))
+      == items[..done].count(each => not place.has_passed(key_of(each.hash, place.mark.seed)))
     invariant revision.changed
       == revision.kept.count(each => value_in(items, each.hash) != each.value)
     invariant every kept in revision.kept {
@@ -221,7 +222,7 @@ fn revise(items: [Item], place: Place, rule: Rule) -> Revision {
       continue
     }
 
-    key = key_of(item.hash, place.seed)
+    key = key_of(item.hash, place.mark.seed)
     revision.visited += 1
     if rule.change(key, item.value) is some(value) {
       revision.changed += Int(value != item.value)
@@ -237,8 +238,8 @@ fn revise(items: [Item], place: Place, rule: Rule) -> Revision {
 spec fn Revision.keeps_what_is_left(self, items: [Item], place: Place, rule: Rule) -> Bool {
   are_rising(@kept) and every hash: u64 {
     value_in(@kept, hash)
-      == if not place.has_passed(key_of(hash, place.seed)) {
-        rule.leaves(key_of(hash, place.seed), value_in(items, hash))
+      == if not place.has_passed(key_of(hash, place.mark.seed)) {
+        rule.leaves(key_of(hash, place.mark.seed), value_in(items, hash))
       } else {
         value_in(items, hash)
       }

@@ -91,7 +91,7 @@ internal fn Stripe.read_from(self, lock: Int, place: Place, max_count: PieceSize
     else return Reading { entries: [], waste: 0, stop: Stop { end: @end, next: none } }
   seed = @storage.seed
   here = place.under(seed)
-  first = max(here.first, floor)
+  first = max(here.mark.first, floor)
   proof {
     shard_answers_for_range(@storage.directory, first)
     keys_match_hashes(seed)

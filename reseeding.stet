@@ -52,11 +52,10 @@ inline fn page_waste(shard: Shard, first: u64, page: Page) -> Int {
 // The slots that a walk's entries so far didn't need. Gaps that these make up for are ordinary.
 type Credit { slots: Int = 0 }
 
-// Sets a page's waste against the credit, and returns what's left of the waste.
-inline fn Credit.charge(edit self, waste: Int) -> Int {
-  uncovered = max(waste - @slots, 0)
-  @slots = max(@slots - waste, 0)
-  uncovered
+// Sets a page's waste against the credit, and returns how far the credit fell short, if it did.
+inline fn Credit.charge(edit self, waste: Int) -> Int? {
+  @slots -= waste
+  if @slots < 0 { -replace(edit @slots, 0) } else { none }
 }
 
 // Adds up what was wasted in a hash's shard, and rebuilds once that has cost as much as the rebuild

@@ -51,8 +51,7 @@ pub fn Walk.next_piece(edit self, max_size: PieceSize) -> List<Entry> uses Shard
       end_process(start.lock)
     }
 
-    gap = @credit.charge(reading.waste)
-    if gap > 0 { Shards.report_gap(start.lock, gap) }
+    if @credit.charge(reading.waste) is some(gap) { Shards.report_gap(start.lock, gap) }
     piece.extend(reading.entries)
     @cursor.advance(start, reading.stop)
   }

@@ -56,7 +56,7 @@ spec fn Stripe.value_before(
 //
 // Operations on one key are made in the order given, and a move counts for both of its keys. Each
 // is one step, but the batch isn't, so another thread may see some of it before the rest. It takes
-// each lock once, and again only after a split.
+// each lock once, and again only after a split, or while the handle learns where its keys are.
 pub fn Handle.submit(edit self, take operations: List<Operation>) -> ignorable List<Int?>
     uses Shards {
   claim Handle.submit_with_moves.calls.size + Handle.submit_by_lane.calls.size == 1
@@ -76,12 +76,10 @@ pub fn Handle.submit(edit self, take operations: List<Operation>) -> ignorable L
   }
 }
 
-type ShortLane = u8 where it < lane_count
-
 // The lane of each operation's key, and whether any operation is a move.
-data Survey { lanes: List<ShortLane>, has_move: Bool }
+data Survey { lanes: List<Bucket>, has_move: Bool }
 
-spec fn are_lanes_of(lanes: [ShortLane], operations: [Operation]) -> Bool {
+spec fn are_lanes_of(lanes: [Bucket], operations: [Operation]) -> Bool {
   lanes.size == operations.size
     and every at, operation in operations { lanes[at] == lane_of(operation.key()) }
 }
@@ -91,9 +89,9 @@ fn survey(operations: [Operation]) -> Survey {
   claim are_lanes_of(result.lanes, operations)
   claim result.has_move == operations.any(operation => operation is :move(_, _))
 
-  var lanes = List<ShortLane>.filled(operations.size, 0), has_move = false
+  var lanes = List<Bucket>.filled(operations.size, 0), has_move = false
   for at, operation in operations {
-    lanes[at] = ShortLane(lane_of(operation.key()))
+    lanes[at] = Bucket(lane_of(operation.key()))
     if operation is :move(_, _) { has_move = true }
   }
 
@@ -104,12 +102,12 @@ fn survey(operations: [Operation]) -> Survey {
 fn Handle.submit_by_lane(
   edit self,
   take operations: List<Operation>,
-  lanes: [ShortLane],
+  lanes: [Bucket],
 ) -> List<Int?> {
   // One stripe would only make half of a move, and its value would be lost.
   proved require not operations.any(operation => operation is :move(_, _))
   proved require are_lanes_of(lanes, operations)
-  spec sorted = sort_by_lane(lanes).order
+  spec sorted = sort_by_bucket(lanes).order
 
   // Each call offers a stripe the operations that come next, starting with the first that none has
   // made, and the calls go on until all are made.
@@ -136,16 +134,16 @@ fn Handle.submit_by_lane(
   claim result.size == operations.size
   claim operations.is_empty() or (last Shards.run(_, _, _, left, _) returned _ and left == result)
 
-  batch = sort_by_lane(lanes)
+  by_lane = sort_by_bucket(lanes)
   var answers = List<Int?>.filled(operations.size, none), done = 0
   while done < operations.size {
     invariant done == made_count(Shards.run.calls) and answers.size == operations.size
     invariant (done == 0 and not Shards.run called)
       or (last Shards.run(_, _, _, left, _) returned _ and left == answers)
 
-    lane = lane_of(operations[batch.order[done]].key())
+    lane = lane_of(operations[by_lane.order[done]].key())
     lock = @routes.lock_of(lane)
-    order = batch.order[done..batch.starts[@routes.next_boundary(lane)]]
+    order = by_lane.order[done..by_lane.starts[@routes.next_boundary(lane)]]
     progress = Shards.run(lock, operations, order, edit answers, edit @routes)
     done += progress.count
     if progress.is_split_due { split_while_crowded(lock) }
@@ -257,85 +255,4 @@ internal fn Stripe.run(
 
 inline fn Stripe.prefetch_for(self, operation: Operation) {
   @storage.prefetch(operation.key(), is_for_change: operation is not :get(_))
-}
-
-data SortedBatch {
-  // The operations' positions in the caller's list, in the order to make them in.
-  order: List<Int>,
-  // Where each lane's operations begin in that order. The last item is where they all end.
-  starts: [Int; lane_count + 1],
-}
-
-// Whether an order has each operation's position exactly once, sorted by lane and then by position.
-// So the operations on one key are in the order that they were given in.
-spec fn is_lane_order(order: [Int], lanes: [ShortLane]) -> Bool {
-  order.size == lanes.size
-    and (every at in order { 0 <= at < lanes.size })
-    and (every at in 0..lanes.size { order.has(at) })
-    and every later in 0..order.size {
-      every earlier in 0..later {
-        (lane_at(lanes, order[earlier]), order[earlier])
-          < (lane_at(lanes, order[later]), order[later])
-      }
-    }
-}
-
-spec fn lane_at(lanes: [ShortLane], at: Int) -> Int {
-  opaque
-
-  claim 0 <= result < lane_count
-
-  if lanes.get(at) is some(lane) { Int(lane) } else { 0 }
-}
-
-// A counting sort of a batch's positions. It's stable, which is what keeps the operations on one
-// key in order. It's inlined because returning `starts` would slow a small batch by a tenth.
-inline fn sort_by_lane(lanes: [ShortLane]) -> SortedBatch {
-  claim is_lane_order(result.order, lanes)
-  claim every lane in 0..lane_count + 1 {
-    0 <= result.starts[lane] <= lanes.size and every step, at in result.order {
-      (step < result.starts[lane]) == (lane_at(lanes, at) < lane)
-    }
-  }
-
-  spec size = lanes.size
-  var starts = [0; lane_count + 1]
-  for done, own_lane in lanes {
-    invariant every lane in 0..lane_count + 1 { starts[lane] == count_in(lanes, lane, done) }
-
-    starts[own_lane] += 1
-  }
-
-  for lane in 0..lane_count {
-    invariant every summed in 0..lane + 1 { starts[summed] == lane_start(lanes, summed + 1) }
-    invariant every later in lane + 1..lane_count + 1 {
-      starts[later] == count_in(lanes, later, size)
-    }
-
-    starts[lane + 1] += starts[lane]
-  }
-
-  var order = List.filled(lanes.size, 0)
-  for at, own_lane in reverse lanes {
-    invariant every lane in 0..lane_count + 1 {
-      starts[lane] == lane_start(lanes, lane) + count_in(lanes, lane, at)
-    }
-
-    // Each operation that's been placed is where it belongs.
-    invariant every placed in at..size { order.get(rank(lanes, placed)) == placed }
-
-    prove own_lane == lane_at(lanes, at)
-    edit start = starts[own_lane]
-    start -= 1
-    prove start == rank(lanes, at)
-    prove every placed in at + 1..size { rank(lanes, placed) != start } by {
-      ranks_are_in_order(lanes, at, placed)
-      ranks_are_in_order(lanes, placed, at)
-    }
-
-    order[start] = at
-  }
-
-  proof ranks_give_lane_order(lanes, order)
-  SortedBatch { order, starts }
 }

@@ -48,7 +48,7 @@ data MadeBatch { answers: List<Int?>, order: List<Int> }
 
 // Makes a batch that has a move. Locks that its moves connect form a group, and are held together
 // while their operations are made.
-fn Handle.submit_with_moves(edit self, operations: [Operation], lanes: [ShortLane]) -> MadeBatch {
+fn Handle.submit_with_moves(edit self, operations: [Operation], lanes: [Bucket]) -> MadeBatch {
   proved require are_lanes_of(lanes, operations)
   claim is_safe_order(result.order, operations) and result.answers.size == operations.size
   claim are_made(make_held.calls, operations, result.order, result.answers)
@@ -63,7 +63,6 @@ fn Handle.submit_with_moves(edit self, operations: [Operation], lanes: [ShortLan
     invariant are_made(make_held.calls, operations, order[..done], answers)
 
     end = ends.pop() else panic("the last group ends with the batch")
-    if end == done { continue }
     list_key_per_lane(operations, order[done..end], edit keys)
     if @run_together(operations, order[done..end], keys, edit answers) {
       done = end
@@ -92,10 +91,11 @@ spec fn is_safe_order(order: [Int], operations: [Operation]) -> Bool {
 }
 
 // Sorts part of an order by group, and keeps its order within each. No key is used in two groups,
-// so the order of the groups makes no difference. It pushes where each ends, the first one last.
+// so the order of the groups makes no difference. `ends` is a stack, to which it adds where each
+// group that has any operations ends, with the first on top.
 fn sort_by_group(
   operations: [Operation],
-  lanes: [ShortLane],
+  lanes: [Bucket],
   routes: Routes,
   edit order: [Int],
   start: Int,
@@ -111,15 +111,18 @@ fn sort_by_group(
   part_groups = part.map(at => groups[lanes[at]])
   prove every step, at in part {
     every key: Int {
-      if uses_key(operations[at], key) { groups[lane_of(key)] == lane_at(part_groups, step) }
+      if uses_key(operations[at], key) { groups[lane_of(key)] == bucket_at(part_groups, step) }
     }
   }
 
-  batch = sort_by_lane(part_groups)
-  for step, from in batch.order { order[start + step] = part[from] }
+  by_group = sort_by_bucket(part_groups)
+  for step, from in by_group.order { order[start + step] = part[from] }
 
-  proof sorting_is_safe(operations, old order, order, start, batch.order, part_groups)
-  for group_end in reverse batch.starts { ends.push(start + group_end) }
+  proof sorting_is_safe(operations, old order, order, start, by_group.order, part_groups)
+  for group in reverse 0..bucket_count {
+    (group_start, group_end) = (by_group.starts[group], by_group.starts[group + 1])
+    if group_start < group_end { ends.push(start + group_end) }
+  }
 }
 
 spec fn uses_key(operation: Operation, key: Int) -> Bool {
@@ -151,7 +154,7 @@ spec fn are_made(
 
 // Gives each lane a group, named by the lowest lock that the moves at some positions connect its
 // own lock to. Routes that have missed a split only make a group larger than it need be.
-fn group_lanes(operations: [Operation], order: [Int], routes: Routes) -> [ShortLane; lane_count] {
+fn group_lanes(operations: [Operation], order: [Int], routes: Routes) -> [Bucket; lane_count] {
   claim every at in order {
     if operations.get(at) is some(:move(source, target)) {
       result[lane_of(source)] == result[lane_of(target)]
@@ -165,8 +168,8 @@ fn group_lanes(operations: [Operation], order: [Int], routes: Routes) -> [ShortL
     }
   }
 
-  var groups = [ShortLane(0); lane_count]
-  for lane in 0..lane_count { groups[lane] = ShortLane(routes.lock_of(lane)) }
+  var groups = [Bucket(0); lane_count]
+  for lane in 0..lane_count { groups[lane] = Bucket(routes.lock_of(lane)) }
   for at in order {
     :move(source, target) = operations[at] else continue
     (first, second) = (groups[lane_of(source)], groups[lane_of(target)])

@@ -11,6 +11,7 @@
 pub module
 
 part batch
+part buckets
 part changing
 part holding
 part move
@@ -24,6 +25,7 @@ part waiting
 part walk
 part wrong_list
 part proofs/batch
+part proofs/buckets
 part proofs/reading_back
 part proofs/splitting
 part proofs/visiting

@@ -75,12 +75,12 @@ test "one pass makes just the merges that are due, and changes no value" (
   seed: u64,
   max_size: Limit,
   kept: u8,
-  crowding: Limit,
+  bunching: Limit,
 ) {
-  // Some hashes are crowded toward each end.
+  // Some hashes are bunched toward each end.
   hashes = List.filled_by(300, key => match key % 10 {
-    0 => (hash_of(key, seed) | 1 << 63) >> crowding
-    1 => ~((hash_of(key, seed) | 1 << 63) >> crowding)
+    0 => (hash_of(key, seed) | 1 << 63) >> bunching
+    1 => ~((hash_of(key, seed) | 1 << 63) >> bunching)
     else => hash_of(key, seed)
   })
 

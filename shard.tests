@@ -64,11 +64,11 @@ test "a larger value than a shard has had leaves the others as they were" {
   expect shard.as_map() == model and shard.is_tidy()
 }
 
-// The hashes are spread evenly, or crowded toward either end. The values grow as the test goes on.
-test "a shard agrees with a Map" (seed: u64, key_count: u8, crowding: u8, is_high: Bool) {
+// The hashes are spread evenly, or bunched toward either end. The values grow as the test goes on.
+test "a shard agrees with a Map" (seed: u64, key_count: u8, bunching: u8, is_high: Bool) {
   var rng = random.new(Int.wrap(seed)), shard = Shard.new(), model = Map<u64, Int>()
   for step in 0..600 {
-    low = hash_of(rng.below(Int(key_count) + 1) - 3, seed) >> (crowding % 8 * 8)
+    low = hash_of(rng.below(Int(key_count) + 1) - 3, seed) >> (bunching % 8 * 8)
     hash = if is_high { ~low } else { low }
     expect shard.get(hash) == model.get(hash)
     if rng.below(3) == 0 {
@@ -189,17 +189,17 @@ test "a page that runs out of entries goes on at the next shard's range" {
   expect high.page_from(u64(1) << 63, 1).next is none
 }
 
-// The hashes are spread evenly, or crowded toward either end.
+// The hashes are spread evenly, or bunched toward either end.
 test "a shard that's refilled has just the new entries" (
   before: Map<u64, Int>,
   entries: Map<u64, Int>,
-  crowding: u8,
+  bunching: u8,
   is_high: Bool,
 ) {
   var shard = Shard.new(), model = Map<u64, Int>()
   for hash, value in before { _ = shard.put(hash, value) }
   for hash, value in entries {
-    low = hash >> (crowding % 8 * 8)
+    low = hash >> (bunching % 8 * 8)
     model[if is_high { ~low } else { low }] = value
   }
 

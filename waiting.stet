@@ -2,16 +2,16 @@
 //
 // A thread that waits for one lock while it holds others makes more threads wait, and they hold
 // locks too. Stet wakes all of a lock's waiters at once, and all but one go back to sleep. With
-// more threads than cores, nearly all of the time can go to that. So in a crowd, a call first waits
-// as a reader, with nothing held, until no other call is going for its locks.
+// more threads than cores, nearly all of the time can go to that. So under such contention, a call
+// first waits as a reader, with nothing held, until no other call is going for its locks.
 
 part of sharded_map
 
 // The first lock in the order. Its stripe also counts the handles that check in.
 const gate = 0
 
-// Calls with more locks than this would mostly wait for each other anyway. In a crowd they all take
-// the gate too, and so run one at a time.
+// Calls with more locks than this would mostly wait for each other anyway. Under contention they
+// all take the gate too, and so run one at a time.
 const max_locks_without_gate = 3
 
 // A call on more keys than this holds its locks for so long that their waiters all go to sleep
@@ -22,30 +22,35 @@ const max_keys_to_stand_back = 100
 const max_times_overtaken = 100
 
 // A handle checks in each time that its calls have named this many keys. If many others have done
-// so meanwhile, there are many threads or it was kept off its core. It then expects a crowd for a
-// good while. Without one, standing back would only slow it down.
+// so meanwhile, there are many threads or it was kept off its core. It then expects contention for
+// a good while. Without it, standing back would only slow it down.
 const keys_per_check_in = 256
-const crowd_check_ins = 32
-const crowd_keys = 65_536
+const max_calm_check_ins = 32
+const keys_to_stay_wary = 65_536
 
 // What a handle knows of how many threads are making calls on several keys.
-type Lookout { keys_to_check_in: Int = 0, last_check_in: u32 = 0, crowded_keys: Int = 0 }
+type Lookout {
+  keys_to_check_in: Int = 0,
+  last_check_in: u32 = 0,
+  // It expects contention until its calls have named this many more keys.
+  wary_keys_left: Int = 0,
+}
 
-// Notes a call on this many keys, and returns whether it should expect a crowd.
-inline fn Lookout.sees_crowd(edit self, key_count: Int) -> Bool {
+// Notes a call on this many keys, and returns whether it should expect contention.
+inline fn Lookout.expects_contention(edit self, key_count: Int) -> Bool {
   @keys_to_check_in -= key_count
   if @keys_to_check_in < 0 {
     check_in = Shards.check_in(gate)
-    if check_in -% @last_check_in > crowd_check_ins { @crowded_keys = crowd_keys }
+    if check_in -% @last_check_in > max_calm_check_ins { @wary_keys_left = keys_to_stay_wary }
     (@keys_to_check_in, @last_check_in) = (keys_per_check_in, check_in)
   }
 
-  if @crowded_keys <= 0 { return false }
-  @crowded_keys -= key_count
+  if @wary_keys_left <= 0 { return false }
+  @wary_keys_left -= key_count
   true
 }
 
-// How a call waits for its locks in a crowd.
+// How a call waits for its locks under contention.
 table Waiting   | stands_back: Bool | counts_turn: Bool {
   // For `get_many` and `update_many`, which can hold many locks for a long time.
   in_turn       | true              | true
@@ -63,8 +68,8 @@ type Lineup {
   lookout: Lookout = Lookout {},
 }
 
-// Lists the locks of some keys, and in a crowd waits until the call is likely to get them. No lock
-// may be held.
+// Lists the locks of some keys, and under contention waits until the call is likely to get them. No
+// lock may be held.
 inline fn Lineup.join(edit self, keys: [Int], routes: Routes, waiting: Waiting) {
   claim every key in keys { @locks.has(routes.lock_for(key)) }
   claim every at in 1..@locks.size { @locks[at - 1] < @locks[at] }
@@ -73,7 +78,7 @@ inline fn Lineup.join(edit self, keys: [Int], routes: Routes, waiting: Waiting) 
   routes.list_locks(keys, edit @locks)
   @counting = 0
   if not waiting.stands_back or keys.size > max_keys_to_stand_back { return }
-  if not @lookout.sees_crowd(keys.size) { return }
+  if not @lookout.expects_contention(keys.size) { return }
 
   is_gated = @locks.size > max_locks_without_gate
   if is_gated and @locks[0] != gate { @locks.insert(0, gate) }

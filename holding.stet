@@ -61,7 +61,7 @@ fn read_values(keys: [Int], edit routes: Routes, edit values: List<Int?>) -> Boo
       }
   }
 
-  claim never uses Shards except [Shards.get, Shards.prefetch, Shards.refuse_list]
+  claim never uses Shards except [Shards.get, Shards.prefetch, Shards.end_process]
 
   // The keys' cache misses overlap if they're all started before the first is waited for.
   for at in 1..keys.size { Shards.prefetch(routes.lock_for(keys[at]), keys[at]) }

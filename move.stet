@@ -14,7 +14,7 @@ pub fn Handle.move(edit self, source: Int, target: Int) -> ignorable Int? uses S
     make_held,
     Shards.get,
     Shards.prefetch,
-    Shards.refuse_list,
+    Shards.end_process,
     Lineup.join,
     Lineup.count_turn,
     split_while_crowded,
@@ -232,7 +232,7 @@ fn Handle.run_together(
     make_held,
     Shards.get,
     Shards.prefetch,
-    Shards.refuse_list,
+    Shards.end_process,
     Lineup.join,
     Lineup.count_turn,
     split_while_crowded,

@@ -112,7 +112,7 @@ pub fn Handle.new() -> Handle { Handle { routes: Routes.new() } }
 
 pub fn Handle.get(edit self, key: Int) -> Int? uses Shards {
   claim last Shards.get(_, key) returned :done(value) and value == result
-  claim never uses Shards except [Shards.get, Shards.refuse_list]
+  claim never uses Shards except [Shards.get, Shards.end_process]
 
   loop {
     if ask_for(key, edit @routes) is :done(value) { return value }
@@ -155,7 +155,7 @@ pub fn Handle.get_many(edit self, keys: [Int]) -> List<Int?> uses Shards {
     Shards.get,
     Shards.prefetch,
     Shards.start_version,
-    Shards.refuse_list,
+    Shards.end_process,
     Lineup.join,
     Lineup.count_turn,
     split_each,
@@ -184,7 +184,7 @@ pub fn Handle.update_many<R: Owned>(edit self, keys: [Int], take change: fn(edit
     Shards.get,
     Shards.prefetch,
     Shards.apply_to_one_key,
-    Shards.refuse_list,
+    Shards.end_process,
     Lineup.join,
     Lineup.count_turn,
     split_while_crowded,
@@ -258,7 +258,7 @@ spec fn is_made_once(operation: Operation, answer: Int?) -> Bool {
 // Asks the lock that the routes name for a key's value.
 inline fn ask_for(key: Int, edit routes: Routes) -> Reply {
   lock = routes.lock_for(key)
-  Shards.get(lock, key, edit routes) catch _ { end_process(lock) }
+  Shards.get(lock, key, edit routes) catch _ { Shards.end_process(lock) }
 }
 
 // Tries an operation until it reaches the key's lock, and then makes any split that's due.

@@ -25,16 +25,16 @@ pub port type Stripe {
     @lock <= lane_of(key) < @end or @storage.value_of(key) is none
   }
   claim @storage.splits_in_place == (@end - @lock <= 1)
-  claim every method except [split_off, adopt] {
+  claim every method except [split_off, adopt, end_process] {
     @lock == old @lock
       and @end == old @end
       and @storage.max_shard_size == old @storage.max_shard_size
   }
-  claim every pub method except [start_version, check_in, count_turn, refuse_list] {
+  claim every pub method except [start_version, check_in, count_turn, end_process] {
     Stripe.check_lock called
   }
   // A version is never used again, and no key's value changes while one is current.
-  claim every method except [adopt] {
+  claim every method except [adopt, end_process] {
     @version.number > old @version.number
       or (@version.number == old @version.number
         and if @version.is_current {

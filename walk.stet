@@ -31,7 +31,7 @@ pub fn Walk.next_piece(edit self, max_size: PieceSize) -> List<Entry> uses Shard
     result.size <= max_size
   }
 
-  claim never uses Shards except [Shards.read_from, Shards.report_gap, Shards.refuse_list]
+  claim never uses Shards except [Shards.read_from, Shards.report_gap, Shards.end_process]
 
   // Each step starts where the cursor says, and moves it to where the step stopped.
   claim before Cursor.advance(cursor, start, stop) {
@@ -48,7 +48,7 @@ pub fn Walk.next_piece(edit self, max_size: PieceSize) -> List<Entry> uses Shard
   while piece.size < max_size and @cursor.next_start() is some(start) {
     // The piece only grows once the lock is let go, since that may copy all of it.
     reading = Shards.read_from(start.lock, start.place, max_size - piece.size) catch _ {
-      end_process(start.lock)
+      Shards.end_process(start.lock)
     }
 
     if @credit.charge(reading.waste) is some(gap) { Shards.report_gap(start.lock, gap) }

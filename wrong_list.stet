@@ -5,7 +5,7 @@
 // has to check the lock that it's given:
 // - If it has `edit self`, or is only called inside `atomic`, it calls `check_lock`, which panics.
 // - Otherwise a panic would only end a task. So it calls `check_shared_lock`, which fails, and its
-//   caller catches that with `end_process`.
+//   caller catches that with `Shards.end_process`.
 //
 // The other methods take a `_lock`. They only give hints, or answer for a key that they hold, so
 // they do no harm on any stripe.
@@ -22,14 +22,8 @@ inline fn Stripe.check_shared_lock(self, lock: Int) fails WrongStripe {
   if lock != @lock { fail WrongStripe {} }
 }
 
-// It takes the lock that was just asked, since an `atomic` block may not hold any other.
-fn end_process(lock: Int) -> never {
-  Shards.refuse_list(lock)
-  panic("refuse_list has panicked")
-}
-
-// It has `edit` so that its panic ends the process.
-internal fn Stripe.refuse_list(edit self, _lock: Int) { panic_at_wrong_list() }
+// It has `edit` so that its panic ends the process. Inside `atomic`, pass a lock that's held.
+internal fn Stripe.end_process(edit self, _lock: Int) -> never { panic_at_wrong_list() }
 
 fn panic_at_wrong_list() -> never {
   panic("the list from sharded_map.new must be provided as it is, and not shortened or reordered")

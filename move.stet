@@ -27,6 +27,12 @@ pub fn Handle.move(edit self, source: Int, target: Int) -> ignorable Int? uses S
     not made.is_split_due or every lock in @lineup.locks { split_while_crowded(lock) called }
   }
 
+  claim before split_each(locks) {
+    last Lineup.join(lineup, asked) returned _
+      and asked == [source, target]
+      and lineup.locks == locks
+  }
+
   var moving = Moving { source, target }
   while not @try_holding([source, target], :behind_others, edit moving) {}
   moving.answer

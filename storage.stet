@@ -17,6 +17,7 @@ type Storage {
   // How many more slots the keys have lately cost than they should.
   waste: Int = 0,
 }
+  // No call leaves a shard crowded that could be split where it is.
   claim if @splits_in_place {
     @directory.is_settled(@max_shard_size)
   } else {

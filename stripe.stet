@@ -24,12 +24,14 @@ pub port type Stripe {
   claim every key: Int {
     @lock <= lane_of(key) < @end or @storage.value_of(key) is none
   }
+  // Shards only split in place once there's no lock to spare.
   claim @storage.splits_in_place == (@end - @lock <= 1)
   claim every method except [split_off, adopt, end_process] {
     @lock == old @lock
       and @end == old @end
       and @storage.max_shard_size == old @storage.max_shard_size
   }
+  // A new method that edits has to check for a wrong list, or be listed here.
   claim every pub method except [start_version, check_in, count_turn, end_process] {
     Stripe.check_lock called
   }

@@ -87,7 +87,7 @@ internal fn Stripe.split_off(edit self, lock: Int, spare: Lock) -> Stripe? {
 
   @check_lock(lock)
   if not @is_crowded() or @middle() != spare { return none }
-  @version.end()
+  @end_version()
   @routes.assign(spare, @end)
   var storage = @storage.split_off(spare)
 

@@ -146,7 +146,7 @@ inline fn Stripe.make_on_one_key(edit self, operation: Operation) -> Int? {
   proved require @holds(operation.key())
   claim result == (old self).value_of(operation.key()) and @follows(old self, operation)
 
-  if operation is not :get(_) { @version.end() }
+  if operation is not :get(_) { @end_version() }
   @storage.apply_to_one_key(operation)
 }
 

@@ -143,7 +143,7 @@ internal fn Stripe.sweep_from(edit self, lock: Int, place: Place, rule: Rule) ->
     keys_match_hashes(@storage.seed)
   }
 
-  @version.end()
+  @end_version()
   shard = @storage.directory.shard_for(first)
   stop = Stop { end: @end, next: here.moved_to(shard.next_range(first)) }
   items = shard.items()

@@ -103,21 +103,19 @@ fn read_unchanged(
 // While a stripe's version is current, its number stands for the stripe's values.
 type Version { is_current: Bool = false, number: Int = 0 }
 
-// Starts a new version, unless one is current.
-inline fn Version.start(edit self) {
-  if not @is_current { self = Version { is_current: true, number: @number + 1 } }
-}
-
 // Every write calls this. Only the first has to store anything, so writes don't take the version
-// out of other cores' caches.
-inline fn Version.end(edit self) {
-  if @is_current { @is_current = false }
+// out of other cores' caches. As a method of Version, it's compiled to a store that's always made.
+inline fn Stripe.end_version(edit self) {
+  if @version.is_current { @version.is_current = false }
 }
 
+// Starts a new version, unless one is current.
 internal fn Stripe.start_version(edit self, _lock: Int) {
   claim identical(self, Stripe { ..old self, version: @version }) and @version.is_current
 
-  @version.start()
+  if not @version.is_current {
+    @version = Version { is_current: true, number: @version.number + 1 }
+  }
 }
 
 // Returns the current version, if there is one and the key is here. It also starts to load the key.

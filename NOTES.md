@@ -15,8 +15,9 @@
 ## Other rules
 - A shard gets its own lock while its part of the map has one of the 128 to spare. After that, its halves share the lock that it had.
 - A shard is split before the call that crowded it returns. If another thread makes that split first, it also splits the new half.
+- Colliding keys or a tiny limit may leave a shard over its limit. It stays so while a split would take its lock's index past 256 positions, or 1 KB, for each of the most shards that the lock has had at once.
 - The map has no limit on its number of keys or shards.
-- A lock derives a new seed if its keys bunch up or walks keep crossing long gaps, which one walk by itself never causes. That changes the order of later walks, and may change the shards' sizes.
+- A lock starts with the map's seed, and derives another if its keys bunch up or walks keep crossing long gaps, which one walk by itself doesn't do. That gives memory back, changes the order of later walks, and may change the shards' sizes.
 - An empty list in place of the one from `new` is refused by Stet itself, at the `with`.
 - `get_many` accepts a key twice. A call on no keys, or an empty batch, changes nothing.
 - `Operation.key()` gives a move's source.
@@ -24,4 +25,5 @@
 - A handle may be used with any map. One that has learned another map's layout takes a few more tries for each lane, and until then its batches may take a lock more than once.
 - If a handle has yet to learn where its keys are, a call on several keys or a batch with a move lets go of its locks and takes them again. The batch then only holds together those that its moves connect, or that split while it's using them.
 - A sweep or a walk holds one lock at a time, for a few shards' work at most, and needs no more memory than a few shards' worth beyond what it returns. The exceptions to both are that a sweep may update and shrink a lock's index in one go, and that either may rebuild a lock's shards under a new seed.
+- If nobody else wrote meanwhile, a sweep leaves no two halves under one lock that together hold at most half the limit, and at most three slots for each key plus 16 for each shard, even if keys collide. Shards with separate locks never merge.
 - A walk is for one map. If it's carried over to another, it still ends, but may miss keys.

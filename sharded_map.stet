@@ -208,7 +208,7 @@ pub fn Handle.update_many<R: Owned>(edit self, keys: [Int], take change: fn(edit
 
   var changing = Changing { keys, change }
   while not @try_holding(keys, :in_turn, edit changing) {}
-  take changing.outcome else panic("the change has run")
+  take changing.outcome else panic("work that's done has an outcome")
 }
 
 // Returns the number of keys at one moment. It holds every lock while it counts.

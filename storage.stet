@@ -59,6 +59,14 @@ inline fn Storage.prefetch(self, key: Int, is_for_change: Bool) {
 // Stores what an operation leaves under its own key, which for a move is the source, and returns
 // the value that the key had.
 inline fn Storage.apply_to_one_key(edit self, operation: Operation) -> Int? {
+  spec own = operation.key()
+  claim result == (old self).value_of(own) and @value_of(own) == value_left_by(operation, result)
+  claim every other: Int {
+    other == own or @value_of(other) == (old self).value_of(other)
+  }
+
+  claim @size() - (old self).size() == Int(@value_of(own) is not none) - Int(result is not none)
+
   hash = hash_of(operation.key(), @seed)
   prove every key: Int { key_of(hash_of(key, @seed), @seed) == key } by {
     key_comes_back(key, @seed)

@@ -255,7 +255,6 @@ fn Handle.run_together(
   // A record can't borrow a list to edit, so the group has the answers until it's finished.
   var group = Group { operations, order, answers: replace(edit answers, []) }
   while group.done < order.size {
-    invariant identical(group.operations, operations) and group.order == order
     invariant are_made(make_held.calls, operations, order[..group.done], group.answers)
 
     if not @try_holding(keys, :at_once, edit group) and group.done == 0 { break }
